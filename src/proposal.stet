@@ -1,0 +1,20 @@
+// A proposal is a set of named values. Each revision makes a new version of it.
+import time { Date }
+
+pub type Value = text(Text) | number(Int) | date(Date) | flag(Bool)
+
+pub data Proposal { version: Int, values: Map<Text, Value> }
+
+// Returns whether each of `fields` has the same value in both versions.
+pub fn Proposal.agrees_with(self, other: Proposal, fields: [Text]) -> Bool {
+  claim result == every field in fields { @values.get(field) == other.values.get(field) }
+
+  fields.all(field => @values.get(field) == other.values.get(field))
+}
+
+// Returns the next version, in which the fields that `edits` doesn't name keep their values.
+pub fn Proposal.revised(self, edits: Map<Text, Value>) -> Proposal {
+  var values = @values
+  for field, value in edits { values[field] = value }
+  Proposal { version: @version + 1, values }
+}
