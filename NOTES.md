@@ -15,5 +15,5 @@ SPEC.md is silent on these. Where one answer approves less, the program takes th
 3. I'm not asked again for an edit that doesn't concern me. My stamp survives every other edit.
 4. One person counts once toward a quorum, even as a deputy, and so does one seat.
 5. Only I or my deputy can stamp for me, and only when the sheet has reached my step.
-6. Nobody stamps over my objection. It holds until I stamp or the fields that it's about change.
+6. Nobody stamps over my objection. It holds until the fields that it's about change, or until I stamp, or the member that I stood in for does.
 7. A sheet that isn't approved is always on somebody's desk.

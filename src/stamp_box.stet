@@ -1,4 +1,4 @@
-// The part of the sheet that holds one step's stamps.
+// The part of the sheet that holds one step's stamps and objections.
 import ./proposal { Proposal }
 import ./step { Step }
 
@@ -8,14 +8,26 @@ pub data Stamp { person: Text, seat: Text, seen: Frozen<Proposal> }
 // A stamp that no longer counts, and the version that changed what it had approved.
 pub data Lapse { stamp: Stamp, cause: Frozen<Proposal> }
 
-// Why a person can't fill a seat.
-pub type Obstacle = no_authority | counted_already(Stamp) | seat_taken(Stamp)
+// A change to any of `fields` answers the objection.
+pub data Objection { person: Text, seat: Text, reason: Text, fields: List<Text> }
+
+// Why a person can't stamp or object in a seat.
+pub type Obstacle =
+  | no_authority
+  | counted_already(Stamp)
+  | seat_taken(Stamp)
+  | seat_objects(Objection)
+
+// Returns whether a stamp by `person` takes this objection back. A member can overrule their
+// deputy, but a deputy can't overrule the member or another deputy.
+fn Objection.yields_to(self, person: Str) -> Bool { person == @person or person == @seat }
 
 pub type StampBox {
   pub readonly step: Step,
   pub readonly proposal: Frozen<Proposal>,
   pub readonly stamps: List<Stamp> = [],
   pub readonly lapses: List<Lapse> = [],  // Only those whose seats haven't been stamped again.
+  pub readonly objections: List<Objection> = [],
 }
   // No stamp counts for a value that its owner didn't see.
   claim every stamp in @stamps {
@@ -26,14 +38,20 @@ pub type StampBox {
   // No person and no seat is counted twice.
   claim every stamp in @stamps { @stamps.count(other => other.person == stamp.person) == 1 }
   claim every stamp in @stamps { @stamps.count(other => other.seat == stamp.seat) == 1 }
+  // Nobody has stamped over an objection.
+  claim every objection in @objections {
+    every stamp in @stamps { stamp.seat != objection.seat }
+  }
 
 pub fn StampBox.new(step: Step, proposal: Frozen<Proposal>) -> StampBox {
   StampBox { step, proposal }
 }
 
-pub fn StampBox.is_complete(self) -> Bool { @stamps.size >= @step.quorum }
+pub fn StampBox.is_complete(self) -> Bool {
+  @stamps.size >= @step.quorum and @objections.is_empty()
+}
 
-// Returns what keeps `person` from stamping in `seat`, if anything does.
+// Returns what keeps `person` from stamping or objecting in `seat`, if anything does.
 pub fn StampBox.obstacle(self, person: Str, seat: Str) -> Obstacle? {
   if not @step.may_act(person, seat) { return :no_authority }
   if @stamps.first_where(stamp => stamp.person == person) is some(own) {
@@ -41,6 +59,11 @@ pub fn StampBox.obstacle(self, person: Str, seat: Str) -> Obstacle? {
   }
 
   if @stamps.first_where(stamp => stamp.seat == seat) is some(other) { return :seat_taken(other) }
+  if @objections.first_where(each => each.seat == seat and not each.yields_to(person))
+      is some(held) {
+    return :seat_objects(held)
+  }
+
   none
 }
 
@@ -52,9 +75,25 @@ pub fn StampBox.stamp(edit self, person: Str, seat: Str) {
 
   claim if fails { identical(self, old self) }
 
+  // An objection holds, whoever else stamps.
+  claim every objection in old @objections {
+    person == objection.person or person == objection.seat or @objections.has(objection)
+  }
+
   if @obstacle(person, seat) is some(obstacle) { fail obstacle }
   @stamps.push(Stamp { person, seat, seen: @proposal })
   @lapses.retain(lapse => lapse.stamp.seat != seat)
+  @objections.retain(objection => not objection.yields_to(person))
+}
+
+pub fn StampBox.object(edit self, objection: Objection) {
+  claim succeeds == ((old self).obstacle(objection.person, objection.seat) is none)
+  claim if succeeds { @objections == old @objections + [objection] }
+  claim if fails { identical(self, old self) }
+  claim identical(@stamps, old @stamps)
+
+  if @obstacle(objection.person, objection.seat) is some(obstacle) { fail obstacle }
+  @objections.push(objection)
 }
 
 // Moves on to the version `next`.
@@ -66,6 +105,12 @@ pub fn StampBox.revise(edit self, next: Frozen<Proposal>) {
     identical(@stamps, old @stamps)
   }
 
+  // An objection holds exactly until a field that it's about changes.
+  claim every objection in old @objections {
+    @objections.has(objection) == (old @proposal).agrees_with(next, objection.fields)
+  }
+
+  @objections.retain(objection => @proposal.agrees_with(next, objection.fields))
   if not @proposal.agrees_with(next, @step.covers) {
     @lapses.append(@stamps.map(stamp => Lapse { stamp, cause: next }))
     @stamps.clear()

@@ -32,3 +32,35 @@ test "a stamp lapses with its field, and stays lapsed when the field is changed 
   box.stamp("ito", "ito")
   expect box.is_complete() and box.lapses.is_empty()
 }
+
+fn objection(person: Str, seat: Str, field: Str = "amount") -> Objection {
+  Objection { person, seat, reason: "too dear", fields: [field] }
+}
+
+test "an objection holds up a quorum until the objector stamps" {
+  var box = finance_box(quorum: 1)
+  box.object(objection("mori", "mori"))
+  box.stamp("ito", "ito")
+  expect box.stamp("ueda", "mori") fails :seat_objects(_)
+  expect not box.is_complete()
+
+  box.stamp("mori", "mori")
+  expect box.is_complete()
+}
+
+test "a deputy's objection is taken back by the deputy or the member" {
+  var box = finance_box(quorum: 1)
+  box.object(objection("ueda", "kato"))
+  box.stamp(each("ueda", "kato"), "kato")
+  expect box.is_complete()
+}
+
+test "only a change to its own field answers an objection" {
+  var box = finance_box(quorum: 1)
+  box.object(objection("mori", "mori", field: "vendor"))
+  box.revise(Frozen.of(draft(amount: 90)))
+  expect box.objections.size == 1
+
+  box.revise(Frozen.of(draft(amount: 90, vendor: "Bolt")))
+  expect box.objections.is_empty() and not box.is_complete()
+}
