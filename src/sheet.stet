@@ -1,0 +1,159 @@
+// The traveling sheet: a proposal, the route that its current version takes, and its stamps.
+import ./flow { Flow }
+import ./plan { Plan }
+import ./proposal { Proposal, Value }
+import ./stamp_box { Objection, Obstacle, Stamp, StampBox }
+import ./step { Step }
+
+// A step that a revision takes off the route keeps its box, in case a later one brings it back.
+pub type Sheet {
+  pub readonly drafter: Text,
+  pub readonly flow: Flow,
+  pub readonly proposal: Frozen<Proposal>,
+  pub readonly plan: Plan,
+  pub readonly boxes: List<StampBox>,
+}
+  // The route is always the one for the current version.
+  claim @plan == @flow.plan_for(@proposal.value)
+  // Every stamp is judged against the current version, even on a step that's off the route.
+  claim every box in @boxes { identical(box.proposal, @proposal) }
+
+// Someone who stamps or objects. `principal` is the person themself unless they act as a deputy,
+// and `step` is needed only if the sheet is on their desk at several.
+pub data Actor { person: Text, principal: Text, step: Size? = none }
+
+pub data Seat { step: Size, member: Text }
+
+// Why a stamp or an objection changed nothing.
+pub type Refusal = no_seat | several_steps(List<Size>) | not_on_desk(List<(Size, Hindrance)>)
+
+// Why the sheet isn't on someone's desk at a step that names them.
+pub type Hindrance = off_route | not_reached | complete | obstacle(Obstacle)
+
+pub fn Sheet.new(steps: [Step], flow: Flow, drafter: Str, values: Map<Text, Value>) -> Sheet {
+  claim every box in result.boxes { box.stamps.is_empty() }
+
+  proposal = Frozen.of(Proposal { version: 1, values })
+  boxes = steps.map(step => StampBox.new(step, proposal))
+  Sheet { drafter, flow, proposal, plan: flow.plan_for(proposal.value), boxes }
+}
+
+fn Sheet.completeness(self) -> List<Bool> { @boxes.map(box => box.is_complete()) }
+
+pub fn Sheet.open_steps(self) -> List<Size> { @plan.open_steps(@completeness()) }
+
+pub fn Sheet.is_approved(self) -> Bool {
+  // It's approved exactly when each step on the route has its quorum and no objection.
+  claim result == every step: Int {
+    not @plan.includes(step)
+      or (@boxes.get(step) is some(box)
+        and box.stamps.size >= box.step.quorum
+        and box.objections.is_empty())
+  }
+
+  @open_steps().is_empty()
+}
+
+// Returns the seat that `actor` would fill at `step`, if the sheet is on their desk there.
+fn Sheet.free_seat(self, actor: Actor, step: Size) -> Seat? {
+  box = @boxes[step]
+  member = try box.step.seat_for(actor.person, actor.principal)
+  if box.obstacle(actor.person, member) is none { Seat { step, member } } else { none }
+}
+
+// Explains why `actor` has no free seat at any open step.
+fn Sheet.refusal(self, actor: Actor) -> Refusal {
+  on_route = Set.of(@plan.steps())
+  var hindrances = List<(Size, Hindrance)>()
+  for step, box in @boxes {
+    if not actor.allows(step) { continue }
+    member = box.step.seat_for(actor.person, actor.principal) else continue
+    hindrances.push(
+      (
+        step,
+        if not on_route.has(step) {
+          :off_route
+        } else if box.obstacle(actor.person, member) is some(obstacle) {
+          :obstacle(obstacle)
+        } else if box.is_complete() {
+          :complete
+        } else {
+          :not_reached
+        },
+      )
+    )
+  }
+
+  if hindrances.is_empty() { :no_seat } else { :not_on_desk(hindrances) }
+}
+
+fn Actor.allows(self, step: Size) -> Bool { @step is none or @step == step }
+
+// Returns the one seat in which `actor` can act now. It never guesses among several, since a stamp
+// in the wrong box would approve fields that its owner didn't mean to.
+fn Sheet.find_seat(self, actor: Actor) -> Seat {
+  claim if succeeds {
+    @plan.is_open(@completeness(), result.step)
+      and actor.allows(result.step)
+      and @boxes[result.step].obstacle(actor.person, result.member) is none
+  }
+
+  steps = @open_steps().filter(step => actor.allows(step))
+  seats = steps.filter_map(step => @free_seat(actor, step))
+  match seats {
+    [] => fail @refusal(actor)
+    [seat] => seat
+    else => fail Refusal.several_steps(seats.map(seat => seat.step))
+  }
+}
+
+pub fn Sheet.stamp(edit self, actor: Actor) -> Seat {
+  // A stamp goes in one box, at a step that the sheet has reached.
+  claim if succeeds {
+    @plan.is_open((old self).completeness(), result.step)
+      and @boxes[result.step].stamps
+        == (old @boxes)[result.step].stamps
+          + [Stamp { person: actor.person, seat: result.member, seen: @proposal }]
+      and identical(@boxes, (old @boxes).with_item_at(result.step, @boxes[result.step]))
+  }
+
+  claim if fails { identical(self, old self) }
+
+  seat = @find_seat(actor)
+  @boxes[seat.step].stamp(actor.person, seat.member)
+  seat
+}
+
+// The objection is about `fields`, or if that's none, about those that the step covers.
+pub fn Sheet.object(edit self, actor: Actor, reason: Str, fields: List<Text>?) -> Seat {
+  // An objection holds up its step, and costs nobody their stamp.
+  claim if succeeds { not @boxes[result.step].objections.is_empty() }
+  claim @boxes.size == (old @boxes).size
+  claim every step, box in old @boxes { identical(@boxes[step].stamps, box.stamps) }
+  claim if fails { identical(self, old self) }
+
+  seat = @find_seat(actor)
+  edit box = @boxes[seat.step]
+  about = fields else box.step.covers
+  box.object(Objection { person: actor.person, seat: seat.member, reason, fields: about })
+  seat
+}
+
+pub fn Sheet.revise(edit self, edits: Map<Text, Value>) {
+  claim @proposal.value == (old @proposal).revised(edits)
+  claim @boxes.size == (old @boxes).size
+
+  // A step's stamps survive if the fields that it covers are the same, and otherwise all lapse.
+  claim every step, box in old @boxes {
+    if (old @proposal).agrees_with(@proposal.value, box.step.covers) {
+      identical(@boxes[step].stamps, box.stamps)
+    } else {
+      @boxes[step].stamps.is_empty()
+    }
+  }
+
+  next = Frozen.of(@proposal.revised(edits))
+  for edit box in @boxes { box.revise(next) }
+  @plan = @flow.plan_for(next.value)
+  @proposal = next
+}
