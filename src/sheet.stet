@@ -54,6 +54,29 @@ pub fn Sheet.is_approved(self) -> Bool {
   @open_steps().is_empty()
 }
 
+// Returns the seats that the sheet is waiting for.
+pub fn Sheet.desks(self) -> List<Seat> {
+  // A sheet that isn't approved is always on the desk of someone who can stamp it.
+  claim result.is_empty() == @is_approved()
+  claim every seat in result {
+    @plan.is_open(@completeness(), seat.step)
+      and @boxes[seat.step].obstacle(seat.member, seat.member) is none
+  }
+
+  var seats = List<Seat>()
+  for step in @open_steps() {
+    invariant every seat in seats {
+      seat.step < @boxes.size
+        and @plan.is_open(@completeness(), seat.step)
+        and @boxes[seat.step].obstacle(seat.member, seat.member) is none
+    }
+
+    for member in @boxes[step].awaited() { seats.push(Seat { step, member }) }
+  }
+
+  seats
+}
+
 // Returns the seat that `actor` would fill at `step`, if the sheet is on their desk there.
 fn Sheet.free_seat(self, actor: Actor, step: Size) -> Seat? {
   box = @boxes[step]

@@ -87,3 +87,12 @@ test "an objection is about its step's fields, and other departments carry on" {
   sheet.stamp_all([own("ito"), own("kato")])
   expect sheet.is_approved()
 }
+
+test "the sheet is on every desk that an open step waits for" {
+  var sheet = new_sheet()
+  expect sheet.desks() == [Seat { step: 0, member: "sato" }]
+
+  sheet.stamp_all([own("sato"), own("kato")])
+  expect sheet.desks().map(seat => "{seat.member} {seat.step}") == ["ito 1", "mori 1", "ito 2"]
+  expect approved_sheet().desks().is_empty()
+}

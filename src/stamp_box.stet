@@ -35,10 +35,15 @@ pub type StampBox {
   }
   // Only members and their deputies have stamped.
   claim every stamp in @stamps { @step.may_act(stamp.person, stamp.seat) }
+  // A member's stamp is in their own seat.
+  claim every stamp in @stamps {
+    stamp.seat == stamp.person or not @step.members.has(stamp.person)
+  }
   // No person and no seat is counted twice.
   claim every stamp in @stamps { @stamps.count(other => other.person == stamp.person) == 1 }
   claim every stamp in @stamps { @stamps.count(other => other.seat == stamp.seat) == 1 }
-  // Nobody has stamped over an objection.
+  // Only members and their deputies have objected, and nobody has stamped over an objection.
+  claim every objection in @objections { @step.may_act(objection.person, objection.seat) }
   claim every objection in @objections {
     every stamp in @stamps { stamp.seat != objection.seat }
   }
@@ -53,7 +58,7 @@ pub fn StampBox.is_complete(self) -> Bool {
 
 // Returns what keeps `person` from stamping or objecting in `seat`, if anything does.
 pub fn StampBox.obstacle(self, person: Str, seat: Str) -> Obstacle? {
-  if not @step.may_act(person, seat) { return :no_authority }
+  if @step.seat_for(person, seat) != seat { return :no_authority }
   if @stamps.first_where(stamp => stamp.person == person) is some(own) {
     return :counted_already(own)
   }
@@ -65,6 +70,22 @@ pub fn StampBox.obstacle(self, person: Str, seat: Str) -> Obstacle? {
   }
 
   none
+}
+
+// Returns the members whose stamps would help to complete the step.
+pub fn StampBox.awaited(self) -> List<Text> {
+  // An incomplete step is never stuck: it waits for someone who is free to stamp.
+  claim result.is_empty() == @is_complete()
+  claim every member in result { @obstacle(member, member) is none }
+
+  filled = Set.of(@stamps.map(stamp => stamp.seat))
+  vacant = @step.members.filter(member => not filled.has(member))
+  prove if vacant.is_empty() { @step.members.size <= @stamps.size } by {
+    pigeonhole(@step.members, member => member, @stamps.map(stamp => stamp.seat))
+  }
+
+  if @stamps.size < @step.quorum { return vacant }
+  vacant.filter(member => @objections.any(objection => objection.seat == member))
 }
 
 pub fn StampBox.stamp(edit self, person: Str, seat: Str) {

@@ -64,3 +64,17 @@ test "only a change to its own field answers an objection" {
   box.revise(Frozen.of(draft(amount: 90, vendor: "Bolt")))
   expect box.objections.is_empty() and not box.is_complete()
 }
+
+test "a step waits for its empty seats, and once it has its quorum, only for those that object" {
+  var box = finance_box(quorum: 1)
+  box.object(objection("ueda", "mori"))
+  expect box.awaited() == ["ito", "kato", "mori"]
+
+  box.stamp("ito", "ito")
+  expect box.awaited() == ["mori"]
+}
+
+test "a member can't take another member's seat" {
+  var box = finance_box(quorum: 3)
+  expect box.stamp("ito", "kato") fails :no_authority
+}

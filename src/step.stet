@@ -10,7 +10,10 @@ pub data Step {
   quorum: Int,
   covers: List<Text>,
   deputies: List<Deputy> = [],
-} where 1 <= quorum <= members.size
+}
+  where 1 <= quorum <= members.size and every j in 0..members.size {
+    every i in 0..j { members[i] != members[j] }
+  }
 
 // Returns whether `person` holds this seat, or is a deputy of the member who does. A deputy's own
 // deputy isn't one.
