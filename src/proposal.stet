@@ -3,6 +3,16 @@ import time { Date }
 
 pub type Value = text(Text) | number(Int) | date(Date) | flag(Bool)
 
+// Returns the value as it's written in a history.
+pub fn Value.spelling(self) -> Text {
+  match self {
+    :text(text) => `"` + text.replace(`\`, `\\`).replace(`"`, `\"`) + `"`
+    :number(number) => number.with_commas().replace(",", "_")
+    :date(date) => "{date}"
+    :flag(is_set) => if is_set { "yes" } else { "no" }
+  }
+}
+
 pub data Proposal { version: Int, values: Map<Text, Value> }
 
 // Returns whether each of `fields` has the same value in both versions.
