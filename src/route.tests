@@ -1,0 +1,85 @@
+import ./samples { draft }
+
+const header = "field amount: number\nfield vendor: text\npeople ito, kato,\n  mori, ueda\n"
+
+test "steps get their quorums, fields and deputies" {
+  route = parse(
+    header + """
+      deputy ueda for ito at board
+      route \{
+        chief: ito  # This covers everything.
+        board: 2 of ito, kato, mori covers amount
+        audit: any of kato, mori covers vendor, amount
+        last: all of mori, ueda covers all
+      }
+      deputy ito for kato
+      """
+  )
+  expect route.steps.map(step => "{step.quorum}/{step.members.size} " + step.covers.join("+"))
+    == ["1/1 amount+vendor", "2/3 amount", "1/2 vendor+amount", "2/2 amount+vendor"]
+  expect route.steps.map(step => step.deputies.map(deputy => deputy.person).join("+"))
+    == ["", "ueda+ito", "ito", ""]
+}
+
+test "blocks nest, and the body of an if is a sequence even among parallel parts" {
+  route = parse(
+    header + """
+      route \{
+        parallel \{
+          sequence \{ a: ito }
+          if amount > 100 \{
+            b: ito
+            c: ito
+          } else if amount > 10 \{ d: ito } else \{ e: ito }
+        }
+      }
+      """
+  )
+  expect route.flow.plan_for(draft(amount: 101)).open_steps([false; 5]) == [0, 1]
+  expect route.flow.plan_for(draft(amount: 101)).steps() == [0, 1, 2]
+  expect route.flow.plan_for(draft(amount: 100)).steps() == [0, 3]
+  expect route.flow.plan_for(draft(amount: 10)).steps() == [0, 4]
+}
+
+// Returns the column of the mistake in `rest`, and its message.
+fn problem(rest: Str) -> Text {
+  _ = parse(header + rest) catch e { return "{e.column}: {e.message}" }
+  "none"
+}
+
+test "mistakes in declarations" {
+  expect problem("") == "1: expected 'route', but found the end of the file"
+  expect problem("step") == "1: expected field, people, deputy or route, but found 'step'"
+  expect problem("field amount: text") == "7: there's already a field named 'amount'"
+  expect problem("field a: money")
+    == "10: expected text, number, date, flag or 'one of', but found 'money'"
+  expect problem("people Ito") == "8: there's already a person named 'ito'"
+  expect problem("people all") == "8: 'all' is a reserved word, so it can't name a person"
+  expect problem("deputy ito for ito") == "8: ito can't be their own deputy"
+
+  route = "route \{ a: ito }\n"
+  expect problem(route + route) == "1: a file can have only one route"
+  expect problem(route + "field b: flag") == "1: fields have to come before the route"
+  expect problem(route + "deputy ito for kato at b") == "24: there's no step named 'b'"
+  expect problem(route + "deputy ito for kato at a") == "24: kato has no seat at a"
+}
+
+test "mistakes in a route" {
+  expect problem(`route { a: Ito }`) == "12: no person named 'Ito' has been declared"
+  expect problem(`route { a: ito covers cost }`) == "23: no field named 'cost' has been declared"
+  expect problem(`route { a: 2 of ito, ito }`) == "22: 'ito' is listed twice"
+  expect problem("route \{ a: {each(0, 3)} of ito, kato }")
+    == "12: this quorum has to be from 1 to 2"
+  expect problem(`route { a: ito, kato }`)
+    == "12: say how many have to stamp, with 'all of', 'any of' or '2 of'"
+  expect problem("route \{ a: ito\na: kato }") == "1: there's already a step named 'a'"
+  expect problem(`route { a: ito`) == "15: expected '}', but found the end of the file"
+  expect problem("route \{ if amount > 1 \{ a: ito }\nelse \{ b: ito } }")
+    == "1: 'else' goes on the same line as the '}' before it"
+  expect problem("route \{" + "parallel \{".repeat(10_000)).ends_with("this is nested too deeply")
+}
+
+test "a route can't approve anything without a stamp" {
+  expect problem(each(`route { }`, `route { if amount > 1 { a: ito } }`))
+    == "1: this route needs a step on every way through its conditions"
+}
