@@ -1,0 +1,94 @@
+// Reads a history file. Every name and value in it is checked against the route before any of it
+// is played, since a revision that was skipped as unreadable would leave stale stamps standing.
+import ./fields { read_value }
+import ./proposal { Value }
+import ./route { Route }
+import ./sheet { Actor }
+import ./tokens { Tokens }
+
+pub data Submission { line: Int, drafter: Text, values: Map<Text, Value> }
+
+pub type Action =
+  | stamp(Actor)
+  | objection(Actor, reason: Text, fields: List<Text>?)
+  | revision(Map<Text, Value>)
+
+pub data Event { line: Int, action: Action }
+pub data History { submission: Submission, events: List<Event> }
+
+pub fn parse(source: Str, route: Route) -> History {
+  text = tokens.normalized(source)
+  var input = Tokens.new(text)
+  input.skip_blank_lines()
+  submission = read_submission(edit input, route)
+  input.end_line()
+
+  var events = List<Event>()
+  while input.next is not :end {
+    line = input.line
+    events.push(Event { line, action: read_action(edit input, route) })
+    input.end_line()
+  }
+
+  History { submission, events }
+}
+
+fn read_submission(edit input: Tokens, route: Route) -> Submission {
+  line = input.line
+  input.skip("submit")
+  drafter = read_person(edit input, route)
+  values = if input.eat(":") { read_values(edit input, route) } else { Map<Text, Value>() }
+  if input.next is not :line_end | :end {
+    fail input.expected(if values.is_empty() { "':'" } else { "','" })
+  }
+
+  missing = route.fields.keys().filter(field => not values.has(field))
+  if not missing.is_empty() {
+    fail input.error("the proposal has no value for " + missing.join(", "))
+  }
+
+  Submission { line, drafter, values }
+}
+
+fn read_action(edit input: Tokens, route: Route) -> Action {
+  if input.eat("stamp") { return :stamp(read_actor(edit input, route)) }
+  if input.eat("revise") { return :revision(read_values(edit input, route)) }
+  if not input.eat("object") { fail input.expected("stamp, object or revise") }
+
+  actor = read_actor(edit input, route)
+  var about: List<Text>? = none
+  if input.eat("on") {
+    about = input.known_names("field", field => route.fields.has(field))
+  }
+
+  input.skip(":")
+  :objection(actor, input.text("a reason in quotes"), about)
+}
+
+fn read_person(edit input: Tokens, route: Route) -> Text {
+  input.known_name("person", name => route.people.has(name))
+}
+
+fn read_actor(edit input: Tokens, route: Route) -> Actor {
+  person = read_person(edit input, route)
+  principal = if input.eat("for") { read_person(edit input, route) } else { person }
+  if not input.eat("at") { return Actor { person, principal } }
+
+  start = input.offset
+  name = input.name("step")
+  step = route.steps.find_where(step => step.name == name)
+    else fail input.error_at(start, "there's no step named '{name}'")
+  Actor { person, principal, step }
+}
+
+fn read_values(edit input: Tokens, route: Route) -> Map<Text, Value> {
+  var values = Map<Text, Value>()
+  loop {
+    start = input.offset
+    field = input.known_name("field", name => route.fields.has(name))
+    if values.has(field) { fail input.error_at(start, "'{field}' is listed twice") }
+    input.skip("=")
+    values[field] = read_value(edit input, field, route.fields[field])
+    if not input.eat_comma() { return values }
+  }
+}
