@@ -15,6 +15,15 @@ pub fn Value.spelling(self) -> Text {
 
 pub data Proposal { version: Int, values: Map<Text, Value> }
 
+pub data Change { field: Text, before: Value, after: Value }
+
+// Returns how those of `fields` that differ in `later` have changed.
+pub fn Proposal.changes(self, later: Proposal, fields: [Text]) -> List<Change> {
+  fields
+    .map(field => Change { field, before: @values[field], after: later.values[field] })
+    .filter(change => change.before != change.after)
+}
+
 // Returns whether each of `fields` has the same value in both versions.
 pub fn Proposal.agrees_with(self, other: Proposal, fields: [Text]) -> Bool {
   claim result == every field in fields { @values.get(field) == other.values.get(field) }

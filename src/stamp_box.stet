@@ -89,31 +89,26 @@ pub fn StampBox.awaited(self) -> List<Text> {
 }
 
 pub fn StampBox.stamp(edit self, person: Str, seat: Str) {
-  claim succeeds == ((old self).obstacle(person, seat) is none)
+  proved require @obstacle(person, seat) is none
   claim if succeeds {
     @stamps == old @stamps + [Stamp { person, seat, seen: @proposal }]
   }
-
-  claim if fails { identical(self, old self) }
 
   // An objection holds, whoever else stamps.
   claim every objection in old @objections {
     person == objection.person or person == objection.seat or @objections.has(objection)
   }
 
-  if @obstacle(person, seat) is some(obstacle) { fail obstacle }
   @stamps.push(Stamp { person, seat, seen: @proposal })
   @lapses.retain(lapse => lapse.stamp.seat != seat)
   @objections.retain(objection => not objection.yields_to(person))
 }
 
 pub fn StampBox.object(edit self, objection: Objection) {
-  claim succeeds == ((old self).obstacle(objection.person, objection.seat) is none)
-  claim if succeeds { @objections == old @objections + [objection] }
-  claim if fails { identical(self, old self) }
+  proved require @obstacle(objection.person, objection.seat) is none
+  claim @objections == old @objections + [objection]
   claim identical(@stamps, old @stamps)
 
-  if @obstacle(objection.person, objection.seat) is some(obstacle) { fail obstacle }
   @objections.push(objection)
 }
 

@@ -5,9 +5,9 @@ fn finance_box(quorum: Int) -> StampBox { StampBox.new(finance(quorum), Frozen.o
 test "a quorum is met by enough different people" {
   var box = finance_box(quorum: 2)
   box.stamp("ueda", "kato")
-  expect box.stamp("ueda", "mori") fails :counted_already(_)
-  expect box.stamp("kato", "kato") fails :seat_taken(_)
-  expect box.stamp("wada", "mori") fails :no_authority
+  expect box.obstacle("ueda", "mori") is some(:counted_already(_))
+  expect box.obstacle("kato", "kato") is some(:seat_taken(_))
+  expect box.obstacle("wada", "mori") is some(:no_authority)
   expect not box.is_complete()
 
   box.stamp("mori", "mori")
@@ -41,7 +41,7 @@ test "an objection holds up a quorum until the objector stamps" {
   var box = finance_box(quorum: 1)
   box.object(objection("mori", "mori"))
   box.stamp("ito", "ito")
-  expect box.stamp("ueda", "mori") fails :seat_objects(_)
+  expect box.obstacle("ueda", "mori") is some(:seat_objects(_))
   expect not box.is_complete()
 
   box.stamp("mori", "mori")
@@ -75,6 +75,6 @@ test "a step waits for its empty seats, and once it has its quorum, only for tho
 }
 
 test "a member can't take another member's seat" {
-  var box = finance_box(quorum: 3)
-  expect box.stamp("ito", "kato") fails :no_authority
+  box = finance_box(quorum: 3)
+  expect box.obstacle("ito", "kato") is some(:no_authority)
 }

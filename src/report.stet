@@ -1,0 +1,102 @@
+// Describes a sheet as it stands: whose desk it's on, which stamps stand and which have lapsed.
+import unicode
+import ./sheet { Seat, Sheet }
+import ./stamp_box { StampBox }
+import ./wording { signature }
+
+type Rows = List<List<Text>>
+
+// Returns a title over an indented table, or nothing if there are no rows.
+pub fn section(title: Str, rows: Rows) -> Text {
+  if rows.is_empty() { return "" }
+  var text = "\n{title}\n"
+  for line in unicode.format_table(rows, []).lines() { text.add("  {line}\n") }
+  text
+}
+
+pub fn describe(sheet: Sheet) -> Text {
+  steps = Set.of(sheet.plan.steps())
+  var on_route = List<StampBox>(), off_route = List<StampBox>()
+  for step, box in sheet.boxes {
+    if steps.has(step) { on_route.push(box) } else { off_route.push(box) }
+  }
+
+  verdict = if sheet.is_approved() { "APPROVED" } else { "NOT APPROVED" }
+  [
+    "{verdict}: version {sheet.proposal.version} of the proposal by {sheet.drafter}\n",
+    section("Proposal", sheet.proposal.values.map((field, value) => [field, value.spelling()])),
+    section("Route: {wording.route(sheet)}", progress(sheet)),
+    section("On the desk of", desks(sheet)),
+    section("Objections", on_route.flat_map(objections)),
+    section("Stamps that stand", on_route.flat_map(stamps)),
+    section("Stamps to collect again", on_route.flat_map(lapses)),
+    section("Stamps kept at steps that are off the route", off_route.flat_map(stamps)),
+    section("Objections kept at steps that are off the route", off_route.flat_map(objections)),
+  ].join("")
+}
+
+fn progress(sheet: Sheet) -> Rows {
+  open = Set.of(sheet.open_steps())
+  sheet.plan.steps().map(step => {
+    box = sheet.boxes[step]
+    state = if box.is_complete() {
+      "complete"
+    } else if not box.objections.is_empty() {
+      "objected"
+    } else if open.has(step) {
+      "open"
+    } else {
+      "later"
+    }
+
+    [box.step.name, state, "{box.stamps.size} of {box.step.quorum}"]
+  })
+}
+
+fn desks(sheet: Sheet) -> Rows {
+  var rows: Rows = []
+  for step in sheet.open_steps() {
+    box = sheet.boxes[step]
+    if box.objections.is_empty() { continue }
+    rows.push([sheet.drafter, box.step.name, "to answer with a revision"])
+  }
+
+  rows + sheet.desks().map(seat => desk(sheet.boxes[seat.step], seat.member))
+}
+
+fn desk(box: StampBox, member: Str) -> List<Text> {
+  is_objecting = box.objections.any(objection => objection.seat == member)
+  task = if is_objecting { "to stamp after all" } else { "to stamp" }
+  deputies = box.step.deputies
+    .filter(deputy => deputy.principal == member and box.obstacle(deputy.person, member) is none)
+    .map(deputy => ", or {deputy.person} as deputy")
+  [member, box.step.name, task + deputies.join("")]
+}
+
+fn objections(box: StampBox) -> Rows {
+  box.objections.map(each => [
+    box.step.name,
+    signature(each.person, each.seat),
+    wording.objection(each),
+  ])
+}
+
+fn stamps(box: StampBox) -> Rows {
+  box.stamps.map(stamp => [
+    box.step.name,
+    signature(stamp.person, stamp.seat),
+    "version {stamp.seen.version}",
+    box.step.covers.map(field => "{field} = {stamp.seen.values[field].spelling()}").join(", "),
+  ])
+}
+
+// Once a step has its quorum again, nobody is asked for the other stamps that lapsed there.
+fn lapses(box: StampBox) -> Rows {
+  if box.stamps.size >= box.step.quorum { return [] }
+  box.lapses.map(lapse => [
+    box.step.name,
+    signature(lapse.stamp.person, lapse.stamp.seat),
+    "version {lapse.stamp.seen.version}",
+    "{wording.lapse_reason(lapse, box.step.covers)} in version {lapse.cause.version}",
+  ])
+}

@@ -1,0 +1,84 @@
+// Puts the parts of a sheet into words.
+import ./plan { Plan }
+import ./proposal { Change }
+import ./sheet { Actor, Hindrance, Refusal, Sheet }
+import ./stamp_box { Lapse, Objection, StampBox }
+
+pub fn signature(person: Str, seat: Str) -> Text {
+  if person == seat { person } else { "{person} for {seat}" }
+}
+
+pub fn change(change: Change) -> Text {
+  "{change.field} changed from {change.before.spelling()} to {change.after.spelling()}"
+}
+
+pub fn lapse_reason(lapse: Lapse, covers: [Text]) -> Text {
+  lapse.stamp.seen.changes(lapse.cause.value, covers).map(change).join(", ")
+}
+
+pub fn objection(objection: Objection) -> Text {
+  about = if objection.fields.is_empty() { "" } else { "on " + objection.fields.join(", ") + ": " }
+  about + proposal.Value.text(objection.reason).spelling()
+}
+
+// Returns the current route, as in "section -> (finance & legal) -> president".
+pub fn route(sheet: Sheet) -> Text { outline(sheet.plan, sheet.boxes).text }
+
+// `joint` is what joins the text's outermost parts, or is empty if there's only one.
+data Outline { text: Text, joint: Text = "" }
+
+fn outline(plan: Plan, boxes: [StampBox]) -> Outline {
+  match plan {
+    :step(index) => Outline { text: boxes[index].step.name }
+    :sequence(parts) => joined(parts.map(part => outline(part, boxes)), " -> ")
+    :parallel(parts) => joined(parts.map(part => outline(part, boxes)), " & ")
+  }
+}
+
+fn joined(outlines: [Outline], joint: Str) -> Outline {
+  parts = outlines.filter(part => not part.text.is_empty())
+  if parts is [only] { return only }
+  texts = parts.map(part => if part.joint.is_empty() or part.joint == joint {
+    part.text
+  } else {
+    "({part.text})"
+  })
+
+  Outline { text: texts.join(joint), joint }
+}
+
+pub fn refusal(refusal: Refusal, actor: Actor, sheet: Sheet) -> Text {
+  match refusal {
+    :no_seat => missing_seat(actor, sheet)
+    :several_steps(steps) =>
+      "say which step, with " + steps.map(step => "'at {sheet.boxes[step].step.name}'").join(" or ")
+    :not_on_desk(hindrances) =>
+      hindrances.map(((step, each)) => hindrance(each, sheet.boxes[step].step.name)).join("; ")
+  }
+}
+
+fn missing_seat(actor: Actor, sheet: Sheet) -> Text {
+  place = if actor.step is some(step) { sheet.boxes[step].step.name } else { "any step" }
+  if actor.person != actor.principal {
+    return "{actor.person} isn't a deputy for {actor.principal} at {place}"
+  }
+
+  is_deputy = sheet.boxes.any(box => box.step.deputies.any(deputy => deputy.person == actor.person))
+  hint = if is_deputy { ", and a deputy has to say 'for' whom" } else { "" }
+  "{actor.person} has no seat at {place}{hint}"
+}
+
+fn hindrance(hindrance: Hindrance, step: Str) -> Text {
+  match hindrance {
+    :off_route => "{step} isn't on this version's route"
+    :not_reached => "the sheet isn't at {step} yet"
+    :complete => "{step} already has its quorum"
+    :obstacle(:no_authority) => panic("`Step.seat_for` only gives a seat that the person may fill")
+    :obstacle(:counted_already(stamp)) =>
+      "{stamp.person} has stamped {step} already, and counts once"
+    :obstacle(:seat_taken(stamp)) =>
+      "{signature(stamp.person, stamp.seat)} has stamped {step} already"
+    :obstacle(:seat_objects(held)) =>
+      "a deputy can't overrule the objection by {signature(held.person, held.seat)} at {step}"
+  }
+}
