@@ -1,4 +1,4 @@
-// ringi ROUTE HISTORY
+// ringi [--quiet] ROUTE HISTORY
 //
 // Only this module reads files and prints. The others work on text and values.
 import cli
@@ -11,9 +11,15 @@ import ./route
 
 // Plays a HISTORY of stamps, objections and revisions along an approval ROUTE, and shows where the
 // sheet stands. Either file may be - for standard input.
-data Options { route: cli.FileOrDash, history: cli.FileOrDash }
+data Options {
+  quiet: Bool,  // show only where the sheet stands, and not how it got there
+  route: cli.FileOrDash,
+  history: cli.FileOrDash,
+}
 
-Options is cli.Cli { route as "ROUTE", history as "HISTORY" }
+Options is cli.Cli {
+  quiet as "-q --quiet", route as "ROUTE", history as "HISTORY"
+}
 
 table Exit    | code: u8 {
   played      | 0
@@ -37,7 +43,8 @@ fn load<T: Owned>(file: cli.FileOrDash, parse: fn(Str) -> T fails scan.ParseErro
 
 fn run(options: Options) -> (Text, Exit) {
   rules = load(options.route, source => route.parse(source))
-  played = playback.play(rules, load(options.history, source => history.parse(source, rules)))
+  events = load(options.history, source => history.parse(source, rules))
+  played = playback.play(rules, events, keeps_journal: not options.quiet)
   (played.text(), if played.refused.is_empty() { :played } else { :refusals })
 }
 

@@ -1,5 +1,5 @@
 // These tests run the real main on a simulated machine.
-import server/scenarios { CommandResult, run_command, start_command, write_file }
+import server/scenarios { CommandResult, run_command, start_command }
 
 const purchase: [u8] = embed "../examples/purchase.route"
 const laptops: [u8] = embed "../examples/laptops.history"
@@ -95,5 +95,48 @@ test "a reader that goes away ends the tool with 141" with scenarios {
     process = start_command("purchase laptops")
     process.close_output()
     expect process.wait_for_exit(1m) == 141
+  })
+}
+
+test "--quiet leaves out the history" with scenarios {
+  with_tool(() => {
+    sheet = run_command("--quiet purchase laptops").stdout
+    expect sheet.starts_with("NOT APPROVED") and laptops_output.ends_with(sheet)
+  })
+}
+
+test "the history tells of an objection that's withdrawn, and of an approval that's lost"
+    with scenarios {
+  with_tool(() => {
+    result = play([
+      `object tanaka for sato: "Which pens?"`,
+      "stamp sato",
+      "stamp ito",
+      "stamp mori",
+      "revise amount = 5",
+      "revise delivery = 2027-05-01",
+    ])
+    expect result.stdout.cut_text("\n\n").0 == """
+      History
+        line 1  hayashi submits version 1
+                  route: section -> finance
+                  on the desk of sato
+        line 2  tanaka for sato objects at section on item, delivery: "Which pens?"
+                  on the desk of hayashi, sato
+        line 3  sato stamps section
+                  the objection by tanaka for sato at section is withdrawn
+                  on the desk of ito, kato, mori
+        line 4  ito stamps finance
+                  on the desk of kato, mori
+        line 5  mori stamps finance
+                  version 1 is approved
+        line 6  hayashi revises it to version 2
+                  no field changed
+                  version 2 is approved
+        line 7  hayashi revises it to version 3
+                  delivery changed from 2027-04-01 to 2027-05-01
+                  the stamp by sato at section lapses
+                  on the desk of sato
+      """
   })
 }

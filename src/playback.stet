@@ -1,42 +1,61 @@
 // Plays a history on a new sheet.
-import ./history { Action, History }
+import ./history { Event, History }
+import ./journal { Journal }
 import ./report
 import ./route { Route }
-import ./sheet { Sheet }
+import ./sheet { Actor, Refusal, Sheet }
 import ./wording
 
 // An event that changed nothing.
 pub data Refused { line: Int, reason: Text }
 
-pub data Playback { sheet: Sheet, refused: List<Refused> }
+pub data Playback { sheet: Sheet, journal: Journal?, refused: List<Refused> = [] }
 
-pub fn play(route: Route, history: History) -> Playback {
-  submission = history.submission
-  var sheet = Sheet.new(route.steps, route.flow, submission.drafter, submission.values)
-  var refused = List<Refused>()
-  for event in history.events {
-    if apply(edit sheet, event.action) is some(reason) {
-      refused.push(Refused { line: event.line, reason })
-    }
+pub fn play(route: Route, history: History, keeps_journal: Bool) -> Playback {
+  start = history.submission
+  sheet = Sheet.new(route.steps, route.flow, start.drafter, start.values)
+  var playback = Playback { sheet, journal: none }
+  if keeps_journal {
+    var journal = Journal.new(history.events.last()?.line else start.line)
+    journal.submitted(start.line, playback.sheet)
+    playback.journal = journal
   }
 
-  Playback { sheet, refused }
+  for event in history.events { playback.apply(event) }
+  playback
 }
 
-// Returns why the action was refused, if it was.
-fn apply(edit sheet: Sheet, action: Action) -> Text? {
-  match action {
-    :stamp(actor) => _ = sheet.stamp(actor) catch e { return wording.refusal(e, actor, sheet) }
-    :objection(actor, reason, fields) => _ = sheet.object(actor, reason, fields) catch e {
-      return wording.refusal(e, actor, sheet)
+fn Playback.apply(edit self, event: Event) {
+  line = event.line
+  match event.action {
+    :stamp(actor) => {
+      seat = @sheet.stamp(actor) catch e { return @refuse(line, "a stamp", actor, e) }
+      if edit @journal is some(journal) { journal.stamped(line, actor, seat, @sheet) }
     }
-    :revision(edits) => sheet.revise(edits)
-  }
+    :objection(actor, reason, fields) => {
+      seat = @sheet.object(actor, reason, fields) catch e {
+        return @refuse(line, "an objection", actor, e)
+      }
 
-  none
+      if edit @journal is some(journal) { journal.objected(line, actor, seat, @sheet) }
+    }
+    :revision(edits) => {
+      before = @sheet.proposal
+      @sheet.revise(edits)
+      if edit @journal is some(journal) { journal.revised(line, before.value, @sheet) }
+    }
+  }
+}
+
+fn Playback.refuse(edit self, line: Int, attempt: Str, actor: Actor, refusal: Refusal) {
+  reason = wording.refusal(refusal, actor, @sheet)
+  who = wording.signature(actor.person, actor.principal)
+  if edit @journal is some(journal) { journal.refused(line, "{attempt} by {who}", reason) }
+  @refused.push(Refused { line, reason })
 }
 
 pub fn Playback.text(self) -> Text {
-  report.describe(@sheet)
-    + report.section("Refused", @refused.map(each => ["line {each.line}", each.reason]))
+  story = if @journal is some(journal) { journal.text + "\n" } else { "" }
+  refusals: report.Rows = @refused.map(each => ["line {each.line}", each.reason])
+  story + report.describe(@sheet) + report.section("Refused", refusals)
 }

@@ -4,7 +4,7 @@ import ./sheet { Seat, Sheet }
 import ./stamp_box { StampBox }
 import ./wording { signature }
 
-type Rows = List<List<Text>>
+pub type Rows = List<List<Text>>
 
 // Returns a title over an indented table, or nothing if there are no rows.
 pub fn section(title: Str, rows: Rows) -> Text {
@@ -54,14 +54,9 @@ fn progress(sheet: Sheet) -> Rows {
 }
 
 fn desks(sheet: Sheet) -> Rows {
-  var rows: Rows = []
-  for step in sheet.open_steps() {
-    box = sheet.boxes[step]
-    if box.objections.is_empty() { continue }
-    rows.push([sheet.drafter, box.step.name, "to answer with a revision"])
-  }
-
-  rows + sheet.desks().map(seat => desk(sheet.boxes[seat.step], seat.member))
+  answers: Rows = sheet.steps_to_answer()
+    .map(step => [sheet.drafter, sheet.boxes[step].step.name, "to answer with a revision"])
+  answers + sheet.desks().map(seat => desk(sheet.boxes[seat.step], seat.member))
 }
 
 fn desk(box: StampBox, member: Str) -> List<Text> {

@@ -77,6 +77,11 @@ pub fn Sheet.desks(self) -> List<Seat> {
   seats
 }
 
+// Returns the open steps whose objections put the sheet on the drafter's desk too.
+pub fn Sheet.steps_to_answer(self) -> List<Size> {
+  @open_steps().filter(step => not @boxes[step].objections.is_empty())
+}
+
 // Returns the seat that `actor` would fill at `step`, if the sheet is on their desk there.
 fn Sheet.free_seat(self, actor: Actor, step: Size) -> Seat? {
   box = @boxes[step]
