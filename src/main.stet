@@ -1,4 +1,4 @@
-// ringi [--quiet] ROUTE HISTORY
+// ringi [--quiet] ROUTE [HISTORY]
 //
 // Only this module reads files and prints. The others work on text and values.
 import cli
@@ -7,14 +7,16 @@ import scan
 import system
 import ./history
 import ./playback
+import ./report
 import ./route
 
 // Plays a HISTORY of stamps, objections and revisions along an approval ROUTE, and shows where the
-// sheet stands. Either file may be - for standard input.
+// sheet stands. With no HISTORY, it checks the route and lists its steps. Either file may be - for
+// standard input.
 data Options {
   quiet: Bool,  // show only where the sheet stands, and not how it got there
   route: cli.FileOrDash,
-  history: cli.FileOrDash,
+  history: cli.FileOrDash?,
 }
 
 Options is cli.Cli {
@@ -22,7 +24,7 @@ Options is cli.Cli {
 }
 
 table Exit    | code: u8 {
-  played      | 0
+  success     | 0
   refusals    | 1
   bad_input   | 2
   output_lost | 3
@@ -43,9 +45,10 @@ fn load<T: Owned>(file: cli.FileOrDash, parse: fn(Str) -> T fails scan.ParseErro
 
 fn run(options: Options) -> (Text, Exit) {
   rules = load(options.route, source => route.parse(source))
-  events = load(options.history, source => history.parse(source, rules))
+  history_file = options.history else return (report.describe_route(rules), :success)
+  events = load(history_file, source => history.parse(source, rules))
   played = playback.play(rules, events, keeps_journal: not options.quiet)
-  (played.text(), if played.refused.is_empty() { :played } else { :refusals })
+  (played.text(), if played.refused.is_empty() { :success } else { :refusals })
 }
 
 fn stop(exit: Exit, message: Str) -> u8 {

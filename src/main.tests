@@ -140,3 +140,31 @@ test "the history tells of an objection that's withdrawn, and of an approval tha
       """
   })
 }
+
+test "with no history, the route is checked and listed" with scenarios {
+  route = "field a: flag\nfield b: flag\npeople x, y, z\ndeputy z for y\nroute \{ s: any of x, y covers a }"
+  with_tool(() => {
+    expect run_command("-", input: route) == CommandResult {
+      stdout: """
+        The route is valid.
+
+        Steps
+          s  1 of x, y  covers a
+
+        Deputies
+          s  z for y
+
+        Fields that no step on the route covers
+          b
+
+        """,
+    }
+  })
+}
+
+test "a sheet warns of the fields that nobody on its current route approves" with scenarios {
+  with_tool(() => {
+    expect play([]).stdout.contains("no step on the route covers\n  vendor\n  overseas\n\n")
+    expect not play(["revise overseas = yes"]).stdout.contains("no step on the route covers")
+  })
+}

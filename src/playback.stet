@@ -57,5 +57,5 @@ fn Playback.refuse(edit self, line: Int, attempt: Str, actor: Actor, refusal: Re
 pub fn Playback.text(self) -> Text {
   story = if @journal is some(journal) { journal.text + "\n" } else { "" }
   refusals: report.Rows = @refused.map(each => ["line {each.line}", each.reason])
-  story + report.describe(@sheet) + report.section("Refused", refusals)
+  story + report.describe_sheet(@sheet) + report.section("Refused", refusals)
 }

@@ -1,6 +1,8 @@
-// Describes a sheet as it stands: whose desk it's on, which stamps stand and which have lapsed.
+// Describes a route, or a sheet as it stands: whose desk it's on, which stamps stand and which have
+// lapsed.
 import unicode
-import ./sheet { Seat, Sheet }
+import ./route { Route }
+import ./sheet { Sheet }
 import ./stamp_box { StampBox }
 import ./wording { signature }
 
@@ -14,7 +16,34 @@ pub fn section(title: Str, rows: Rows) -> Text {
   text
 }
 
-pub fn describe(sheet: Sheet) -> Text {
+pub fn describe_route(route: Route) -> Text {
+  steps: Rows = route.steps.map(step => [
+    step.name,
+    "{step.quorum} of " + step.members.join(", "),
+    "covers " + if step.covers.is_empty() { "nothing" } else { step.covers.join(", ") },
+  ])
+  var deputies: Rows = []
+  for step in route.steps {
+    for deputy in step.deputies {
+      deputies.push([step.name, signature(deputy.person, deputy.principal)])
+    }
+  }
+
+  "The route is valid.\n"
+    + section("Steps", steps)
+    + section("Deputies", deputies)
+    + uncovered(route.fields.keys(), Set.of(route.steps.flat_map(step => step.covers)))
+}
+
+// Warns of the fields that can be revised without asking anyone again.
+fn uncovered(fields: [Text], covered: Set<Text>) -> Text {
+  section(
+    "Fields that no step on the route covers",
+    fields.filter(field => not covered.has(field)).map(field => [field]),
+  )
+}
+
+pub fn describe_sheet(sheet: Sheet) -> Text {
   steps = Set.of(sheet.plan.steps())
   var on_route = List<StampBox>(), off_route = List<StampBox>()
   for step, box in sheet.boxes {
@@ -26,6 +55,7 @@ pub fn describe(sheet: Sheet) -> Text {
     "{verdict}: version {sheet.proposal.version} of the proposal by {sheet.drafter}\n",
     section("Proposal", sheet.proposal.values.map((field, value) => [field, value.spelling()])),
     section("Route: {wording.route(sheet)}", progress(sheet)),
+    uncovered(sheet.proposal.values.keys(), Set.of(on_route.flat_map(box => box.step.covers))),
     section("On the desk of", desks(sheet)),
     section("Objections", on_route.flat_map(objections)),
     section("Stamps that stand", on_route.flat_map(stamps)),
