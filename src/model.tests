@@ -1,0 +1,270 @@
+// A slow, plain version of the rules, which makes up routes and histories to try them on. It calls
+// none of the program's code. It keeps no boxes and no tree: it logs every version and every mark,
+// and works each answer out again from the whole log.
+import random { Rng }
+
+const people: List<Text> = ["a", "b", "c", "d", "e"]
+const fields: List<Text> = ["x", "y", "z"]
+
+// A step is on the route if, for each guard, `field >= 1` comes out as `is_set`.
+data Guard { field: Text, is_set: Bool }
+
+data Stage {
+  name: Text,
+  members: List<Text>,
+  quorum: Int,
+  covers: List<Text>,
+  after: List<Int>,
+  guards: List<Guard>,
+}
+
+// `version` counts from 0.
+data Mark { is_stamp: Bool, stage: Int, person: Text, seat: Text, version: Int, about: List<Text> }
+
+pub type Model {
+  pub readonly route: Text =
+    "field x: number\nfield y: number\nfield z: number\npeople a, b, c, d, e\n",
+  pub readonly history: Text = "submit a: x = 0, y = 1, z = 2\n",
+  pub readonly refused_lines: List<Int> = [],
+  stages: List<Stage> = [],
+  deputies: List<(Text, Text)> = [],
+  versions: List<Map<Text, Int>> = [Map.of_pairs([("x", 0), ("y", 1), ("z", 2)])],
+  marks: List<Mark> = [],
+}
+
+fn pick(edit rng: Rng, names: [Text]) -> Text { names[rng.below(names.size)] }
+
+pub fn Model.new(edit rng: Rng) -> Model {
+  var model = Model {}
+  for _ in 0..rng.below(6) {
+    pair = rng.sample(people, 2)
+    model.deputies.push((pair[0], pair[1]))
+    model.route.add("deputy {pair[0]} for {pair[1]}\n")
+  }
+
+  model.route.add("route \{\n")
+  first = model.add_part(edit rng, 3, [], [])
+  _ = model.add_part(edit rng, 0, first, [])
+  model.route.add("}\n")
+  model
+}
+
+// Adds a part that comes after some stages, and returns the stages in it.
+fn Model.add_part(
+  edit self,
+  edit rng: Rng,
+  depth: Int,
+  after: [Int],
+  guards: [Guard],
+) -> List<Int> {
+  if depth == 0 or rng.chance(0.2) {
+    members = rng.sample(people, 1 + rng.below(3))
+    covers = rng.sample(fields, 1 + rng.below(2))
+    quorum = 1 + rng.below(members.size)
+    name = "s{@stages.size}"
+    @route.add("{name}: {quorum} of " + members.join(", ") + " covers " + covers.join(", ") + "\n")
+    @stages.push(Stage { name, members, quorum, covers, after, guards })
+    return [@stages.size - 1]
+  }
+
+  shape = pick(edit rng, ["sequence", "parallel", "if"])
+  field = pick(edit rng, fields)
+  var first_guards = copy guards, second_guards = copy guards, second_after = copy after
+  if shape == "if" {
+    first_guards.push(Guard { field, is_set: true })
+    second_guards.push(Guard { field, is_set: false })
+  }
+
+  @route.add(if shape == "if" { "if {field} >= 1 \{\n" } else { "{shape} \{\n" })
+  first = @add_part(edit rng, depth - 1, after, first_guards)
+  if shape == "if" { @route.add("} else \{\n") }
+  if shape == "sequence" { second_after.extend(first) }
+  second = @add_part(edit rng, depth - 1, second_after, second_guards)
+  @route.add("}\n")
+  first + second
+}
+
+fn Model.is_on_route(self, stage: Int) -> Bool {
+  now = @versions[@versions.size - 1]
+  @stages[stage].guards.all(guard => (now[guard.field] >= 1) == guard.is_set)
+}
+
+// Returns the first version after the mark's own in which a field that it's about is different.
+fn Model.changed_in(self, mark: Mark) -> Int? {
+  for version in mark.version..@versions.size {
+    if mark.about.any(field => @versions[version][field] != @versions[mark.version][field]) {
+      return version
+    }
+  }
+
+  none
+}
+
+fn Model.stamps(self, stage: Int) -> List<Mark> {
+  @marks.filter(mark => mark.is_stamp and mark.stage == stage and @changed_in(mark) is none)
+}
+
+fn Model.objections(self, stage: Int) -> List<Mark> {
+  var standing = List<Mark>()
+  for at, mark in @marks {
+    is_withdrawn = @marks[at..].any(
+      later => later.is_stamp
+        and later.stage == stage
+        and (later.person == mark.person or later.person == mark.seat)
+    )
+    if not mark.is_stamp
+        and mark.stage == stage
+        and @changed_in(mark) is none
+        and not is_withdrawn {
+      standing.push(mark)
+    }
+  }
+
+  standing
+}
+
+fn Model.is_short(self, stage: Int) -> Bool {
+  Set.of(@stamps(stage).map(mark => mark.person)).size < @stages[stage].quorum
+}
+
+fn Model.is_outstanding(self, stage: Int) -> Bool {
+  @is_on_route(stage) and (@is_short(stage) or not @objections(stage).is_empty())
+}
+
+fn Model.is_open(self, stage: Int) -> Bool {
+  @is_outstanding(stage) and not @stages[stage].after.any(earlier => @is_outstanding(earlier))
+}
+
+// Returns the seat that the person can fill now, if there is one.
+fn Model.seat(self, stage: Int, person: Text, principal: Text) -> Text? {
+  members = @stages[stage].members
+  if not @is_open(stage) or not members.has(principal) { return none }
+  if person != principal and not @deputies.has((person, principal)) { return none }
+
+  seat = if members.has(person) { person } else { principal }
+  if @stamps(stage).any(mark => mark.person == person or mark.seat == seat) { return none }
+  if person != seat
+      and @objections(stage).any(mark => mark.seat == seat and mark.person != person) {
+    return none
+  }
+
+  seat
+}
+
+pub fn Model.add_event(edit self, edit rng: Rng) {
+  if rng.chance(0.12) {
+    var next = @versions[@versions.size - 1]
+    field = pick(edit rng, fields)
+    next[field] = rng.below(3)
+    @history.add("revise {field} = {next[field]}\n")
+    @versions.push(next)
+    return
+  }
+
+  all = List.filled_by(@stages.size, stage => stage)
+  aim = rng.choice(all.filter(stage => @is_open(stage))) else rng.below(all.size)
+  principal = pick(edit rng, if rng.chance(0.8) { @stages[aim].members } else { people })
+  deputy = rng.choice(@deputies.filter(pair => pair.1 == principal))?.0 else pick(edit rng, people)
+  person = if rng.chance(0.6) { principal } else { deputy }
+  names_stage = rng.chance(0.5)
+  is_stamp = rng.chance(0.85)
+  about = if is_stamp { List<Text>() } else { rng.sample(fields, rng.below(2)) }
+
+  @history.add((if is_stamp { "stamp " } else { "object " }) + signed(person, principal))
+  if names_stage { @history.add(" at s{aim}") }
+  if not about.is_empty() { @history.add(" on {about[0]}") }
+  @history.add(if is_stamp { "\n" } else { ": \"no\"\n" })
+
+  possible = all.filter(
+    stage => (stage == aim or not names_stage) and @seat(stage, person, principal) is not none
+  )
+  [stage] = possible else return @refused_lines.push(@history.count("\n"))
+  @marks.push(Mark {
+    is_stamp,
+    stage,
+    person,
+    seat: @seat(stage, person, principal) else panic("it was just found"),
+    version: @versions.size - 1,
+    about: if about.is_empty() { @stages[stage].covers } else { about },
+  })
+}
+
+fn signed(person: Str, seat: Str) -> Text {
+  if person == seat { person } else { "{person} for {seat}" }
+}
+
+// The rows of the report's sections, with one space between words.
+pub data Expected {
+  is_approved: Bool = true,
+  desks: List<Text> = [],
+  objections: List<Text> = [],
+  stamps: List<Text> = [],
+  lapses: List<Text> = [],
+  kept_stamps: List<Text> = [],
+}
+
+pub fn Model.expected(self) -> Expected {
+  var expected = Expected {}
+  for index, stage in @stages {
+    stamps = @stamps(index).map(
+      mark => @heading(mark)
+        + mark.about.map(field => "{field} = {@versions[mark.version][field]}").join(", ")
+    )
+    if not @is_on_route(index) {
+      expected.kept_stamps.append(stamps)
+      continue
+    }
+
+    expected.stamps.append(stamps)
+    if @is_outstanding(index) { expected.is_approved = false }
+    if @is_short(index) { expected.lapses.append(@lapses(index)) }
+    if @is_open(index) { expected.desks.append(@desks(index)) }
+    for mark in @objections(index) {
+      expected.objections.push(
+        "{stage.name} {signed(mark.person, mark.seat)} on " + mark.about.join(", ") + ": \"no\""
+      )
+    }
+  }
+
+  expected.desks.sort()
+  expected
+}
+
+fn Model.heading(self, mark: Mark) -> Text {
+  "s{mark.stage} {signed(mark.person, mark.seat)} version {mark.version + 1} "
+}
+
+fn Model.lapses(self, stage: Int) -> List<Text> {
+  var rows = List<Text>()
+  stamps = @marks.filter(mark => mark.is_stamp and mark.stage == stage)
+  for at, mark in stamps {
+    version = @changed_in(mark) else continue
+    if stamps[at + 1..].any(later => later.seat == mark.seat) { continue }
+    (before, after) = (@versions[mark.version], @versions[version])
+    changed = mark.about.filter(field => before[field] != after[field])
+    reason =
+      changed.map(field => "{field} changed from {before[field]} to {after[field]}").join(", ")
+    rows.push(@heading(mark) + "{reason} in version {version + 1}")
+  }
+
+  rows
+}
+
+fn Model.desks(self, stage: Int) -> List<Text> {
+  var rows = List<Text>()
+  if not @objections(stage).is_empty() { rows.push("a s{stage} to answer with a revision") }
+  for member in @stages[stage].members {
+    is_objecting = @objections(stage).any(mark => mark.seat == member)
+    if @seat(stage, member, member) is none or not (is_objecting or @is_short(stage)) { continue }
+    var row = "{member} s{stage} to stamp" + if is_objecting { " after all" } else { "" }
+    for (deputy, principal) in Set.of(@deputies) {
+      if principal == member and @seat(stage, deputy, member) == member {
+        row.add(", or {deputy} as deputy")
+      }
+    }
+
+    rows.push(row)
+  }
+
+  rows
+}
