@@ -1,0 +1,52 @@
+#!/bin/sh
+# Plays inputs that are far larger than any office's through the built program, $PROGRAM.
+set -eu
+
+# 1,000 steps in a row, each with a field of its own, and then 20,000 revisions that each lapse one.
+awk 'BEGIN {
+  for (i = 0; i < 1000; i++) print "field f" i ": number\npeople p" i
+  print "route {"
+  for (i = 0; i < 1000; i++) print "s" i ": p" i " covers f" i
+  print "}"
+}' > long.route
+awk 'BEGIN {
+  printf "submit p0: f0 = 0"
+  for (i = 1; i < 1000; i++) printf ", f%d = 0", i
+  print ""
+  for (i = 0; i < 1000; i++) print "stamp p" i
+  for (n = 1; n <= 20000; n++) print "revise f" (n * 7 % 1000) " = " n "\nstamp p" (n * 7 % 1000)
+}' > long.history
+"$PROGRAM" long.route long.history > out
+grep -q '^APPROVED: version 20001 ' out
+test "$(grep -c ' lapses$' out)" = 20000
+
+# A quorum of 1,000 members, whose deputies stamp for all but the last of them.
+awk 'BEGIN {
+  for (i = 0; i < 1000; i++) print "people m" i ", d" i "\ndeputy d" i " for m" i
+  printf "route { assembly: all of m0"
+  for (i = 1; i < 1000; i++) printf ", m%d", i
+  print " }"
+}' > wide.route
+awk 'BEGIN { print "submit m0"; for (i = 0; i < 999; i++) print "stamp d" i " for m" i }' > wide.history
+"$PROGRAM" wide.route wide.history > out
+grep -q 'assembly  open  999 of 1000' out
+grep -q 'm999  assembly  to stamp, or d999 as deputy' out
+
+# Nesting is played as deep as it's read, and refused beyond that.
+nested() {
+  awk -v depth="$1" 'BEGIN {
+    print "field f: flag\npeople p\nroute {\nfirst: p"
+    for (i = 0; i < depth; i++) print "if f {"
+    printf "if "
+    for (i = 0; i < depth; i++) printf "("
+    printf "f"
+    for (i = 0; i < depth; i++) printf ")"
+    print " { last: p }"
+    for (i = 0; i <= depth; i++) print "}"
+  }' > deep.route
+  printf 'submit p: f = yes\nstamp p\nstamp p\n' | "$PROGRAM" deep.route - > out 2>&1
+}
+nested 240
+grep -q '^APPROVED' out
+nested 100000 || test $? = 2
+grep -q 'nested too deeply' out
