@@ -33,6 +33,10 @@ pub fn Proposal.agrees_with(self, other: Proposal, fields: [Text]) -> Bool {
 
 // Returns the next version, in which the fields that `edits` doesn't name keep their values.
 pub fn Proposal.revised(self, edits: Map<Text, Value>) -> Proposal {
+  claim every field: Text {
+    result.values.get(field) == if edits.has(field) { edits.get(field) } else { @values.get(field) }
+  }
+
   var values = @values
   for field, value in edits { values[field] = value }
   Proposal { version: @version + 1, values }

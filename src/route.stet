@@ -190,6 +190,8 @@ fn Parser.read_step(edit self) -> Flow {
   }
 
   index = @steps.size
+
+  // allow(slow-guard): it runs once for each step, and only compares that step's members.
   @steps[name] = Step { name, members, quorum, covers }
   :step(index)
 }

@@ -96,26 +96,32 @@ fn Sheet.refusal(self, actor: Actor) -> Refusal {
   for step, box in @boxes {
     if not actor.allows(step) { continue }
     member = box.step.seat_for(actor.person, actor.principal) else continue
-    hindrances.push(
-      (
-        step,
-        if not on_route.has(step) {
-          :off_route
-        } else if box.obstacle(actor.person, member) is some(obstacle) {
-          :obstacle(obstacle)
-        } else if box.is_complete() {
-          :complete
-        } else {
-          :not_reached
-        },
-      )
-    )
+    hindrance: Hindrance = if not on_route.has(step) {
+      :off_route
+    } else if box.obstacle(actor.person, member) is some(obstacle) {
+      :obstacle(obstacle)
+    } else if box.is_complete() {
+      :complete
+    } else {
+      :not_reached
+    }
+
+    hindrances.push((step, hindrance))
   }
 
   if hindrances.is_empty() { :no_seat } else { :not_on_desk(hindrances) }
 }
 
 fn Actor.allows(self, step: Size) -> Bool { @step is none or @step == step }
+
+// The actor names an open step, at which nothing keeps them from their seat.
+pub spec fn Sheet.is_free_to_act(self, actor: Actor) -> Bool {
+  actor.step is some(step)
+    and @open_steps().has(step)
+    and @boxes.get(step) is some(box)
+    and box.step.seat_for(actor.person, actor.principal) is some(member)
+    and box.obstacle(actor.person, member) is none
+}
 
 // Returns the one seat in which `actor` can act now. It never guesses among several, since a stamp
 // in the wrong box would approve fields that its owner didn't mean to.
@@ -126,13 +132,16 @@ fn Sheet.find_seat(self, actor: Actor) -> Seat {
       and @boxes[result.step].obstacle(actor.person, result.member) is none
   }
 
+  claim if @is_free_to_act(actor) { succeeds }
+
   steps = @open_steps().filter(step => actor.allows(step))
   seats = steps.filter_map(step => @free_seat(actor, step))
-  match seats {
-    [] => fail @refusal(actor)
-    [seat] => seat
-    else => fail Refusal.several_steps(seats.map(seat => seat.step))
+  first = seats.first() else fail @refusal(actor)
+  if seats.any(seat => seat.step != first.step) {
+    fail Refusal.several_steps(seats.map(seat => seat.step))
   }
+
+  first
 }
 
 pub fn Sheet.stamp(edit self, actor: Actor) -> Seat {
@@ -145,6 +154,7 @@ pub fn Sheet.stamp(edit self, actor: Actor) -> Seat {
       and identical(@boxes, (old @boxes).with_item_at(result.step, @boxes[result.step]))
   }
 
+  claim if (old self).is_free_to_act(actor) { succeeds }
   claim if fails { identical(self, old self) }
 
   seat = @find_seat(actor)
@@ -158,6 +168,7 @@ pub fn Sheet.object(edit self, actor: Actor, reason: Str, fields: List<Text>?) -
   claim if succeeds { not @boxes[result.step].objections.is_empty() }
   claim @boxes.size == (old @boxes).size
   claim every step, box in old @boxes { identical(@boxes[step].stamps, box.stamps) }
+  claim if (old self).is_free_to_act(actor) { succeeds }
   claim if fails { identical(self, old self) }
 
   seat = @find_seat(actor)
@@ -169,6 +180,7 @@ pub fn Sheet.object(edit self, actor: Actor, reason: Str, fields: List<Text>?) -
 
 pub fn Sheet.revise(edit self, edits: Map<Text, Value>) {
   claim @proposal.value == (old @proposal).revised(edits)
+  claim every step, box in old @boxes { @boxes.get(step)?.step == box.step }
   claim @boxes.size == (old @boxes).size
 
   // A step's stamps survive if the fields that it covers are the same, and otherwise all lapse.
