@@ -1,10 +1,12 @@
 # Notes
 
 ## Open questions
-SPEC.md is silent on these. Where one answer approves less, the program takes that one.
+SPEC.md is silent on these. Each says what the program does for now.
 
 - **Does a stamp come back if its field is changed back?** It doesn't. A lapsed stamp has to be collected again.
 - **Can one objection hold up a quorum?** It can. A step with an unanswered objection isn't complete, however many others have stamped.
+- **Does an objector have to see the answer?** Only if the quorum needs their stamp. Any change to a field that the objection is about answers it.
+- **Does an objection hold when a revision takes its step off the route?** It doesn't block that version. It's kept and shown, and holds again if the step comes back.
 - **May someone object when the sheet isn't on their desk,** say after their quorum has been met? They may not, and the report lists the refusal.
 - **May a route approve a version with no stamps at all?** It may not. Every way through a route needs a step.
 - **May the drafter stamp their own proposal?** They may, if the route names them.
@@ -17,3 +19,23 @@ SPEC.md is silent on these. Where one answer approves less, the program takes th
 5. Only I or my deputy can stamp for me, and only when the sheet has reached my step.
 6. Nobody stamps over my objection. It holds until the fields that it's about change, or until I stamp, or the member that I stood in for does.
 7. A sheet that isn't approved is always on somebody's desk.
+
+## Other rules
+- A stamp covers only the fields that its step lists, and not those in the conditions that lead to the step.
+- When an early stamp lapses, later ones still stand. The sheet goes back, and then skips the steps that are still complete.
+- A step that's off the route keeps its stamps in case it comes back. They still lapse if their fields change meanwhile.
+- An approved proposal can be revised, and the new version is approved at once if its route is complete.
+- A revision that changes no value still makes a new version, and lapses nothing.
+- A deputy who is also a member of a step fills their own seat there, even if they stamp `for` someone else.
+- A deputy may act at any time, but a deputy's deputy may not act for the member.
+- A seat holds one stamp, so a member can't stamp or object after their deputy has stamped. No stamp can be taken back.
+- A member's stamp withdraws their deputy's objection. A deputy can't stamp or object over an objection that someone else made in that seat.
+- One person may stamp several steps, with an event for each.
+- Once a step has its quorum again, its other lapsed stamps are no longer listed.
+- The report lists the fields that no step on the route covers, since those can be revised without asking anyone.
+- Whether a route has a step on every way is judged by its shape, so write `else` and not two opposite conditions.
+- An undeclared name or a value of the wrong kind is an error in the file, and then nothing is played.
+- A name begins with a letter in any script, and may go on with digits, `_` and `-`. Case matters, but two people's names can't differ only in case.
+- These words can't be names: all, and, any, at, covers, else, for, if, no, not, of, on, or, parallel, sequence, yes.
+- Names and texts are compared in Unicode's normal form C. A text can't hold a control character, and a number has to fit in 64 bits.
+- Blocks, `else if` chains and conditions can nest about 500 deep.
