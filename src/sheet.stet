@@ -154,6 +154,15 @@ pub fn Sheet.stamp(edit self, actor: Actor) -> Seat {
       and identical(@boxes, (old @boxes).with_item_at(result.step, @boxes[result.step]))
   }
 
+  // An objection holds, whoever else stamps.
+  claim every step, box in old @boxes {
+    @boxes[step].step == box.step and every objection in box.objections {
+      actor.person == objection.person
+        or actor.person == objection.seat
+        or @boxes[step].objections.has(objection)
+    }
+  }
+
   claim if (old self).is_free_to_act(actor) { succeeds }
   claim if fails { identical(self, old self) }
 
@@ -167,7 +176,12 @@ pub fn Sheet.object(edit self, actor: Actor, reason: Str, fields: List<Text>?) -
   // An objection holds up its step, and costs nobody their stamp.
   claim if succeeds { not @boxes[result.step].objections.is_empty() }
   claim @boxes.size == (old @boxes).size
-  claim every step, box in old @boxes { identical(@boxes[step].stamps, box.stamps) }
+  claim every step, box in old @boxes {
+    @boxes[step].step == box.step
+      and identical(@boxes[step].stamps, box.stamps)
+      and box.objections.is_prefix_of(@boxes[step].objections)
+  }
+
   claim if (old self).is_free_to_act(actor) { succeeds }
   claim if fails { identical(self, old self) }
 
@@ -189,6 +203,14 @@ pub fn Sheet.revise(edit self, edits: Map<Text, Value>) {
       identical(@boxes[step].stamps, box.stamps)
     } else {
       @boxes[step].stamps.is_empty()
+    }
+  }
+
+  // An objection holds exactly until a field that it's about changes.
+  claim every step, box in old @boxes {
+    every objection in box.objections {
+      @boxes[step].objections.has(objection)
+        == (old @proposal).agrees_with(@proposal.value, objection.fields)
     }
   }
 
