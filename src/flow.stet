@@ -9,8 +9,50 @@ pub type Flow =
   | parallel(List<Flow>)
   | branch(Condition, then: Flow, otherwise: Flow)
 
+// A version needs a step if each condition around that step comes out its way.
+pub spec fn Flow.needs(self, proposal: Proposal, step: Int) -> Bool {
+  match self {
+    :step(index) => index == step
+    :sequence(parts) | :parallel(parts) => any part in parts { part.needs(proposal, step) }
+    :branch(condition, then, otherwise) => if condition.is_met(proposal) {
+      then.needs(proposal, step)
+    } else {
+      otherwise.needs(proposal, step)
+    }
+  }
+}
+
+// It's a step's turn if the version needs it, it's incomplete, and each step that the version needs
+// before it in a sequence is complete.
+pub spec fn Flow.is_due(self, proposal: Proposal, complete: [Bool], step: Int) -> Bool {
+  match self {
+    :step(index) => index == step and complete.get(step) == false
+    :parallel(parts) => any part in parts { part.is_due(proposal, complete, step) }
+    :sequence(parts) => any at in 0..parts.size {
+      parts[at].is_due(proposal, complete, step) and every earlier in 0..at {
+        every other: Int {
+          not parts[earlier].needs(proposal, other) or complete.get(other) == true
+        }
+      }
+    }
+    :branch(condition, then, otherwise) => if condition.is_met(proposal) {
+      then.is_due(proposal, complete, step)
+    } else {
+      otherwise.is_due(proposal, complete, step)
+    }
+  }
+}
+
 // Returns the route that this version of the proposal takes.
 pub fn Flow.plan_for(self, proposal: Proposal) -> Plan {
+  // It has each step that the version needs and no other, in the order that was written.
+  claim every step: Int { result.includes(step) == @needs(proposal, step) }
+  claim every complete: List<Bool> {
+    every step: Int {
+      result.is_open(complete, step) == @is_due(proposal, complete, step)
+    }
+  }
+
   match self {
     :step(index) => :step(index)
     :sequence(parts) => :sequence(parts.map(part => part.plan_for(proposal)))

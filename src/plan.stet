@@ -28,6 +28,8 @@ pub spec fn Plan.is_open(self, complete: [Bool], step: Int) -> Bool {
 
 // Returns the steps in the order in which they were written.
 pub fn Plan.steps(self) -> List<Size> {
+  claim every step: Size { result.has(step) == @includes(step) }
+
   match self {
     :step(index) => [index]
     :sequence(parts) | :parallel(parts) => parts.flat_map(part => part.steps())

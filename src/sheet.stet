@@ -15,6 +15,12 @@ pub type Sheet {
 }
   // The route is always the one for the current version.
   claim @plan == @flow.plan_for(@proposal.value)
+  claim every step: Int { @plan.includes(step) == @flow.needs(@proposal.value, step) }
+  claim every complete: List<Bool> {
+    every step: Int {
+      @plan.is_open(complete, step) == @flow.is_due(@proposal.value, complete, step)
+    }
+  }
   // Every stamp is judged against the current version, even on a step that's off the route.
   claim every box in @boxes { identical(box.proposal, @proposal) }
 
@@ -43,9 +49,9 @@ fn Sheet.completeness(self) -> List<Bool> { @boxes.map(box => box.is_complete())
 pub fn Sheet.open_steps(self) -> List<Size> { @plan.open_steps(@completeness()) }
 
 pub fn Sheet.is_approved(self) -> Bool {
-  // It's approved exactly when each step on the route has its quorum and no objection.
+  // It's approved exactly when each step that this version needs has its quorum and no objection.
   claim result == every step: Int {
-    not @plan.includes(step)
+    not @flow.needs(@proposal.value, step)
       or (@boxes.get(step) is some(box)
         and box.stamps.size >= box.step.quorum
         and box.objections.is_empty())
