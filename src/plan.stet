@@ -41,6 +41,9 @@ pub fn Plan.open_steps(self, complete: [Bool]) -> List<Size> {
   claim result.is_empty() == @is_finished(complete)
   claim every step in result { @is_open(complete, step) and complete.get(step) == false }
 
+  // No part that could have the sheet is passed over.
+  claim every step: Size { result.has(step) or not @is_open(complete, step) }
+
   match self {
     :step(index) => if complete[index] { [] } else { [index] }
     :sequence(parts) => {

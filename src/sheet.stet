@@ -46,7 +46,16 @@ pub fn Sheet.new(steps: [Step], flow: Flow, drafter: Str, values: Map<Text, Valu
 
 fn Sheet.completeness(self) -> List<Bool> { @boxes.map(box => box.is_complete()) }
 
-pub fn Sheet.open_steps(self) -> List<Size> { @plan.open_steps(@completeness()) }
+// It's this step's turn, by the route as it was written.
+pub spec fn Sheet.is_due(self, step: Int) -> Bool {
+  0 <= step < @boxes.size and @flow.is_due(@proposal.value, @completeness(), step)
+}
+
+pub fn Sheet.open_steps(self) -> List<Size> {
+  claim every step: Size { result.has(step) == @is_due(step) }
+
+  @plan.open_steps(@completeness())
+}
 
 pub fn Sheet.is_approved(self) -> Bool {
   // It's approved exactly when each step that this version needs has its quorum and no objection.
@@ -60,24 +69,44 @@ pub fn Sheet.is_approved(self) -> Bool {
   @open_steps().is_empty()
 }
 
+fn Sheet.desks_at(self, step: Size) -> List<Seat> {
+  claim result.is_empty() == @boxes[step].is_complete()
+  claim every seat in result {
+    seat.step == step and @boxes[step].obstacle(seat.member, seat.member) is none
+  }
+
+  claim every seat: Seat {
+    result.has(seat) == (seat.step == step and @boxes[step].awaits(seat.member))
+  }
+
+  @boxes[step].awaited().map(member => Seat { step, member })
+}
+
 // Returns the seats that the sheet is waiting for.
 pub fn Sheet.desks(self) -> List<Seat> {
   // A sheet that isn't approved is always on the desk of someone who can stamp it.
   claim result.is_empty() == @is_approved()
   claim every seat in result {
-    @plan.is_open(@completeness(), seat.step)
-      and @boxes[seat.step].obstacle(seat.member, seat.member) is none
+    @is_due(seat.step) and @boxes[seat.step].obstacle(seat.member, seat.member) is none
+  }
+
+  // Everyone that it's waiting for is listed, and nobody else.
+  claim every seat: Seat {
+    result.has(seat) == (@is_due(seat.step) and @boxes[seat.step].awaits(seat.member))
   }
 
   var seats = List<Seat>()
-  for step in @open_steps() {
+  steps = @open_steps()
+  for at, step in steps {
     invariant every seat in seats {
-      seat.step < @boxes.size
-        and @plan.is_open(@completeness(), seat.step)
-        and @boxes[seat.step].obstacle(seat.member, seat.member) is none
+      @is_due(seat.step) and @boxes[seat.step].obstacle(seat.member, seat.member) is none
     }
 
-    for member in @boxes[step].awaited() { seats.push(Seat { step, member }) }
+    invariant every seat: Seat {
+      seats.has(seat) == (steps[..at].has(seat.step) and @boxes[seat.step].awaits(seat.member))
+    }
+
+    seats.append(@desks_at(step))
   }
 
   seats
@@ -85,6 +114,10 @@ pub fn Sheet.desks(self) -> List<Seat> {
 
 // Returns the open steps whose objections put the sheet on the drafter's desk too.
 pub fn Sheet.steps_to_answer(self) -> List<Size> {
+  claim every step: Size {
+    result.has(step) == (@is_due(step) and not @boxes[step].objections.is_empty())
+  }
+
   @open_steps().filter(step => not @boxes[step].objections.is_empty())
 }
 

@@ -72,8 +72,20 @@ pub fn StampBox.obstacle(self, person: Str, seat: Str) -> Obstacle? {
   none
 }
 
+// A member's stamp would help if their seat is empty, and either the step is short of its quorum or
+// there's an objection in that seat.
+pub spec fn StampBox.awaits(self, member: Str) -> Bool {
+  opaque
+
+  (any each in @step.members { each == member })
+    and (every stamp in @stamps { stamp.seat != member })
+    and (@stamps.size < @step.quorum or any objection in @objections { objection.seat == member })
+}
+
 // Returns the members whose stamps would help to complete the step.
 pub fn StampBox.awaited(self) -> List<Text> {
+  claim every member: Text { result.has(member) == @awaits(member) }
+
   // An incomplete step is never stuck: it waits for someone who is free to stamp.
   claim result.is_empty() == @is_complete()
   claim every member in result { @obstacle(member, member) is none }
