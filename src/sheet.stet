@@ -90,6 +90,10 @@ pub fn Sheet.desks(self) -> List<Seat> {
     @is_due(seat.step) and @boxes[seat.step].obstacle(seat.member, seat.member) is none
   }
 
+  claim every seat in result {
+    @is_free_to_act(Actor { person: seat.member, principal: seat.member, step: seat.step })
+  }
+
   // Everyone that it's waiting for is listed, and nobody else.
   claim every seat: Seat {
     result.has(seat) == (@is_due(seat.step) and @boxes[seat.step].awaits(seat.member))
@@ -128,8 +132,23 @@ fn Sheet.free_seat(self, actor: Actor, step: Size) -> Seat? {
   if box.obstacle(actor.person, member) is none { Seat { step, member } } else { none }
 }
 
+fn Sheet.free_seats(self, actor: Actor) -> List<Seat> {
+  claim every seat in result {
+    @fits(actor, seat.step) and seat.member == actor.seat_at(@boxes[seat.step].step)
+  }
+
+  claim every step in 0..@boxes.size {
+    not @fits(actor, step) or any seat in result { seat.step == step }
+  }
+
+  steps = @open_steps().filter(step => actor.allows(step))
+  steps.filter_map(step => @free_seat(actor, step))
+}
+
 // Explains why `actor` has no free seat at any open step.
 fn Sheet.refusal(self, actor: Actor) -> Refusal {
+  claim result is not :several_steps(_)
+
   on_route = Set.of(@plan.steps())
   var hindrances = List<(Size, Hindrance)>()
   for step, box in @boxes {
@@ -153,28 +172,41 @@ fn Sheet.refusal(self, actor: Actor) -> Refusal {
 
 fn Actor.allows(self, step: Size) -> Bool { @step is none or @step == step }
 
-// The actor names an open step, at which nothing keeps them from their seat.
+// A member fills their own seat, and a deputy from outside the step fills the one that they named.
+pub spec fn Actor.seat_at(self, step: Step) -> Text {
+  if step.members.has(@person) { @person } else { @principal }
+}
+
+// It's this step's turn, the actor named no other, they may act for the member that they named, and
+// their seat is free.
+pub spec fn Sheet.fits(self, actor: Actor, step: Int) -> Bool {
+  @is_due(step)
+    and (if actor.step is some(named) { named == step } else { true })
+    and @boxes[step].step.may_act(actor.person, actor.principal)
+    and @boxes[step].is_free(actor.person, actor.seat_at(@boxes[step].step))
+}
+
+// Exactly one step fits the actor.
 pub spec fn Sheet.is_free_to_act(self, actor: Actor) -> Bool {
-  actor.step is some(step)
-    and @open_steps().has(step)
-    and @boxes.get(step) is some(box)
-    and box.step.seat_for(actor.person, actor.principal) is some(member)
-    and box.obstacle(actor.person, member) is none
+  any step in 0..@boxes.size {
+    @fits(actor, step)
+      and every other in 0..@boxes.size { other == step or not @fits(actor, other) }
+  }
 }
 
 // Returns the one seat in which `actor` can act now. It never guesses among several, since a stamp
 // in the wrong box would approve fields that its owner didn't mean to.
 fn Sheet.find_seat(self, actor: Actor) -> Seat {
   claim if succeeds {
-    @plan.is_open(@completeness(), result.step)
-      and actor.allows(result.step)
-      and @boxes[result.step].obstacle(actor.person, result.member) is none
+    @fits(actor, result.step) and result.member == actor.seat_at(@boxes[result.step].step)
   }
 
-  claim if @is_free_to_act(actor) { succeeds }
+  claim succeeds == @is_free_to_act(actor)
+  claim if fails Refusal.several_steps(listed) {
+    every step: Size { listed.has(step) == @fits(actor, step) }
+  }
 
-  steps = @open_steps().filter(step => actor.allows(step))
-  seats = steps.filter_map(step => @free_seat(actor, step))
+  seats = @free_seats(actor)
   first = seats.first() else fail @refusal(actor)
   if seats.any(seat => seat.step != first.step) {
     fail Refusal.several_steps(seats.map(seat => seat.step))
@@ -184,9 +216,10 @@ fn Sheet.find_seat(self, actor: Actor) -> Seat {
 }
 
 pub fn Sheet.stamp(edit self, actor: Actor) -> Seat {
-  // A stamp goes in one box, at a step that the sheet has reached.
+  // A stamp goes in one box, at a step that the sheet has reached, and in the actor's seat there.
   claim if succeeds {
-    @plan.is_open((old self).completeness(), result.step)
+    (old self).fits(actor, result.step)
+      and result.member == actor.seat_at(@boxes[result.step].step)
       and @boxes[result.step].stamps
         == (old @boxes)[result.step].stamps
           + [Stamp { person: actor.person, seat: result.member, seen: @proposal }]
@@ -202,7 +235,15 @@ pub fn Sheet.stamp(edit self, actor: Actor) -> Seat {
     }
   }
 
-  claim if (old self).is_free_to_act(actor) { succeeds }
+  // It withdraws the objections that the actor or their deputies made at that step, and adds none.
+  claim if succeeds {
+    @boxes[result.step].objections == (old @boxes)[result.step].objections.filter(
+      each => each.person != actor.person and each.seat != actor.person
+    )
+  }
+
+  // It's accepted if one step fits, and refused if none or several do.
+  claim succeeds == (old self).is_free_to_act(actor)
   claim if fails { identical(self, old self) }
 
   seat = @find_seat(actor)
@@ -221,7 +262,23 @@ pub fn Sheet.object(edit self, actor: Actor, reason: Str, fields: List<Text>?) -
       and box.objections.is_prefix_of(@boxes[step].objections)
   }
 
-  claim if (old self).is_free_to_act(actor) { succeeds }
+  // It goes in one box, as a stamp would, with the objector's name, reason and fields.
+  claim if succeeds {
+    (old self).fits(actor, result.step)
+      and result.member == actor.seat_at(@boxes[result.step].step)
+      and @boxes[result.step].objections
+        == (old @boxes)[result.step].objections + [
+          Objection {
+            person: actor.person,
+            seat: result.member,
+            reason,
+            fields: fields else @boxes[result.step].step.covers,
+          },
+        ]
+      and identical(@boxes, (old @boxes).with_item_at(result.step, @boxes[result.step]))
+  }
+
+  claim succeeds == (old self).is_free_to_act(actor)
   claim if fails { identical(self, old self) }
 
   seat = @find_seat(actor)

@@ -56,8 +56,20 @@ pub fn StampBox.is_complete(self) -> Bool {
   @stamps.size >= @step.quorum and @objections.is_empty()
 }
 
+// A member may use their own seat, and anyone else the seat of a member whose deputy they are.
+// Neither the person nor the seat may have a stamp yet, and a deputy can't act over an objection
+// that someone else made in that seat.
+pub spec fn StampBox.is_free(self, person: Str, seat: Str) -> Bool {
+  @step.may_act(person, seat)
+    and (person == seat or not @step.members.has(person))
+    and (every stamp in @stamps { stamp.person != person and stamp.seat != seat })
+    and (person == seat or every each in @objections { each.seat != seat or each.person == person })
+}
+
 // Returns what keeps `person` from stamping or objecting in `seat`, if anything does.
 pub fn StampBox.obstacle(self, person: Str, seat: Str) -> Obstacle? {
+  claim (result is none) == @is_free(person, seat)
+
   if @step.seat_for(person, seat) != seat { return :no_authority }
   if @stamps.first_where(stamp => stamp.person == person) is some(own) {
     return :counted_already(own)
@@ -110,6 +122,10 @@ pub fn StampBox.stamp(edit self, person: Str, seat: Str) {
   claim every objection in old @objections {
     person == objection.person or person == objection.seat or @objections.has(objection)
   }
+
+  // The person's own objections and their deputies' are withdrawn, and none is added.
+  claim @objections
+    == (old @objections).filter(each => each.person != person and each.seat != person)
 
   @stamps.push(Stamp { person, seat, seen: @proposal })
   @lapses.retain(lapse => lapse.stamp.seat != seat)

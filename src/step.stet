@@ -18,6 +18,10 @@ pub data Step {
 // Returns whether `person` holds this seat, or is a deputy of the member who does. A deputy's own
 // deputy isn't one.
 pub fn Step.may_act(self, person: Str, seat: Str) -> Bool {
+  claim result
+    == (@members.has(seat)
+      and (person == seat or @deputies.has(Deputy { person, principal: seat })))
+
   @members.any(member => member == seat)
     and (person == seat or @deputies.any(each => each.person == person and each.principal == seat))
 }
