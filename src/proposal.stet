@@ -19,6 +19,17 @@ pub data Change { field: Text, before: Value, after: Value }
 
 // Returns how those of `fields` that differ in `later` have changed.
 pub fn Proposal.changes(self, later: Proposal, fields: [Text]) -> List<Change> {
+  claim every change in result {
+    fields.has(change.field)
+      and @values.get(change.field) == change.before
+      and later.values.get(change.field) == change.after
+      and change.before != change.after
+  }
+
+  claim every field in fields {
+    @values.get(field) == later.values.get(field) or any change in result { change.field == field }
+  }
+
   fields
     .map(field => Change { field, before: @values[field], after: later.values[field] })
     .filter(change => change.before != change.after)
@@ -33,6 +44,7 @@ pub fn Proposal.agrees_with(self, other: Proposal, fields: [Text]) -> Bool {
 
 // Returns the next version, in which the fields that `edits` doesn't name keep their values.
 pub fn Proposal.revised(self, edits: Map<Text, Value>) -> Proposal {
+  claim result.version == @version + 1
   claim every field: Text {
     result.values.get(field) == if edits.has(field) { edits.get(field) } else { @values.get(field) }
   }

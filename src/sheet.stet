@@ -2,7 +2,7 @@
 import ./flow { Flow }
 import ./plan { Plan }
 import ./proposal { Proposal, Value }
-import ./stamp_box { Objection, Obstacle, Stamp, StampBox }
+import ./stamp_box { Lapse, Objection, Obstacle, Stamp, StampBox }
 import ./step { Step }
 
 // A step that a revision takes off the route keeps its box, in case a later one brings it back.
@@ -37,7 +37,9 @@ pub type Refusal = no_seat | several_steps(List<Size>) | not_on_desk(List<(Size,
 pub type Hindrance = off_route | not_reached | complete | obstacle(Obstacle)
 
 pub fn Sheet.new(steps: [Step], flow: Flow, drafter: Str, values: Map<Text, Value>) -> Sheet {
-  claim every box in result.boxes { box.stamps.is_empty() }
+  claim every box in result.boxes {
+    box.stamps.is_empty() and box.lapses.is_empty() and box.objections.is_empty()
+  }
 
   proposal = Frozen.of(Proposal { version: 1, values })
   boxes = steps.map(step => StampBox.new(step, proposal))
@@ -242,6 +244,14 @@ pub fn Sheet.stamp(edit self, actor: Actor) -> Seat {
     )
   }
 
+  // It ends the lapse in its own seat, and no other.
+  claim if succeeds {
+    identical(
+      @boxes[result.step].lapses,
+      (old @boxes)[result.step].lapses.filter(lapse => lapse.stamp.seat != result.member),
+    )
+  }
+
   // It's accepted if one step fits, and refused if none or several do.
   claim succeeds == (old self).is_free_to_act(actor)
   claim if fails { identical(self, old self) }
@@ -259,6 +269,7 @@ pub fn Sheet.object(edit self, actor: Actor, reason: Str, fields: List<Text>?) -
   claim every step, box in old @boxes {
     @boxes[step].step == box.step
       and identical(@boxes[step].stamps, box.stamps)
+      and identical(@boxes[step].lapses, box.lapses)
       and box.objections.is_prefix_of(@boxes[step].objections)
   }
 
@@ -293,12 +304,17 @@ pub fn Sheet.revise(edit self, edits: Map<Text, Value>) {
   claim every step, box in old @boxes { @boxes.get(step)?.step == box.step }
   claim @boxes.size == (old @boxes).size
 
-  // A step's stamps survive if the fields that it covers are the same, and otherwise all lapse.
+  // A step's stamps survive if the fields that it covers are the same, and otherwise all lapse,
+  // with the new version as their cause.
   claim every step, box in old @boxes {
     if (old @proposal).agrees_with(@proposal.value, box.step.covers) {
-      identical(@boxes[step].stamps, box.stamps)
+      identical(@boxes[step].stamps, box.stamps) and identical(@boxes[step].lapses, box.lapses)
     } else {
       @boxes[step].stamps.is_empty()
+        and identical(
+          @boxes[step].lapses,
+          box.lapses + box.stamps.map(stamp => Lapse { stamp, cause: @proposal }),
+        )
     }
   }
 
@@ -308,6 +324,11 @@ pub fn Sheet.revise(edit self, edits: Map<Text, Value>) {
       @boxes[step].objections.has(objection)
         == (old @proposal).agrees_with(@proposal.value, objection.fields)
     }
+  }
+
+  // A revision adds no objection.
+  claim every step, box in old @boxes {
+    every objection in @boxes[step].objections { box.objections.has(objection) }
   }
 
   next = Frozen.of(@proposal.revised(edits))

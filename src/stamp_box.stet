@@ -47,6 +47,19 @@ pub type StampBox {
   claim every objection in @objections {
     every stamp in @stamps { stamp.seat != objection.seat }
   }
+  // A lapse always has a reason: its cause differs from what was seen, in a covered field.
+  claim every lapse in @lapses {
+    any field in @step.covers {
+      lapse.stamp.seen.values.get(field) != lapse.cause.values.get(field)
+    }
+  }
+  // A stamp isn't asked for again once its seat has another, and no seat is asked twice.
+  claim every lapse in @lapses {
+    every stamp in @stamps { stamp.seat != lapse.stamp.seat }
+  }
+  claim every lapse in @lapses {
+    @lapses.count(other => other.stamp.seat == lapse.stamp.seat) == 1
+  }
 
 pub fn StampBox.new(step: Step, proposal: Frozen<Proposal>) -> StampBox {
   StampBox { step, proposal }
@@ -127,6 +140,9 @@ pub fn StampBox.stamp(edit self, person: Str, seat: Str) {
   claim @objections
     == (old @objections).filter(each => each.person != person and each.seat != person)
 
+  // A lapse is kept until its own seat is stamped again.
+  claim identical(@lapses, (old @lapses).filter(lapse => lapse.stamp.seat != seat))
+
   @stamps.push(Stamp { person, seat, seen: @proposal })
   @lapses.retain(lapse => lapse.stamp.seat != seat)
   @objections.retain(objection => not objection.yields_to(person))
@@ -153,6 +169,17 @@ pub fn StampBox.revise(edit self, next: Frozen<Proposal>) {
   claim every objection in old @objections {
     @objections.has(objection) == (old @proposal).agrees_with(next, objection.fields)
   }
+
+  // Each stamp that's lost is kept as a lapse, with this version as its cause.
+  claim identical(
+    @lapses,
+    old @lapses
+      + if (old @proposal).agrees_with(next, @step.covers) {
+        []
+      } else {
+        (old @stamps).map(stamp => Lapse { stamp, cause: next })
+      },
+  )
 
   @objections.retain(objection => @proposal.agrees_with(next, objection.fields))
   if not @proposal.agrees_with(next, @step.covers) {
