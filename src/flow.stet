@@ -65,8 +65,17 @@ pub fn Flow.plan_for(self, proposal: Proposal) -> Plan {
   }
 }
 
+// Whatever a proposal's values are, it needs some step.
+pub spec fn Flow.is_never_empty(self) -> Bool {
+  every proposal: Proposal {
+    any step: Size { @needs(proposal, step) }
+  }
+}
+
 // Returns whether there's a step on the way, however each condition comes out.
 pub fn Flow.always_has_step(self) -> Bool {
+  claim if result { @is_never_empty() }
+
   match self {
     :step(_) => true
     :sequence(parts) | :parallel(parts) => parts.any(part => part.always_has_step())

@@ -6,7 +6,14 @@ import ./step { Deputy, Step }
 import ./tokens { Tokens }
 
 // `flow` names each step by its position in `steps`.
-pub data Route { fields: Fields, people: Set<Text>, steps: List<Step>, flow: Flow }
+pub type Route {
+  pub readonly fields: Fields,
+  pub readonly people: Set<Text>,
+  pub readonly steps: List<Step>,
+  pub readonly flow: Flow,
+}
+  // No version can get through without meeting a step.
+  claim @flow.is_never_empty()
 
 // A `deputy` line. It may come before the steps that it's limited to, so each of those keeps its
 // offset for an error.
@@ -21,6 +28,7 @@ type Parser {
   delegations: List<Delegation> = [],
   flow: Flow? = none,
 }
+  claim if @flow is some(flow) { flow.is_never_empty() }
 
 pub fn parse(source: Str) -> Route {
   text = tokens.normalized(source)

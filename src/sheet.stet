@@ -13,6 +13,7 @@ pub type Sheet {
   pub readonly plan: Plan,
   pub readonly boxes: List<StampBox>,
 }
+  claim @flow.is_never_empty()
   // The route is always the one for the current version.
   claim @plan == @flow.plan_for(@proposal.value)
   claim every step: Int { @plan.includes(step) == @flow.needs(@proposal.value, step) }
@@ -37,6 +38,7 @@ pub type Refusal = no_seat | several_steps(List<Size>) | not_on_desk(List<(Size,
 pub type Hindrance = off_route | not_reached | complete | obstacle(Obstacle)
 
 pub fn Sheet.new(steps: [Step], flow: Flow, drafter: Str, values: Map<Text, Value>) -> Sheet {
+  proved require flow.is_never_empty()
   claim every box in result.boxes {
     box.stamps.is_empty() and box.lapses.is_empty() and box.objections.is_empty()
   }
@@ -66,6 +68,13 @@ pub fn Sheet.is_approved(self) -> Bool {
       or (@boxes.get(step) is some(box)
         and box.stamps.size >= box.step.quorum
         and box.objections.is_empty())
+  }
+
+  // Nothing is approved without a stamp at a step on its route.
+  claim if result {
+    any step, box in @boxes {
+      @flow.needs(@proposal.value, step) and not box.stamps.is_empty()
+    }
   }
 
   @open_steps().is_empty()
