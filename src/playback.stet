@@ -1,5 +1,5 @@
 // Plays a history on a new sheet.
-import ./history { Event, History }
+import ./history { Action, Event, History }
 import ./journal { Journal }
 import ./report
 import ./route { Route }
@@ -11,9 +11,45 @@ pub data Refused { line: Int, reason: Text }
 
 pub data Playback { sheet: Sheet, journal: Journal?, refused: List<Refused> = [] }
 
+// A sheet, and the lines of the events that were refused on the way to it.
+spec data Outcome { sheet: Sheet, refused_lines: List<Int> }
+
+// Each event happens once and in order, to the sheet that the one before it left.
+spec fn outcome(start: Sheet, events: [Event]) -> Outcome? {
+  last = events.last() else return Outcome { sheet: start, refused_lines: [] }
+  before = try outcome(start, events[..events.size - 1])
+  (sheet, is_accepted) = try after(before.sheet, last.action)
+  Outcome {
+    sheet,
+    refused_lines: before.refused_lines + if is_accepted { [] } else { [last.line] },
+  }
+}
+
+// Only claims call this. The result is optional because, to a proof, a call that panics gives none.
+fn after(sheet: Sheet, action: Action) -> (Sheet, Bool)? {
+  var next = copy sheet
+  match action {
+    :stamp(actor) => _ = next.stamp(actor) catch _ { return (sheet, false) }
+    :objection(actor, reason, fields) => _ = next.object(actor, reason, fields) catch _ {
+      return (sheet, false)
+    }
+    :revision(edits) => next.revise(edits)
+  }
+
+  (next, true)
+}
+
 pub fn play(route: Route, history: History, keeps_journal: Bool) -> Playback {
+  claim outcome(
+    Sheet.new(route.steps, route.flow, history.submission.drafter, history.submission.values),
+    history.events,
+  ) is some(expected)
+    and identical(result.sheet, expected.sheet)
+    and result.refused.map(each => each.line) == expected.refused_lines
+
   start = history.submission
   sheet = Sheet.new(route.steps, route.flow, start.drafter, start.values)
+  spec submitted = sheet
   var playback = Playback { sheet, journal: none }
   if keeps_journal {
     var journal = Journal.new(history.events.last()?.line else start.line)
@@ -21,11 +57,23 @@ pub fn play(route: Route, history: History, keeps_journal: Bool) -> Playback {
     playback.journal = journal
   }
 
-  for event in history.events { playback.apply(event) }
+  for at, event in history.events {
+    invariant outcome(submitted, history.events[..at]) is some(expected)
+      and identical(playback.sheet, expected.sheet)
+      and playback.refused.map(each => each.line) == expected.refused_lines
+
+    playback.apply(event)
+  }
+
   playback
 }
 
 fn Playback.apply(edit self, event: Event) {
+  claim after(old @sheet, event.action) is some((sheet, is_accepted))
+    and identical(@sheet, sheet)
+    and @refused.map(each => each.line)
+      == (old @refused).map(each => each.line) + if is_accepted { [] } else { [event.line] }
+
   line = event.line
   match event.action {
     :stamp(actor) => {

@@ -39,6 +39,9 @@ pub type Hindrance = off_route | not_reached | complete | obstacle(Obstacle)
 
 pub fn Sheet.new(steps: [Step], flow: Flow, drafter: Str, values: Map<Text, Value>) -> Sheet {
   proved require flow.is_never_empty()
+  claim result.drafter == drafter and identical(result.flow, flow)
+  claim identical(result.proposal.value, Proposal { version: 1, values })
+  claim result.boxes.map(box => box.step) == steps
   claim every box in result.boxes {
     box.stamps.is_empty() and box.lapses.is_empty() and box.objections.is_empty()
   }
