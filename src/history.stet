@@ -16,6 +16,26 @@ pub type Action =
 pub data Event { line: Int, action: Action }
 pub data History { submission: Submission, events: List<Event> }
 
+// A field's value after the first `count` events: that of the last revision that names it, or else
+// the one that was submitted.
+pub spec fn History.value_after(self, count: Int, field: Text) -> Value? {
+  event = @events.get(count - 1) else return @submission.values.get(field)
+  if event.action is :revision(edits) and edits.has(field) { return edits.get(field) }
+  @value_after(count - 1, field)
+}
+
+// Among the first `count` events is a stamp by `person`, and since then none of `fields` has
+// changed.
+pub spec fn History.has_stamp(self, count: Int, person: Text, fields: [Text]) -> Bool {
+  any at in 0..count {
+    @events.get(at)?.action is some(:stamp(actor))
+      and actor.person == person
+      and every later in at..=count {
+        every field in fields { @value_after(later, field) == @value_after(at, field) }
+      }
+  }
+}
+
 pub fn parse(source: Str, route: Route) -> History {
   text = tokens.normalized(source)
   var input = Tokens.new(text)

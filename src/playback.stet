@@ -47,6 +47,17 @@ pub fn play(route: Route, history: History, keeps_journal: Bool) -> Playback {
     and identical(result.sheet, expected.sheet)
     and result.refused.map(each => each.line) == expected.refused_lines
 
+  // The proposal is the one that the drafter wrote, and nobody's stamp is forged or out of date.
+  claim every field: Text {
+    result.sheet.proposal.values.get(field) == history.value_after(history.events.size, field)
+  }
+
+  claim every box in result.sheet.boxes {
+    every stamp in box.stamps {
+      history.has_stamp(history.events.size, stamp.person, box.step.covers)
+    }
+  }
+
   start = history.submission
   sheet = Sheet.new(route.steps, route.flow, start.drafter, start.values)
   spec submitted = sheet
@@ -62,6 +73,14 @@ pub fn play(route: Route, history: History, keeps_journal: Bool) -> Playback {
       and identical(playback.sheet, expected.sheet)
       and playback.refused.map(each => each.line) == expected.refused_lines
 
+    invariant every field: Text {
+      playback.sheet.proposal.values.get(field) == history.value_after(at, field)
+    }
+
+    invariant every box in playback.sheet.boxes {
+      every stamp in box.stamps { history.has_stamp(at, stamp.person, box.step.covers) }
+    }
+
     playback.apply(event)
   }
 
@@ -73,6 +92,24 @@ fn Playback.apply(edit self, event: Event) {
     and identical(@sheet, sheet)
     and @refused.map(each => each.line)
       == (old @refused).map(each => each.line) + if is_accepted { [] } else { [event.line] }
+
+  claim every field: Text {
+    @sheet.proposal.values.get(field)
+      == if event.action is :revision(edits) and edits.has(field) {
+        edits.get(field)
+      } else {
+        (old @sheet).proposal.values.get(field)
+      }
+  }
+
+  // Each stamp is either this event's, or was there before.
+  claim @sheet.boxes.size == (old @sheet).boxes.size
+  claim every step, box in (old @sheet).boxes {
+    @sheet.boxes[step].step == box.step and every stamp in @sheet.boxes[step].stamps {
+      (event.action is :stamp(actor) and actor.person == stamp.person)
+        or any earlier in box.stamps { identical(earlier, stamp) }
+    }
+  }
 
   line = event.line
   match event.action {
