@@ -44,6 +44,8 @@ fn uncovered(fields: [Text], covered: Set<Text>) -> Text {
 }
 
 pub fn describe_sheet(sheet: Sheet) -> Text {
+  claim result.starts_with(if sheet.is_approved() { "APPROVED: " } else { "NOT APPROVED: " })
+
   steps = Set.of(sheet.plan.steps())
   var on_route = List<StampBox>(), off_route = List<StampBox>()
   for step, box in sheet.boxes {

@@ -159,13 +159,43 @@ fn Sheet.free_seats(self, actor: Actor) -> List<Seat> {
   steps.filter_map(step => @free_seat(actor, step))
 }
 
+// The actor may act at this step for the member that they named, and named no other step.
+spec fn Sheet.names(self, actor: Actor, step: Int) -> Bool {
+  @boxes.get(step) is some(box)
+    and box.step.may_act(actor.person, actor.principal)
+    and (if actor.step is some(named) { named == step } else { true })
+}
+
+spec fn Sheet.is_hindered(self, actor: Actor, step: Int, hindrance: Hindrance) -> Bool {
+  box = @boxes.get(step) else return false
+  match hindrance {
+    :off_route => not @flow.needs(@proposal.value, step)
+    :not_reached =>
+      @flow.needs(@proposal.value, step) and not box.is_complete() and not @is_due(step)
+    :complete => box.is_complete()
+    :obstacle(obstacle) => box.is_blocked_by(obstacle, actor.person, actor.seat_at(box.step))
+  }
+}
+
 // Explains why `actor` has no free seat at any open step.
 fn Sheet.refusal(self, actor: Actor) -> Refusal {
+  proved require every step in 0..@boxes.size { not @fits(actor, step) }
   claim result is not :several_steps(_)
+  claim (result is :no_seat) == every step in 0..@boxes.size { not @names(actor, step) }
+  claim if result is :not_on_desk(hindrances) {
+    every entry in hindrances {
+      @names(actor, entry.0) and @is_hindered(actor, entry.0, entry.1)
+    }
+  }
 
   on_route = Set.of(@plan.steps())
   var hindrances = List<(Size, Hindrance)>()
   for step, box in @boxes {
+    invariant hindrances.is_empty() == every earlier in 0..step { not @names(actor, earlier) }
+    invariant every entry in hindrances {
+      @names(actor, entry.0) and @is_hindered(actor, entry.0, entry.1)
+    }
+
     if not actor.allows(step) { continue }
     member = box.step.seat_for(actor.person, actor.principal) else continue
     hindrance: Hindrance = if not on_route.has(step) {

@@ -79,9 +79,21 @@ pub spec fn StampBox.is_free(self, person: Str, seat: Str) -> Bool {
     and (person == seat or every each in @objections { each.seat != seat or each.person == person })
 }
 
+pub spec fn StampBox.is_blocked_by(self, obstacle: Obstacle, person: Str, seat: Str) -> Bool {
+  match obstacle {
+    :no_authority =>
+      not @step.may_act(person, seat) or (person != seat and @step.members.has(person))
+    :counted_already(own) => own.person == person and any stamp in @stamps { identical(stamp, own) }
+    :seat_taken(other) => other.seat == seat and any stamp in @stamps { identical(stamp, other) }
+    :seat_objects(held) =>
+      @objections.has(held) and held.seat == seat and held.person != person and person != seat
+  }
+}
+
 // Returns what keeps `person` from stamping or objecting in `seat`, if anything does.
 pub fn StampBox.obstacle(self, person: Str, seat: Str) -> Obstacle? {
   claim (result is none) == @is_free(person, seat)
+  claim if result is some(obstacle) { @is_blocked_by(obstacle, person, seat) }
 
   if @step.seat_for(person, seat) != seat { return :no_authority }
   if @stamps.first_where(stamp => stamp.person == person) is some(own) {
