@@ -168,3 +168,30 @@ test "a sheet warns of the fields that nobody on its current route approves" wit
     expect not play(["revise overseas = yes"]).stdout.contains("no step on the route covers")
   })
 }
+
+// Nothing else shows that a version was approved although someone objects to it.
+test "an objection that a revision takes off the route is shown, and holds when its step is back"
+    with scenarios {
+  events: List<Str> = [
+    "revise overseas = yes",
+    "stamp sato",
+    "stamp ito",
+    "stamp kato",
+    `object abe on vendor: "Kite is barred"`,
+    "revise overseas = no",
+  ]
+  objection = `  legal  abe  on vendor: "Kite is barred"` + "\n"
+  with_tool(() => {
+    past = play(events).stdout
+    expect past.lines().has("APPROVED: version 3 of the proposal by hayashi")
+    expect past.ends_with("\nObjections kept at steps that are off the route\n{objection}")
+
+    back = play(events + ["revise overseas = yes"]).stdout
+    expect back.lines().has("NOT APPROVED: version 4 of the proposal by hayashi")
+    expect back.contains("\nObjections\n{objection}") and not back.contains("Objections kept")
+
+    answered = play(events + [`revise vendor = "Bolt"`]).stdout
+    expect answered.contains("the objection by abe at legal is answered\n")
+    expect not answered.contains("\nObjections")
+  })
+}

@@ -152,7 +152,8 @@ fn Model.seat(self, stage: Int, person: Text, principal: Text) -> Text? {
 }
 
 pub fn Model.add_event(edit self, edit rng: Rng) {
-  if rng.chance(0.12) {
+  // Revisions often follow objections, so that some of those are taken off the route.
+  if rng.chance(if @marks.last()?.is_stamp == false { 0.4 } else { 0.12 }) {
     var next = @versions[@versions.size - 1]
     field = pick(edit rng, fields)
     next[field] = rng.below(3)
@@ -196,38 +197,52 @@ fn signed(person: Str, seat: Str) -> Text {
 // The rows of the report's sections, with one space between words.
 pub data Expected {
   is_approved: Bool = true,
+  values: List<Text> = [],
+  progress: List<Text> = [],
+  uncovered: List<Text> = [],
   desks: List<Text> = [],
   objections: List<Text> = [],
   stamps: List<Text> = [],
   lapses: List<Text> = [],
   kept_stamps: List<Text> = [],
+  kept_objections: List<Text> = [],
 }
 
 pub fn Model.expected(self) -> Expected {
-  var expected = Expected {}
+  now = @versions[@versions.size - 1]
+  var expected = Expected { values: fields.map(field => "{field} {now[field]}"), uncovered: fields }
   for index, stage in @stages {
     stamps = @stamps(index).map(
       mark => @heading(mark)
         + mark.about.map(field => "{field} = {@versions[mark.version][field]}").join(", ")
     )
+    objections = @objections(index).map(
+      mark => "{stage.name} {signed(mark.person, mark.seat)} on "
+        + mark.about.join(", ")
+        + ": \"no\""
+    )
     if not @is_on_route(index) {
       expected.kept_stamps.append(stamps)
+      expected.kept_objections.append(objections)
       continue
     }
 
+    expected.progress.push("{stage.name} {@state(index)} {stamps.size} of {stage.quorum}")
+    expected.uncovered.retain(field => not stage.covers.has(field))
     expected.stamps.append(stamps)
+    expected.objections.append(objections)
     if @is_outstanding(index) { expected.is_approved = false }
     if @is_short(index) { expected.lapses.append(@lapses(index)) }
     if @is_open(index) { expected.desks.append(@desks(index)) }
-    for mark in @objections(index) {
-      expected.objections.push(
-        "{stage.name} {signed(mark.person, mark.seat)} on " + mark.about.join(", ") + ": \"no\""
-      )
-    }
   }
 
   expected.desks.sort()
   expected
+}
+
+fn Model.state(self, stage: Int) -> Text {
+  if not @objections(stage).is_empty() { return "objected" }
+  if @is_open(stage) { "open" } else if @is_short(stage) { "later" } else { "complete" }
 }
 
 fn Model.heading(self, mark: Mark) -> Text {

@@ -6,10 +6,15 @@ fn played(route_text: Str, history_text: Str) -> Playback {
   play(rules, history.parse(history_text, rules), keeps_journal: true)
 }
 
-// Returns the rows under a title in the output, with one space between words.
+// Returns the rows under a title in the output, with one space between words. The route's title
+// goes on after a colon.
 fn rows(output: Str, title: Str) -> List<Text> {
-  rest = output.cut_text("\n{title}\n").1 else return []
-  rest.cut_text("\n\n").0.lines().map(line => line.words().list().join(" "))
+  for section in output.split_text("\n\n") {
+    lines = section.lines()
+    if lines[0].cut(':').0 == title { return lines[1..].map(line => line.words().list().join(" ")) }
+  }
+
+  []
 }
 
 fn expect_agreement(model: Model) {
@@ -18,11 +23,15 @@ fn expect_agreement(model: Model) {
   expect playback.refused.map(each => each.line) == model.refused_lines
   expect model.expected() == Expected {
     is_approved: output.contains("\nAPPROVED: "),
+    values: rows(output, "Proposal"),
+    progress: rows(output, "Route"),
+    uncovered: rows(output, "Fields that no step on the route covers"),
     desks: rows(output, "On the desk of").sorted(),
     objections: rows(output, "Objections"),
     stamps: rows(output, "Stamps that stand"),
     lapses: rows(output, "Stamps to collect again"),
     kept_stamps: rows(output, "Stamps kept at steps that are off the route"),
+    kept_objections: rows(output, "Objections kept at steps that are off the route"),
   }
 }
 
@@ -37,16 +46,27 @@ test "the output matches a plain model's, all through a history" (seed: u64) {
 
 test "the model's histories reach every section of the report" {
   var all = ""
-  for seed in 0..40 {
+  for seed in 0..100 {
     var rng = random.new(seed)
     var model = Model.new(edit rng)
     for _ in 0..40 { model.add_event(edit rng) }
+    expect_agreement(model)
     all.add(played(model.route, model.history).text())
   }
 
   for part in [
-    "\nAPPROVED", "\nObjections\n", "collect again", "Stamps kept", "as deputy", "can't overrule",
-    "say which step", "is withdrawn", "is answered",
+    "\nAPPROVED",
+    "\nObjections\n",
+    "collect again",
+    "Stamps kept",
+    "as deputy",
+    "can't overrule",
+    "say which step",
+    "is withdrawn",
+    "is answered",
+    "Objections kept",
+    "no step on the route covers",
+    " objected ",
   ] {
     expect all.contains(part)
   }
