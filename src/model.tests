@@ -2,12 +2,12 @@
 // none of the program's code. It keeps no boxes and no tree: it logs every version and every mark,
 // and works each answer out again from the whole log.
 import random { Rng }
+import ./model_fields { Question, Ranks, declarations, fields, random_rank, spellings }
 
 const people: List<Text> = ["a", "b", "c", "d", "e"]
-const fields: List<Text> = ["x", "y", "z"]
 
-// A step is on the route if, for each guard, `field >= 1` comes out as `is_set`.
-data Guard { field: Text, is_set: Bool }
+// A step is on the route if each of its guards' questions has that answer.
+data Guard { question: Question, answer: Bool }
 
 data Stage {
   name: Text,
@@ -22,13 +22,12 @@ data Stage {
 data Mark { is_stamp: Bool, stage: Int, person: Text, seat: Text, version: Int, about: List<Text> }
 
 pub type Model {
-  pub readonly route: Text =
-    "field x: number\nfield y: number\nfield z: number\npeople a, b, c, d, e\n",
-  pub readonly history: Text = "submit a: x = 0, y = 1, z = 2\n",
+  pub readonly route: Text = declarations + "people a, b, c, d, e\n",
+  pub readonly history: Text = "",
   pub readonly refused_lines: List<Int> = [],
   stages: List<Stage> = [],
   deputies: List<(Text, Text)> = [],
-  versions: List<Map<Text, Int>> = [Map.of_pairs([("x", 0), ("y", 1), ("z", 2)])],
+  versions: List<Ranks> = [],
   marks: List<Mark> = [],
 }
 
@@ -46,7 +45,18 @@ pub fn Model.new(edit rng: Rng) -> Model {
   first = model.add_part(edit rng, 3, [], [])
   _ = model.add_part(edit rng, 0, first, [])
   model.route.add("}\n")
+  model.add_version(edit rng, "submit a:", fields)
   model
+}
+
+fn setting(field: Str, version: Ranks) -> Text { "{field} = {spelled(field, version)}" }
+fn spelled(field: Str, version: Ranks) -> Text { spellings(field)[version[field]] }
+
+fn Model.add_version(edit self, edit rng: Rng, verb: Str, edited: [Text]) {
+  var next = copy @versions.last() else Ranks()
+  for field in edited { next[field] = random_rank(edit rng, field) }
+  @history.add("{verb} " + edited.map(field => setting(field, next)).join(", ") + "\n")
+  @versions.push(next)
 }
 
 // Adds a part that comes after some stages, and returns the stages in it.
@@ -59,7 +69,7 @@ fn Model.add_part(
 ) -> List<Int> {
   if depth == 0 or rng.chance(0.2) {
     members = rng.sample(people, 1 + rng.below(3))
-    covers = rng.sample(fields, 1 + rng.below(2))
+    covers = rng.sample(fields, 1 + rng.below(3))
     quorum = 1 + rng.below(members.size)
     name = "s{@stages.size}"
     @route.add("{name}: {quorum} of " + members.join(", ") + " covers " + covers.join(", ") + "\n")
@@ -68,14 +78,14 @@ fn Model.add_part(
   }
 
   shape = pick(edit rng, ["sequence", "parallel", "if"])
-  field = pick(edit rng, fields)
+  question = Question.new(edit rng, depth: 3)
   var first_guards = copy guards, second_guards = copy guards, second_after = copy after
   if shape == "if" {
-    first_guards.push(Guard { field, is_set: true })
-    second_guards.push(Guard { field, is_set: false })
+    first_guards.push(Guard { question, answer: true })
+    second_guards.push(Guard { question, answer: false })
   }
 
-  @route.add(if shape == "if" { "if {field} >= 1 \{\n" } else { "{shape} \{\n" })
+  @route.add(if shape == "if" { "if {question.written()} \{\n" } else { "{shape} \{\n" })
   first = @add_part(edit rng, depth - 1, after, first_guards)
   if shape == "if" { @route.add("} else \{\n") }
   if shape == "sequence" { second_after.extend(first) }
@@ -86,7 +96,7 @@ fn Model.add_part(
 
 fn Model.is_on_route(self, stage: Int) -> Bool {
   now = @versions[@versions.size - 1]
-  @stages[stage].guards.all(guard => (now[guard.field] >= 1) == guard.is_set)
+  @stages[stage].guards.all(guard => guard.question.answer(now) == guard.answer)
 }
 
 // Returns the first version after the mark's own in which a field that it's about is different.
@@ -154,12 +164,8 @@ fn Model.seat(self, stage: Int, person: Text, principal: Text) -> Text? {
 pub fn Model.add_event(edit self, edit rng: Rng) {
   // Revisions often follow objections, so that some of those are taken off the route.
   if rng.chance(if @marks.last()?.is_stamp == false { 0.4 } else { 0.12 }) {
-    var next = @versions[@versions.size - 1]
-    field = pick(edit rng, fields)
-    next[field] = rng.below(3)
-    @history.add("revise {field} = {next[field]}\n")
-    @versions.push(next)
-    return
+    edited = rng.sample(fields, 1 + rng.below(3))
+    return @add_version(edit rng, "revise", edited)
   }
 
   all = List.filled_by(@stages.size, stage => stage)
@@ -210,11 +216,15 @@ pub data Expected {
 
 pub fn Model.expected(self) -> Expected {
   now = @versions[@versions.size - 1]
-  var expected = Expected { values: fields.map(field => "{field} {now[field]}"), uncovered: fields }
+  var expected = Expected {
+    values: fields.map(field => "{field} {spelled(field, now)}"),
+    uncovered: fields,
+  }
+
   for index, stage in @stages {
     stamps = @stamps(index).map(
       mark => @heading(mark)
-        + mark.about.map(field => "{field} = {@versions[mark.version][field]}").join(", ")
+        + mark.about.map(field => setting(field, @versions[mark.version])).join(", ")
     )
     objections = @objections(index).map(
       mark => "{stage.name} {signed(mark.person, mark.seat)} on "
@@ -257,8 +267,9 @@ fn Model.lapses(self, stage: Int) -> List<Text> {
     if stamps[at + 1..].any(later => later.seat == mark.seat) { continue }
     (before, after) = (@versions[mark.version], @versions[version])
     changed = mark.about.filter(field => before[field] != after[field])
-    reason =
-      changed.map(field => "{field} changed from {before[field]} to {after[field]}").join(", ")
+    reason = changed
+      .map(field => "{field} changed from {spelled(field, before)} to {spelled(field, after)}")
+      .join(", ")
     rows.push(@heading(mark) + "{reason} in version {version + 1}")
   }
 
