@@ -16,6 +16,7 @@ data Stage {
   covers: List<Text>,
   after: List<Int>,
   guards: List<Guard>,
+  deputies: Set<(Text, Text)> = Set(),  // Each deputy, and whom they stand in for.
 }
 
 // `version` counts from 0.
@@ -26,7 +27,6 @@ pub type Model {
   pub readonly history: Text = "",
   pub readonly refused_lines: List<Int> = [],
   stages: List<Stage> = [],
-  deputies: List<(Text, Text)> = [],
   versions: List<Ranks> = [],
   marks: List<Mark> = [],
 }
@@ -35,18 +35,24 @@ fn pick(edit rng: Rng, names: [Text]) -> Text { names[rng.below(names.size)] }
 
 pub fn Model.new(edit rng: Rng) -> Model {
   var model = Model {}
-  for _ in 0..rng.below(6) {
-    pair = rng.sample(people, 2)
-    model.deputies.push((pair[0], pair[1]))
-    model.route.add("deputy {pair[0]} for {pair[1]}\n")
-  }
-
   model.route.add("route \{\n")
   first = model.add_part(edit rng, 3, [], [])
-  _ = model.add_part(edit rng, 0, first, [])
+  _ = model.add_stage(edit rng, first, [])
   model.route.add("}\n")
+  for _ in 0..rng.below(8) { model.add_deputy(edit rng) }
   model.add_version(edit rng, "submit a:", fields)
   model
+}
+
+fn Model.add_deputy(edit self, edit rng: Rng) {
+  [deputy, principal] = rng.sample(people, 2) else panic("two were asked for")
+  seats = @stages.filter(stage => stage.members.has(principal)).map(stage => stage.name)
+  only_at = rng.sample(seats, min(rng.below(3), seats.size))
+  limit = if only_at.is_empty() { "" } else { " at " + only_at.join(", ") }
+  @route.add("deputy {deputy} for {principal}{limit}\n")
+  for edit stage in @stages {
+    if only_at.is_empty() or only_at.has(stage.name) { stage.deputies.add((deputy, principal)) }
+  }
 }
 
 fn setting(field: Str, version: Ranks) -> Text { "{field} = {spelled(field, version)}" }
@@ -67,31 +73,82 @@ fn Model.add_part(
   after: [Int],
   guards: [Guard],
 ) -> List<Int> {
-  if depth == 0 or rng.chance(0.2) {
-    members = rng.sample(people, 1 + rng.below(3))
-    covers = rng.sample(fields, 1 + rng.below(3))
-    quorum = 1 + rng.below(members.size)
-    name = "s{@stages.size}"
-    @route.add("{name}: {quorum} of " + members.join(", ") + " covers " + covers.join(", ") + "\n")
-    @stages.push(Stage { name, members, quorum, covers, after, guards })
-    return [@stages.size - 1]
-  }
-
+  if depth == 0 or rng.chance(0.3) { return @add_stage(edit rng, after, guards) }
   shape = pick(edit rng, ["sequence", "parallel", "if"])
-  question = Question.new(edit rng, depth: 3)
-  var first_guards = copy guards, second_guards = copy guards, second_after = copy after
-  if shape == "if" {
-    first_guards.push(Guard { question, answer: true })
-    second_guards.push(Guard { question, answer: false })
+  @route.add("{shape} ")
+  added = if shape == "if" {
+    @add_branches(edit rng, depth, after, guards)
+  } else {
+    @add_block(edit rng, depth, shape, after, guards)
   }
 
-  @route.add(if shape == "if" { "if {question.written()} \{\n" } else { "{shape} \{\n" })
-  first = @add_part(edit rng, depth - 1, after, first_guards)
-  if shape == "if" { @route.add("} else \{\n") }
-  if shape == "sequence" { second_after.extend(first) }
-  second = @add_part(edit rng, depth - 1, second_after, second_guards)
-  @route.add("}\n")
-  first + second
+  @route.add("\n")
+  added
+}
+
+// Adds what follows an `if`, which may go on to an `else` or an `else if`.
+fn Model.add_branches(
+  edit self,
+  edit rng: Rng,
+  depth: Int,
+  after: [Int],
+  guards: [Guard],
+) -> List<Int> {
+  question = Question.new(edit rng, depth: 3)
+  @route.add("{question.written()} ")
+  then = @add_block(edit rng, depth, "sequence", after, guards + [Guard { question, answer: true }])
+  if rng.chance(0.4) { return then }
+
+  otherwise = guards + [Guard { question, answer: false }]
+  is_chained = rng.chance(0.3)
+  @route.add(if is_chained { " else if " } else { " else " })
+  then
+    + if is_chained {
+      @add_branches(edit rng, depth, after, otherwise)
+    } else {
+      @add_block(edit rng, depth, "sequence", after, otherwise)
+    }
+}
+
+fn Model.add_block(
+  edit self,
+  edit rng: Rng,
+  depth: Int,
+  shape: Str,
+  after: [Int],
+  guards: [Guard],
+) -> List<Int> {
+  var added = List<Int>()
+  @route.add("\{\n")
+  for _ in 0..[0, 1, 2, 2, 2, 3][rng.below(6)] {
+    earlier = if shape == "sequence" { after + added } else { copy after }
+    added.append(@add_part(edit rng, depth - 1, earlier, guards))
+  }
+
+  @route.add("}")
+  added
+}
+
+fn Model.add_stage(edit self, edit rng: Rng, after: [Int], guards: [Guard]) -> List<Int> {
+  name = "s{@stages.size}"
+  members = rng.sample(people, 1 + rng.below(3))
+  quorum = 1 + rng.below(members.size)
+  var counts: List<Text> = ["{quorum} of "]
+  if quorum == 1 { counts.push("any of ") }
+  if quorum == members.size { counts.push("all of ") }
+  if members.size == 1 { counts.push("") }
+
+  covers_all = rng.chance(0.15)
+  covers = if covers_all { fields } else { rng.sample(fields, 1 + rng.below(3)) }
+  ending = if covers_all {
+    pick(edit rng, ["", " covers all"])
+  } else {
+    " covers " + covers.join(", ")
+  }
+
+  @route.add("{name}: " + pick(edit rng, counts) + members.join(", ") + "{ending}\n")
+  @stages.push(Stage { name, members, quorum, covers, after, guards })
+  [@stages.size - 1]
 }
 
 fn Model.is_on_route(self, stage: Int) -> Bool {
@@ -149,7 +206,7 @@ fn Model.is_open(self, stage: Int) -> Bool {
 fn Model.seat(self, stage: Int, person: Text, principal: Text) -> Text? {
   members = @stages[stage].members
   if not @is_open(stage) or not members.has(principal) { return none }
-  if person != principal and not @deputies.has((person, principal)) { return none }
+  if person != principal and not @stages[stage].deputies.has((person, principal)) { return none }
 
   seat = if members.has(person) { person } else { principal }
   if @stamps(stage).any(mark => mark.person == person or mark.seat == seat) { return none }
@@ -171,7 +228,8 @@ pub fn Model.add_event(edit self, edit rng: Rng) {
   all = List.filled_by(@stages.size, stage => stage)
   aim = rng.choice(all.filter(stage => @is_open(stage))) else rng.below(all.size)
   principal = pick(edit rng, if rng.chance(0.8) { @stages[aim].members } else { people })
-  deputy = rng.choice(@deputies.filter(pair => pair.1 == principal))?.0 else pick(edit rng, people)
+  appointed = @stages.flat_map(stage => stage.deputies.keys()).filter(pair => pair.1 == principal)
+  deputy = rng.choice(appointed)?.0 else pick(edit rng, people)
   person = if rng.chance(0.6) { principal } else { deputy }
   names_stage = rng.chance(0.5)
   is_stamp = rng.chance(0.85)
@@ -283,7 +341,7 @@ fn Model.desks(self, stage: Int) -> List<Text> {
     is_objecting = @objections(stage).any(mark => mark.seat == member)
     if @seat(stage, member, member) is none or not (is_objecting or @is_short(stage)) { continue }
     var row = "{member} s{stage} to stamp" + if is_objecting { " after all" } else { "" }
-    for (deputy, principal) in Set.of(@deputies) {
+    for (deputy, principal) in @stages[stage].deputies {
       if principal == member and @seat(stage, deputy, member) == member {
         row.add(", or {deputy} as deputy")
       }
