@@ -22,10 +22,14 @@ data Stage {
 // `version` counts from 0.
 data Mark { is_stamp: Bool, stage: Int, person: Text, seat: Text, version: Int, about: List<Text> }
 
+// What the report's History says of one event. The notes are sorted.
+pub data Entry { headline: Text, notes: List<Text> }
+
 pub type Model {
   pub readonly route: Text = declarations + "people a, b, c, d, e\n",
   pub readonly history: Text = "",
   pub readonly refused_lines: List<Int> = [],
+  pub readonly entries: List<Entry> = [],
   stages: List<Stage> = [],
   versions: List<Ranks> = [],
   marks: List<Mark> = [],
@@ -41,6 +45,7 @@ pub fn Model.new(edit rng: Rng) -> Model {
   model.route.add("}\n")
   for _ in 0..rng.below(8) { model.add_deputy(edit rng) }
   model.add_version(edit rng, "submit a:", fields)
+  model.add_entry("a submits version 1", [model.route_note(), model.desk_note()])
   model
 }
 
@@ -218,14 +223,30 @@ fn Model.seat(self, stage: Int, person: Text, principal: Text) -> Text? {
   seat
 }
 
+fn Model.all_stages(self) -> List<Int> { List.filled_by(@stages.size, stage => stage) }
+
 pub fn Model.add_event(edit self, edit rng: Rng) {
   // Revisions often follow objections, so that some of those are taken off the route.
-  if rng.chance(if @marks.last()?.is_stamp == false { 0.4 } else { 0.12 }) {
-    edited = rng.sample(fields, 1 + rng.below(3))
-    return @add_version(edit rng, "revise", edited)
-  }
+  is_revision = rng.chance(if @marks.last()?.is_stamp == false { 0.4 } else { 0.12 })
+  if is_revision { @add_revision(edit rng) } else { @add_attempt(edit rng) }
+}
 
-  all = List.filled_by(@stages.size, stage => stage)
+fn Model.add_revision(edit self, edit rng: Rng) {
+  before = copy self
+  edited = rng.sample(fields, 1 + rng.below(3))
+  @add_version(edit rng, "revise", edited)
+
+  var notes = @changes(fields, @versions.size - 2, @versions.size - 1)
+  if notes.is_empty() { notes.push("no field changed") }
+  @add_entry(
+    "a revises it to version {@versions.size}",
+    notes + @notes_since(before, "is answered"),
+  )
+}
+
+fn Model.add_attempt(edit self, edit rng: Rng) {
+  before = copy self
+  all = @all_stages()
   aim = rng.choice(all.filter(stage => @is_open(stage))) else rng.below(all.size)
   principal = pick(edit rng, if rng.chance(0.8) { @stages[aim].members } else { people })
   appointed = @stages.flat_map(stage => stage.deputies.keys()).filter(pair => pair.1 == principal)
@@ -243,16 +264,81 @@ pub fn Model.add_event(edit self, edit rng: Rng) {
   possible = all.filter(
     stage => (stage == aim or not names_stage) and @seat(stage, person, principal) is not none
   )
-  [stage] = possible else return @refused_lines.push(@history.count("\n"))
-  @marks.push(Mark {
+  [stage] = possible else {
+    @refused_lines.push(@history.count("\n"))
+    attempt = if is_stamp { "a stamp" } else { "an objection" }
+    return @add_entry("{attempt} by {signed(person, principal)} is REFUSED", [])
+  }
+
+  mark = Mark {
     is_stamp,
     stage,
     person,
     seat: @seat(stage, person, principal) else panic("it was just found"),
     version: @versions.size - 1,
     about: if about.is_empty() { @stages[stage].covers } else { about },
-  })
+  }
+
+  @marks.push(mark)
+
+  var notes = @notes_since(before, "is withdrawn")
+  if mark.seat != principal {
+    notes.push("{person} has a seat there and counts once, so this isn't for {principal}")
+  }
+
+  deed = if is_stamp { "stamps s{stage}" } else { "objects at s{stage} {mark.grounds()}" }
+  @add_entry("{mark.signature()} {deed}", notes)
 }
+
+fn Model.add_entry(edit self, headline: Str, notes: [Text]) {
+  line = @history.count("\n")
+  @entries.push(Entry { headline: "line {line} {headline}", notes: notes.sorted() })
+}
+
+// `ending` is what became of the objections that are gone.
+fn Model.notes_since(self, before: Model, ending: Str) -> List<Text> {
+  var notes = List<Text>()
+  for stage in @all_stages() {
+    for mark in before.stamps(stage) {
+      if not @stamps(stage).has(mark) {
+        notes.push("the stamp by {mark.signature()} at s{stage} lapses")
+      }
+    }
+
+    for mark in before.objections(stage) {
+      if not @objections(stage).has(mark) {
+        notes.push("the objection by {mark.signature()} at s{stage} {ending}")
+      }
+    }
+  }
+
+  if @route_note() != before.route_note() { notes.push(@route_note()) }
+  if @desk_note() != before.desk_note() { notes.push(@desk_note()) }
+  notes
+}
+
+// Has just the steps' names, and not what joins them.
+fn Model.route_note(self) -> Text {
+  "route: " + @all_stages().filter(stage => @is_on_route(stage)).map(stage => "s{stage}").join(" ")
+}
+
+fn Model.desk_note(self) -> Text {
+  rows = @all_stages().filter(stage => @is_open(stage)).flat_map(stage => @desks(stage))
+  if rows.is_empty() { return "version {@versions.size} is approved" }
+  drafter_first = rows.sorted_by(row => not row.contains("to answer"))
+  "on the desk of " + Set.of(drafter_first.map(row => copy row.cut(' ').0)).keys().join(", ")
+}
+
+// Returns how those of `about` that differ between two versions have changed.
+fn Model.changes(self, about: [Text], from: Int, to: Int) -> List<Text> {
+  (before, after) = (@versions[from], @versions[to])
+  about
+    .filter(field => before[field] != after[field])
+    .map(field => "{field} changed from {spelled(field, before)} to {spelled(field, after)}")
+}
+
+fn Mark.signature(self) -> Text { signed(@person, @seat) }
+fn Mark.grounds(self) -> Text { "on " + @about.join(", ") + ": \"no\"" }
 
 fn signed(person: Str, seat: Str) -> Text {
   if person == seat { person } else { "{person} for {seat}" }
@@ -284,11 +370,7 @@ pub fn Model.expected(self) -> Expected {
       mark => @heading(mark)
         + mark.about.map(field => setting(field, @versions[mark.version])).join(", ")
     )
-    objections = @objections(index).map(
-      mark => "{stage.name} {signed(mark.person, mark.seat)} on "
-        + mark.about.join(", ")
-        + ": \"no\""
-    )
+    objections = @objections(index).map(mark => "{stage.name} {mark.signature()} {mark.grounds()}")
     if not @is_on_route(index) {
       expected.kept_stamps.append(stamps)
       expected.kept_objections.append(objections)
@@ -314,7 +396,7 @@ fn Model.state(self, stage: Int) -> Text {
 }
 
 fn Model.heading(self, mark: Mark) -> Text {
-  "s{mark.stage} {signed(mark.person, mark.seat)} version {mark.version + 1} "
+  "s{mark.stage} {mark.signature()} version {mark.version + 1} "
 }
 
 fn Model.lapses(self, stage: Int) -> List<Text> {
@@ -323,11 +405,7 @@ fn Model.lapses(self, stage: Int) -> List<Text> {
   for at, mark in stamps {
     version = @changed_in(mark) else continue
     if stamps[at + 1..].any(later => later.seat == mark.seat) { continue }
-    (before, after) = (@versions[mark.version], @versions[version])
-    changed = mark.about.filter(field => before[field] != after[field])
-    reason = changed
-      .map(field => "{field} changed from {spelled(field, before)} to {spelled(field, after)}")
-      .join(", ")
+    reason = @changes(mark.about, mark.version, version).join(", ")
     rows.push(@heading(mark) + "{reason} in version {version + 1}")
   }
 

@@ -1,5 +1,5 @@
 import random
-import ./model { Expected, Model }
+import ./model { Entry, Expected, Model }
 
 fn played(route_text: Str, history_text: Str) -> Playback {
   rules = route.parse(route_text)
@@ -17,10 +17,30 @@ fn rows(output: Str, title: Str) -> List<Text> {
   []
 }
 
+// Returns the History's entries, without what the model doesn't know: why an event was refused, and
+// what joins the route's steps.
+fn entries(output: Str) -> List<Entry> {
+  var found = List<Entry>()
+  for row in rows(output, "History") {
+    if row.starts_with("line ") {
+      found.push(Entry { headline: row, notes: [] })
+      continue
+    }
+
+    edit entry = found[found.size - 1]
+    if entry.headline.ends_with("REFUSED") { continue }
+    entry.notes.push(row.replace(" ->", "").replace(" &", "").replace("(", "").replace(")", ""))
+    entry.notes.sort()
+  }
+
+  found
+}
+
 fn expect_agreement(model: Model) {
   playback = played(model.route, model.history)
   output = playback.text()
   expect playback.refused.map(each => each.line) == model.refused_lines
+  expect entries(output) == model.entries
   expect model.expected() == Expected {
     is_approved: output.contains("\nAPPROVED: "),
     values: rows(output, "Proposal"),
@@ -64,6 +84,7 @@ test "the model's histories reach every section of the report" {
     "say which step",
     "is withdrawn",
     "is answered",
+    "has a seat there",
     "Objections kept",
     "no step on the route covers",
     " objected ",
