@@ -54,6 +54,8 @@ test "a condition has to fit its fields" {
   expect decide("amount") == "expected a comparison such as == or >=, but found the end of the file"
   expect decide("amount > due") == "expected a whole number for amount, but found 'due'"
   expect decide(`title < "M"`) == "'<' compares numbers or dates, and title is neither"
+  expect decide(`kind >= "goods"`) == "'>=' compares numbers or dates, and kind is neither"
+  expect decide("urgent > no") == "'>' compares numbers or dates, and urgent is neither"
   expect decide(`kind == "good"`)
     == `expected one of "goods", "service" for kind, but found '"good"'`
   expect decide("(".repeat(100_000)) == "too deep"

@@ -195,3 +195,85 @@ test "an objection that a revision takes off the route is shown, and holds when 
     expect not answered.contains("\nObjections")
   })
 }
+
+// Plays `events` along a route that has these declarations, and returns just the sheet.
+fn play_along(declarations: Str, events: Str) -> CommandResult {
+  scenarios.write_file("route", declarations)
+  run_command("--quiet route -", input: events)
+}
+
+test "a route is shown with parentheses just where sequences and parallel parts meet"
+    with scenarios {
+  (body, shown) = each(
+    ("parallel \{ a: p\nsequence \{ b: p\nc: p } }", "a & (b -> c)"),
+    ("a: p\nif f \{ parallel \{ b: p\nc: p } }", "a -> (b & c)"),
+    ("parallel \{ a: p\nparallel \{ b: p\nc: p } }", "a & b & c"),
+    ("a: p\nparallel \{ if not f \{ b: p }\nsequence \{ c: p\nd: p } }", "a -> c -> d"),
+  )
+  with_tool(() => {
+    sheet = play_along("field f: flag\npeople p\nroute \{ {body} }", "submit p: f = yes").stdout
+    expect sheet.lines().has("Route: {shown}")
+  })
+}
+
+test "a refusal names every step that it's about, and --quiet keeps its exit code" with scenarios {
+  with_tool(() => {
+    result = play_along(
+      "people p, q\nroute \{ first: q\nparallel \{ a: p\nb: p } }",
+      "submit p\nstamp p\nstamp q\nstamp p",
+    )
+    expect result.exit_code == 1
+    expect result.stdout.cut_text("\nRefused\n").1 == """
+        line 2  the sheet isn't at a yet; the sheet isn't at b yet
+        line 4  say which step, with 'at a' or 'at b'
+
+      """
+  })
+}
+
+test "a lapsed stamp isn't asked for once its step has a quorum, even with an objection there"
+    with scenarios {
+  route = "field n: number\npeople p, q, r\nroute \{ s: any of p, q, r }"
+  lapsed = "submit p: n = 1\nstamp p\nrevise n = 2\nobject q: \"no\"\n"
+  with_tool(() => {
+    expect play_along(route, lapsed).stdout
+      .ends_with("to collect again\n  s  p  version 1  n changed from 1 to 2 in version 2\n")
+    expect play_along(route, lapsed + "stamp r").stdout
+      .ends_with("Stamps that stand\n  s  r  version 2  n = 2\n")
+  })
+}
+
+test "an objection to a proposal that has no fields holds until the objector stamps"
+    with scenarios {
+  route = "people p, q\nroute \{ s: any of p, q }"
+  objected = "submit p\nobject q: \"no\"\nstamp p\n"
+  with_tool(() => {
+    sheet = play_along(route, objected).stdout
+    expect sheet.starts_with("NOT APPROVED") and sheet.contains("\nObjections\n  s  q  \"no\"\n")
+    expect play_along(route, objected + "stamp q").stdout.starts_with("APPROVED")
+  })
+}
+
+test "two encodings of one text take the same branch, and lapse no stamp" with scenarios {
+  (one, other) = each(("\u{30ac}ス", "カ\u{3099}ス"), ("カ\u{3099}ス", "\u{30ac}ス"))
+  with_tool(() => {
+    sheet = play_along(
+      "field item: text\npeople p\nroute \{ a: p\nif item == \"{one}\" \{ safety: p } }",
+      "submit p: item = \"{one}\"\nstamp p\nrevise item = \"{other}\"",
+    ).stdout
+    expect sheet.contains("Route: a -> safety\n  a       complete  1 of 1\n  safety  open  ")
+  })
+}
+
+test "a wrong command line exits with 2" with scenarios {
+  with_tool(() => {
+    result = run_command(each("", "--loud purchase", "purchase laptops laptops"))
+    expect result.exit_code == 2 and result.stdout.is_empty()
+  })
+}
+
+test "a route's check only warns of the fields that none of its steps covers" with scenarios {
+  with_tool(() => {
+    expect run_command("purchase").stdout.ends_with("  finance  ito for kato\n")
+  })
+}

@@ -54,6 +54,7 @@ test "mistakes in declarations" {
   expect problem("field a: money")
     == "10: expected text, number, date, flag or 'one of', but found 'money'"
   expect problem("people Ito") == "8: there's already a person named 'ito'"
+  expect problem("people Émile, émile") == "15: there's already a person named 'Émile'"
   expect problem("people all") == "8: 'all' is a reserved word, so it can't name a person"
   expect problem("deputy ito for ito") == "8: ito can't be their own deputy"
 

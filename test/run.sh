@@ -16,4 +16,12 @@ code=0
 test "$code" = 1
 diff "$examples/ringisho.out" out
 
+# Output that can't be written mustn't pass for a finished report.
+if test -c /dev/full; then
+  code=0
+  "$PROGRAM" "$examples/purchase.route" "$examples/laptops.history" > /dev/full 2> err || code=$?
+  test "$code" = 3
+  grep -q 'the output is incomplete' err
+fi
+
 "$PROGRAM" --help | grep -q usage
