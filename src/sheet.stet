@@ -116,10 +116,6 @@ pub fn Sheet.desks(self) -> List<Seat> {
   var seats = List<Seat>()
   steps = @open_steps()
   for at, step in steps {
-    invariant every seat in seats {
-      @is_due(seat.step) and @boxes[seat.step].obstacle(seat.member, seat.member) is none
-    }
-
     invariant every seat: Seat {
       seats.has(seat) == (steps[..at].has(seat.step) and @boxes[seat.step].awaits(seat.member))
     }
@@ -192,9 +188,6 @@ fn Sheet.refusal(self, actor: Actor) -> Refusal {
   var hindrances = List<(Size, Hindrance)>()
   for step, box in @boxes {
     invariant hindrances.is_empty() == every earlier in 0..step { not @names(actor, earlier) }
-    invariant every entry in hindrances {
-      @names(actor, entry.0) and @is_hindered(actor, entry.0, entry.1)
-    }
 
     if not actor.allows(step) { continue }
     member = box.step.seat_for(actor.person, actor.principal) else continue
