@@ -13,6 +13,7 @@ pub type Sheet {
   pub readonly plan: Plan,
   pub readonly boxes: List<StampBox>,
 }
+  // Every version needs some step.
   claim @flow.is_never_empty()
   // The route is always the one for the current version.
   claim @plan == @flow.plan_for(@proposal.value)
@@ -24,6 +25,12 @@ pub type Sheet {
   }
   // Every stamp is judged against the current version, even on a step that's off the route.
   claim every box in @boxes { identical(box.proposal, @proposal) }
+  // No event rewrites the route or its steps, or changes whose proposal this is.
+  claim every method {
+    identical(@flow, old @flow)
+      and @boxes.map(box => box.step) == (old @boxes).map(box => box.step)
+      and @drafter == old @drafter
+  }
 
 // Someone who stamps or objects. `principal` is the person themself unless they act as a deputy,
 // and `step` is needed only if the sheet is on their desk at several.
@@ -214,12 +221,10 @@ pub spec fn Actor.seat_at(self, step: Step) -> Text {
   if step.members.has(@person) { @person } else { @principal }
 }
 
-// It's this step's turn, the actor named no other, they may act for the member that they named, and
-// their seat is free.
+// It's this step's turn, the actor may act there, and their seat is free.
 pub spec fn Sheet.fits(self, actor: Actor, step: Int) -> Bool {
   @is_due(step)
-    and (if actor.step is some(named) { named == step } else { true })
-    and @boxes[step].step.may_act(actor.person, actor.principal)
+    and @names(actor, step)
     and @boxes[step].is_free(actor.person, actor.seat_at(@boxes[step].step))
 }
 
