@@ -18,7 +18,9 @@ SPEC.md is silent on these. Each says what the program does for now.
 4. One person counts once toward a quorum, even as a deputy, and so does one seat.
 5. Only I or my deputy can stamp for me, and only when the sheet has reached my step.
 6. Nobody stamps over my objection. It holds until the fields that it's about change, or until I stamp, or the member that I stood in for does.
-7. A sheet that isn't approved is always on somebody's desk.
+7. A sheet that isn't approved is always on somebody's desk, and everyone that it waits for is shown.
+8. No version is approved without a stamp.
+9. When I'm asked to stamp again, I'm told which of my fields changed, and in which version.
 
 ## Other rules
 - A stamp covers only the fields that its step lists, and not those in the conditions that lead to the step.

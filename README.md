@@ -103,22 +103,41 @@ comment. In a text, write `\"` and `\\` for a quote and a backslash. NOTES.md ha
 
 ## What's proved, and what's tested
 
-These are proved of the sheet, for any steps and any series of events:
+These are proved for any route and any history, once the two files have been read:
 
-- It's approved exactly when every step on its current route has its quorum and no objection.
-- Its route is worked out again for every version.
-- A stamp never counts for a covered value other than the one that its owner saw. A revision lapses
-  a step's stamps if it changes a field that they cover, and otherwise leaves them alone.
-- No person and no seat counts twice at a step, and only members and their deputies have stamps.
-- A stamp goes in one box, at a step whose earlier steps are complete. A refused stamp or objection
-  changes nothing, and an objection removes no stamp.
-- An objection holds until one of its fields changes, or its objector or that seat's member stamps.
-- Until it's approved, it's waiting for a member who is free to stamp, and a stamp of theirs that
-  names the step is accepted.
+- **The route.** Each version's route has exactly the steps whose conditions come out their way. A
+  step is open exactly when it's incomplete, and those that the version needs before it are
+  complete.
+- **Approval.** A version is approved exactly when every step on its route has its quorum and no
+  objection, and never without a stamp. The report's verdict says APPROVED only then.
+- **The history.** Each event is played once and in order, and the refused lines are those of the
+  events that the sheet refused. Each field has the last value that the history gave it. Each stamp
+  on the sheet goes back to a `stamp` by that person, and none of its fields has changed since.
+- **Lapses.** A revision lapses a step's stamps if it changes a field that they cover, and otherwise
+  leaves them alone. Each lapsed stamp is kept, with the version that lapsed it, until its seat is
+  stamped again. That version always differs from the one that was stamped, in a covered field.
+- **Counting.** No person and no seat counts twice at a step, and only members and their deputies
+  have stamps. A member fills their own seat, and any other deputy fills the one that they named.
+- **Turns.** A stamp or an objection is accepted exactly when there's one open step, among any that
+  it names, at which that person's seat is free. It goes in that step's box alone. A refused one
+  changes nothing, and what the refusal says of each step is true.
+- **Objections.** An objection has its objector's name, reason and fields, and removes no stamp. It
+  holds until one of its fields changes, or its objector or that seat's member stamps that step.
+- **Desks.** The sheet waits for exactly the members whose stamps would help at an open step, and
+  for the drafter where an open step has an objection. Until it's approved there's such a member,
+  and a stamp of theirs that names the step is accepted.
 
-Reading the two files, deciding the conditions, choosing the branches, playing the events in order
-and all that's printed are only tested. So are the reasons given for lapses, and that no route
-approves a version without a stamp. Besides examples, the tests compare the report with a plain
-model's on generated routes and histories, and run the built program on 1,000 steps with 20,000
-revisions. That a quorum's members are all different, and enough to meet it, is checked as each step
-is read.
+The proofs stop at both ends. Reading the two files is only tested, which includes how conditions
+group, which steps get a deputy and what a step covers. So are the exit codes, and all that's
+printed apart from the verdict: which rows a section has, how a lapse or a refusal is worded, and
+the History. The proofs cover calls that return, so it's also only tested that no input makes the
+program panic.
+
+Two rules are checked as a route is read: that a quorum's members are all different and enough to
+meet it, and that every way through the route has a step. It's proved that the second check lets no
+empty way through, and only tested that it accepts fair routes.
+
+Besides examples, the tests compare the History and the report with a plain model's, on generated
+routes and histories that have every form of step, deputy and condition. The model leaves the
+wording of refusals, the route's arrows and parentheses, and free texts to the examples. Scripts run
+the built program on 1,000 steps with 20,000 revisions.
