@@ -118,9 +118,9 @@ These are proved for any route and any history, once the two files have been rea
   stamped again. That version always differs from the one that was stamped, in a covered field.
 - **Counting.** No person and no seat counts twice at a step, and only members and their deputies
   have stamps. A member fills their own seat, and any other deputy fills the one that they named.
-- **Turns.** A stamp or an objection is accepted exactly when there's one open step, among any that
-  it names, at which that person's seat is free. It goes in that step's box alone. A refused one
-  changes nothing, and what the refusal says of each step is true.
+- **Turns.** A stamp or an objection is accepted exactly when its person has a free seat at just one
+  open step, or at the open step that it names. It goes in that step's box alone. A refused one
+  changes nothing, and the reason found for each step is true.
 - **Objections.** An objection has its objector's name, reason and fields, and removes no stamp. It
   holds until one of its fields changes, or its objector or that seat's member stamps that step.
 - **Desks.** The sheet waits for exactly the members whose stamps would help at an open step, and
