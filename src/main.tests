@@ -243,6 +243,30 @@ test "a lapsed stamp isn't asked for once its step has a quorum, even with an ob
   })
 }
 
+test "someone who is asked to stamp again is told of the changes after the lapse too"
+    with scenarios {
+  route = "field item: text\nfield amount: number\npeople p, d\nroute \{ s: p }"
+  lapsed = """
+    submit d: item = "Pen", amount = 5
+    stamp p
+    revise item = "Pens"
+
+    """
+  cause = `  s  p  version 1  item changed from "Pen" to "Pens" in version 2`
+  (later, told) = each(
+    ("revise amount = 9_000", "amount changed from 5 to 9_000 by version 3"),
+    (`revise item = "Pen"`, `item changed from "Pens" to "Pen" by version 3`),
+    (
+      "revise amount = 8_999\nrevise amount = 9_000\nrevise amount = 9_000",
+      "amount changed from 5 to 9_000 by version 4",
+    ),
+  )
+  with_tool(() => {
+    expect play_along(route, lapsed + later).stdout.cut_text("to collect again\n").1
+      == "{cause}; then {told}\n"
+  })
+}
+
 test "an objection to a proposal that has no fields holds until the objector stamps"
     with scenarios {
   route = "people p, q\nroute \{ s: any of p, q }"
