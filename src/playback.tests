@@ -64,6 +64,37 @@ test "the output matches a plain model's, all through a history" (seed: u64) {
   }
 }
 
+// This doesn't ask the model what a row should say. Whoever reads only their own row has to be able
+// to get from the values that they stamped to those that they're asked to stamp.
+test "the changes that a lapse tells of lead from what was stamped to the current version" (
+  seed: u64,
+) {
+  var rng = random.new(seed)
+  var model = Model.new(edit rng)
+  for _ in 0..60 { model.add_event(edit rng) }
+
+  playback = played(model.route, model.history)
+  for row in rows(playback.text(), "Stamps to collect again") {
+    box = playback.sheet.boxes.first_where(box => row.starts_with("{box.step.name} "))
+      else panic("a row begins with its step")
+    lapse = box.lapses.first_where(
+      each => row.starts_with(
+        "{box.step.name} {wording.signature(each.stamp.person, each.stamp.seat)} version "
+      )
+    ) else panic("a row names its stamp")
+
+    for field in box.step.covers {
+      var known = lapse.stamp.seen.values[field].spelling()
+      for told in row.split_text(" {field} changed from ").list()[1..] {
+        expect told.starts_with("{known} to ")
+        known = (told.words().get(2) else panic("it has a new value")).trim_suffix(",")
+      }
+
+      expect known == playback.sheet.proposal.values[field].spelling()
+    }
+  }
+}
+
 test "the model's histories reach every section of the report" {
   var all = ""
   for seed in 0..100 {
