@@ -33,6 +33,7 @@ SPEC.md is silent on these. Each says what the program does for now.
 - A seat holds one stamp, so a member can't stamp or object after their deputy has stamped. No stamp can be taken back.
 - A member's stamp withdraws their deputy's objection. A deputy can't stamp or object over an objection that someone else made in that seat.
 - One person may stamp several steps, with an event for each.
+- A lapse gives the revision that caused it. If its fields have changed again, it goes on to their current values, each with the last version that changed it.
 - Once a step has its quorum again, its other lapsed stamps are no longer listed.
 - The report lists the fields that no step on the route covers, since those can be revised without asking anyone.
 - Whether a route has a step on every way is judged by its shape, so write `else` and not two opposite conditions.

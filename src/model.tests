@@ -406,10 +406,26 @@ fn Model.lapses(self, stage: Int) -> List<Text> {
     version = @changed_in(mark) else continue
     if stamps[at + 1..].any(later => later.seat == mark.seat) { continue }
     reason = @changes(mark.about, mark.version, version).join(", ")
-    rows.push(@heading(mark) + "{reason} in version {version + 1}")
+    rows.push(
+      @heading(mark) + "{reason} in version {version + 1}" + @changes_since(mark.about, version)
+    )
   }
 
   rows
+}
+
+// Tells of those of `about` that are no longer as they were in the version `from`.
+fn Model.changes_since(self, about: [Text], from: Int) -> Text {
+  now = @versions.size - 1
+  var told = List<Text>()
+  for field in about {
+    [change] = @changes([field], from, now) else continue
+    last_other = @versions.find_last_where(version => version[field] != @versions[now][field])
+      else panic("`from` is one")
+    told.push("{change} by version {last_other + 2}")
+  }
+
+  if told.is_empty() { "" } else { "; then " + told.join(", ") }
 }
 
 fn Model.desks(self, stage: Int) -> List<Text> {

@@ -109,6 +109,7 @@ test "the model's histories reach every section of the report" {
     "\nAPPROVED",
     "\nObjections\n",
     "collect again",
+    "; then ",
     "Stamps kept",
     "as deputy",
     "can't overrule",

@@ -61,7 +61,7 @@ pub fn describe_sheet(sheet: Sheet) -> Text {
     section("On the desk of", desks(sheet)),
     section("Objections", on_route.flat_map(objections)),
     section("Stamps that stand", on_route.flat_map(stamps)),
-    section("Stamps to collect again", on_route.flat_map(lapses)),
+    section("Stamps to collect again", on_route.flat_map(box => lapses(box, sheet))),
     section("Stamps kept at steps that are off the route", off_route.flat_map(stamps)),
     section("Objections kept at steps that are off the route", off_route.flat_map(objections)),
   ].join("")
@@ -118,12 +118,12 @@ fn stamps(box: StampBox) -> Rows {
 }
 
 // Once a step has its quorum again, nobody is asked for the other stamps that lapsed there.
-fn lapses(box: StampBox) -> Rows {
+fn lapses(box: StampBox, sheet: Sheet) -> Rows {
   if box.stamps.size >= box.step.quorum { return [] }
   box.lapses.map(lapse => [
     box.step.name,
     signature(lapse.stamp.person, lapse.stamp.seat),
     "version {lapse.stamp.seen.version}",
-    "{wording.lapse_reason(lapse, box.step.covers)} in version {lapse.cause.version}",
+    wording.lapse_reason(lapse, box.step.covers, sheet),
   ])
 }

@@ -10,6 +10,7 @@ pub type Sheet {
   pub readonly drafter: Text,
   pub readonly flow: Flow,
   pub readonly proposal: Frozen<Proposal>,
+  pub readonly changed_in: Map<Text, Int> = Map(),  // The last version that changed each field.
   pub readonly plan: Plan,
   pub readonly boxes: List<StampBox>,
 }
@@ -344,6 +345,16 @@ pub fn Sheet.revise(edit self, edits: Map<Text, Value>) {
   claim every step, box in old @boxes { @boxes.get(step)?.step == box.step }
   claim @boxes.size == (old @boxes).size
 
+  // A field is dated by this version just if its value is new.
+  claim every field: Text {
+    @changed_in.get(field)
+      == if @proposal.values.get(field) == (old @proposal).values.get(field) {
+        (old @changed_in).get(field)
+      } else {
+        some(@proposal.version)
+      }
+  }
+
   // A step's stamps survive if the fields that it covers are the same, and otherwise all lapse,
   // with the new version as their cause.
   claim every step, box in old @boxes {
@@ -372,6 +383,10 @@ pub fn Sheet.revise(edit self, edits: Map<Text, Value>) {
   }
 
   next = Frozen.of(@proposal.revised(edits))
+  for field, value in edits {
+    if @proposal.values.get(field) != value { @changed_in[field] = next.version }
+  }
+
   for edit box in @boxes { box.revise(next) }
   @plan = @flow.plan_for(next.value)
   @proposal = next

@@ -12,8 +12,13 @@ pub fn change(change: Change) -> Text {
   "{change.field} changed from {change.before.spelling()} to {change.after.spelling()}"
 }
 
-pub fn lapse_reason(lapse: Lapse, covers: [Text]) -> Text {
-  lapse.stamp.seen.changes(lapse.cause.value, covers).map(change).join(", ")
+// Tells what lapsed the stamp, and then how the version that's to be stamped differs from that one.
+pub fn lapse_reason(lapse: Lapse, covers: [Text], sheet: Sheet) -> Text {
+  first = lapse.stamp.seen.changes(lapse.cause.value, covers).map(change)
+  since = lapse.cause.changes(sheet.proposal.value, covers)
+    .map(each => "{change(each)} by version {sheet.changed_in[each.field]}")
+  reason = first.join(", ") + " in version {lapse.cause.version}"
+  if since.is_empty() { reason } else { "{reason}; then " + since.join(", ") }
 }
 
 pub fn objection(objection: Objection) -> Text {
