@@ -90,6 +90,16 @@ test "input that can't be read stops everything" with scenarios {
   })
 }
 
+test "a revision isn't lost in a comment that ends with a soft line break" with scenarios {
+  with_tool(() => {
+    result = play(["stamp sato", "stamp ito", "stamp kato", "# Oops.\u{2028}revise amount = 9_000"])
+    expect result == CommandResult {
+      exit_code: 2,
+      stderr: "ringi: -:5:8: end this comment with an ordinary line break, and not with U+2028\n",
+    }
+  })
+}
+
 test "a reader that goes away ends the tool with 141" with scenarios {
   with_tool(() => {
     process = start_command("purchase laptops")
