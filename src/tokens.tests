@@ -30,6 +30,24 @@ test "Japanese names and spaces, and files from Windows" {
   expect scanned("カ\u{3099}ス") == [:word("\u{30ac}ス")]
 }
 
+// Editors disagree on whether these end a line. If the program guessed, it could skip a revision
+// that a reader sees, or play a stamp that they take for a comment.
+fn may_end_line(c: Char) -> Bool {
+  Int(c) is 0x0b..=0x0d | 0x85 or unicode.category(c).label is "Zl" | "Zp"
+}
+
+test "a comment holds any character, but no statement follows a doubtful line break in it" {
+  for code in 0..=u32(0x3000) {
+    c = Char.of(code) else panic("the surrogates come later")
+    if c == '\n' { continue }
+    expect scanned("a # b{c} \r\nc # d{c}") == [:word("a"), :line_end, :word("c")]
+
+    for source in ["# a{c}b", "a # b{c}c\n", "a,\n# b{c}  c", "# a{c}# b"] {
+      expect (problem(source) != "none") == may_end_line(c)
+    }
+  }
+}
+
 test "what can't be read is reported where it is" {
   expect problem("a\n\"b\n") == "2:3: this text has no closing quote"
   expect problem(`"\n"`) == `1:2: a backslash has to be followed by " or \`
