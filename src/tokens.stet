@@ -15,7 +15,6 @@ pub type Tokens {
 }
 
 const symbols: List<Text> = ["==", "!=", "<=", ">=", "<", ">", "=", "\{", "}", "(", ")", ":", ","]
-const comment_ends = ascii_set("\r\n")
 
 // These can't be names, so that every line reads in only one way.
 const reserved_words: List<Text> = [
@@ -65,6 +64,26 @@ fn number_or_date(word: Str) -> Value? {
   :number(try word.replace("_", "").to_int())
 }
 
+fn code_point(c: Char) -> Text { "U+{Int(c).hex(4).upper_ascii()}" }
+
+fn skip_spaces(edit scanner: Scanner) {
+  _ = scanner.eat_chars_while(c => c.is_space() and c != '\n')
+}
+
+// Reads the rest of a comment, up to the LF that ends its line. Only some editors begin a new line
+// at the other line breaks, so what follows one could be meant as a comment or as a statement.
+fn skip_comment(edit scanner: Scanner) {
+  _ = scanner.eat_chars_while(c => c is not '\n'..='\r' | '\u{85}' | '\u{2028}' | '\u{2029}')
+  offset = scanner.offset()
+  line_break = scanner.peek() else return
+  skip_spaces(edit scanner)
+  if scanner.peek() is none | some('\n') { return }
+  fail scanner.error_at(
+    offset,
+    "end this comment with an ordinary line break, and not with {code_point(line_break)}",
+  )
+}
+
 fn scan_token(edit scanner: Scanner) -> Token {
   start = scanner.offset()
   first = scanner.peek() else return :end
@@ -76,12 +95,7 @@ fn scan_token(edit scanner: Scanner) -> Token {
 
   if unicode.is_letter(first) { return :word(scanner.eat_chars_while(is_word_char)) }
   if not first.is_digit() and first != '-' {
-    shown = if unicode.is_printable(first) {
-      "'{first}'"
-    } else {
-      "U+{Int(first).hex(4).upper_ascii()}"
-    }
-
+    shown = if unicode.is_printable(first) { "'{first}'" } else { code_point(first) }
     fail scanner.error("unexpected character {shown}")
   }
 
@@ -96,9 +110,8 @@ fn scan_token(edit scanner: Scanner) -> Token {
 
 pub fn Tokens.advance(edit self) {
   if @next is :line_end { @line += 1 }
-  _ = @scanner.eat_chars_while(c => c.is_space() and c != '\n')
-  if @scanner.eat("#") { _ = @scanner.eat_until_one_of(comment_ends) }
-  @scanner.skip_while("\r")
+  skip_spaces(edit @scanner)
+  if @scanner.eat("#") { skip_comment(edit @scanner) }
   @offset = @scanner.offset()
   @next = scan_token(edit @scanner)
 }
