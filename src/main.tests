@@ -288,6 +288,15 @@ test "an objection to a proposal that has no fields holds until the objector sta
   })
 }
 
+test "the drafter isn't asked to revise a proposal that has no fields" with scenarios {
+  with_tool(() => {
+    scenarios.write_file("route", "people d, p\nroute \{ s: p }")
+    output = run_command("route -", input: "submit d\nobject p: \"no\"").stdout
+    expect output.contains("\nOn the desk of\n  p  s  to stamp after all\n\n")
+    expect not output.contains("on the desk of d")
+  })
+}
+
 test "two encodings of one text take the same branch, and lapse no stamp" with scenarios {
   (one, other) = each(("\u{30ac}ス", "カ\u{3099}ス"), ("カ\u{3099}ス", "\u{30ac}ス"))
   with_tool(() => {
