@@ -136,8 +136,11 @@ pub fn Sheet.desks(self) -> List<Seat> {
 
 // Returns the open steps whose objections put the sheet on the drafter's desk too.
 pub fn Sheet.steps_to_answer(self) -> List<Size> {
+  // The drafter is asked just where a new version could answer one.
   claim every step: Size {
-    result.has(step) == (@is_due(step) and not @boxes[step].objections.is_empty())
+    result.has(step)
+      == (@is_due(step)
+        and any objection in @boxes[step].objections { objection.can_be_answered(@proposal.value) })
   }
 
   @open_steps().filter(step => not @boxes[step].objections.is_empty())

@@ -22,6 +22,11 @@ pub type Obstacle =
 // deputy, but a deputy can't overrule the member or another deputy.
 fn Objection.yields_to(self, person: Str) -> Bool { person == @person or person == @seat }
 
+// Some next version would end this objection.
+pub spec fn Objection.can_be_answered(self, now: Proposal) -> Bool {
+  any next: Proposal { not now.agrees_with(next, @fields) }
+}
+
 pub type StampBox {
   pub readonly step: Step,
   pub readonly proposal: Frozen<Proposal>,
