@@ -32,6 +32,7 @@ SPEC.md is silent on these. Each says what the program does for now.
 - A deputy may act at any time, but a deputy's deputy may not act for the member.
 - A seat holds one stamp, so a member can't stamp or object after their deputy has stamped. No stamp can be taken back.
 - A member's stamp withdraws their deputy's objection. A deputy can't stamp or object over an objection that someone else made in that seat.
+- If a proposal has no fields, an objection doesn't put the sheet on the drafter's desk, since only a stamp can end it.
 - One person may stamp several steps, with an event for each.
 - A lapse gives the revision that caused it. If its fields have changed again, it goes on to their current values, each with the last version that changed it.
 - Once a step has its quorum again, its other lapsed stamps are no longer listed.

@@ -124,8 +124,8 @@ These are proved for any route and any history, once the two files have been rea
 - **Objections.** An objection has its objector's name, reason and fields, and removes no stamp. It
   holds until one of its fields changes, or its objector or that seat's member stamps that step.
 - **Desks.** The sheet waits for exactly the members whose stamps would help at an open step, and
-  for the drafter where an open step has an objection. Until it's approved there's such a member,
-  and a stamp of theirs that names the step is accepted.
+  for the drafter where an open step has an objection to a field. Until it's approved there's such a
+  member, and a stamp of theirs that names the step is accepted.
 
 The proofs stop at both ends. Reading the two files is only tested, which includes how conditions
 group, which steps get a deputy and what a step covers. So are the exit codes, and all that's

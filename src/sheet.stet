@@ -143,7 +143,7 @@ pub fn Sheet.steps_to_answer(self) -> List<Size> {
         and any objection in @boxes[step].objections { objection.can_be_answered(@proposal.value) })
   }
 
-  @open_steps().filter(step => not @boxes[step].objections.is_empty())
+  @open_steps().filter(step => @boxes[step].objections.any(each => each.is_about_a_field()))
 }
 
 // Returns the seat that `actor` would fill at `step`, if the sheet is on their desk there.

@@ -1,5 +1,5 @@
 // The part of the sheet that holds one step's stamps and objections.
-import ./proposal { Proposal }
+import ./proposal { Proposal, Value }
 import ./step { Step }
 
 // `seen` is the version that was in front of `person` when they stamped.
@@ -25,6 +25,22 @@ fn Objection.yields_to(self, person: Str) -> Bool { person == @person or person 
 // Some next version would end this objection.
 pub spec fn Objection.can_be_answered(self, now: Proposal) -> Bool {
   any next: Proposal { not now.agrees_with(next, @fields) }
+}
+
+// Returns a version in which `field` has another value. Only the proof below calls this.
+fn differing(now: Proposal, field: Text) -> Proposal {
+  var values = Map<Text, Value>()
+  values[field] = :flag(now.values.get(field) != Value.flag(true))
+  Proposal { version: now.version, values }
+}
+
+// It's about none if the proposal has none, and then only a stamp can end it.
+pub fn Objection.is_about_a_field(self) -> Bool {
+  claim every now: Proposal { result == @can_be_answered(now) } by {
+    if @fields.first() is some(field) { prove not now.agrees_with(differing(now, field), @fields) }
+  }
+
+  not @fields.is_empty()
 }
 
 pub type StampBox {
