@@ -84,3 +84,12 @@ test "a route can't approve anything without a stamp" {
   expect problem(each(`route { }`, `route { if amount > 1 { a: ito } }`))
     == "1: this route needs a step on every way through its conditions"
 }
+
+test "two fields that list the same choices in another order can be compared" {
+  expect problem("""
+    field payer: one of "sales", "legal"
+    field user: one of "legal", "sales"
+    route \{ if payer == user \{ a: ito } else \{ b: kato } }
+    """)
+    == "none"
+}
