@@ -93,3 +93,20 @@ test "two fields that list the same choices in another order can be compared" {
     """)
     == "none"
 }
+
+type Department = sales | legal | audit
+
+test "two fields can be compared just if they allow the same choices, however those are listed" (
+  left: (Department, List<Department>),
+  right: (Department, List<Department>),
+) {
+  lists = [[left.0] + left.1, [right.0] + right.1]
+  var source = ""
+  for index, choices in lists {
+    source.add("field f{index}: one of " + choices.map(each => "\"{each.name}\"").join(", ") + "\n")
+  }
+
+  source.add("route \{ if f0 == f1 \{ a: ito } else \{ b: kato } }")
+  expect (problem(source) == "none")
+    == Department.all.all(each => lists[0].has(each) == lists[1].has(each))
+}
