@@ -38,6 +38,7 @@ SPEC.md is silent on these. Each says what the program does for now.
 - Once a step has its quorum again, its other lapsed stamps are no longer listed.
 - The report lists the fields that no step on the route covers, since those can be revised without asking anyone.
 - Whether a route has a step on every way is judged by its shape, so write `else` and not two opposite conditions.
+- Two `one of` fields can be compared only if they have the same choices, in any order.
 - An undeclared name or a value of the wrong kind is an error in the file, and then nothing is played.
 - A line ends with LF or CR LF. It's an error for a comment to go on after another kind of line break, such as a lone CR or U+2028.
 - A name begins with a letter in any script, and may go on with digits, `_` and `-`. Case matters, but two people's names can't differ only in case.

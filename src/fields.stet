@@ -3,7 +3,7 @@ import ./condition { Condition, Operand, Relation }
 import ./proposal { Value }
 import ./tokens { Tokens }
 
-pub type Kind = text | number | date | flag | choice(List<Text>)
+pub type Kind = text | number | date | flag | choice(Set<Text>)
 pub type Fields = Map<Text, Kind>
 
 fn Kind.description(self) -> Text {
@@ -32,9 +32,9 @@ pub fn read_kind(edit input: Tokens) -> Kind {
   if not input.eat("one") { fail input.expected("text, number, date, flag or 'one of'") }
   input.skip("of")
 
-  var options = List<Text>()
+  var options = Set<Text>()
   loop {
-    options.push(input.text("a choice in quotes"))
+    _ = options.add(input.text("a choice in quotes"))
     if not input.eat_comma() { return :choice(options) }
   }
 }

@@ -6,7 +6,7 @@ const declared: List<(Text, Kind, Value)> = [
   ("amount", :number, :number(100)),
   ("budget", :number, :number(80)),
   ("title", :text, :text("Desks")),
-  ("kind", :choice(["goods", "service"]), :text("goods")),
+  ("kind", :choice(Set.of(["goods", "service"])), :text("goods")),
   ("due", :date, :date(Date { year: 2027, month: 4, day: 1 })),
   ("urgent", :flag, :flag(false)),
 ]
