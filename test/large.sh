@@ -32,6 +32,20 @@ awk 'BEGIN { print "submit m0"; for (i = 0; i < 999; i++) print "stamp d" i " fo
 grep -q 'assembly  open  999 of 1000' out
 grep -q 'm999  assembly  to stamp, or d999 as deputy' out
 
+# Telling the history mustn't compare every objection with every other at each event. Each of these
+# takes a second or two, and over a minute if it does. The limit is on processor time.
+promptly() { (ulimit -t 30; "$PROGRAM" "$@" > out); }
+
+# Someone objects 6,000 times, and no revision answers them.
+printf 'field a: number\nfield b: number\npeople p\nroute { s: p covers a }' > stubborn.route
+awk 'BEGIN {
+  print "submit p: a = 0, b = 0"
+  for (n = 1; n <= 6000; n++) print "object p: \"reason " n "\"\nrevise b = " n
+  print "revise a = 1"
+}' > stubborn.history
+promptly stubborn.route stubborn.history
+test "$(grep -c ' is answered$' out)" = 6000
+
 # Nesting is played as deep as it's read, and refused beyond that.
 nested() {
   awk -v depth="$1" 'BEGIN {
