@@ -33,7 +33,7 @@ grep -q 'assembly  open  999 of 1000' out
 grep -q 'm999  assembly  to stamp, or d999 as deputy' out
 
 # Telling the history mustn't compare every objection with every other at each event. Each of these
-# takes a second or two, and over a minute if it does. The limit is on processor time.
+# takes a second or two. The limit is on processor time, so a busy machine doesn't matter.
 promptly() { (ulimit -t 30; "$PROGRAM" "$@" > out); }
 
 # Someone objects 6,000 times, and no revision answers them.
@@ -45,6 +45,29 @@ awk 'BEGIN {
 }' > stubborn.history
 promptly stubborn.route stubborn.history
 test "$(grep -c ' is answered$' out)" = 6000
+
+# 2,500 people object, at one step that then gets its quorum, or each at a step of their own. The
+# objections outlast 5,000 revisions, and then 100 are withdrawn and the rest are answered.
+for shape in assembly departments; do
+  awk -v shape=$shape 'BEGIN {
+    print "field a: number\nfield b: number\npeople chair"
+    for (i = 0; i < 2500; i++) print "people m" i
+    printf "route { parallel {\nboard: any of chair"
+    for (i = 0; i < 2500; i++) printf "%s m%d", (shape == "assembly" ? "," : " covers a\ns" i ":"), i
+    print " covers a\n} }"
+  }' > crowd.route
+  awk 'BEGIN {
+    print "submit chair: a = 0, b = 0"
+    for (i = 0; i < 2500; i++) print "object m" i ": \"no\""
+    print "stamp chair"
+    for (n = 1; n <= 5000; n++) print "revise b = " n
+    for (i = 0; i < 100; i++) print "stamp m" i
+    print "revise a = 1"
+  }' > crowd.history
+  promptly crowd.route crowd.history
+  test "$(grep -c ' is withdrawn$' out)" = 100
+  test "$(grep -c ' is answered$' out)" = 2400
+done
 
 # Nesting is played as deep as it's read, and refused beyond that.
 nested() {
