@@ -80,11 +80,14 @@ fn Journal.note_own_seat(edit self, actor: Actor, seat: Seat) {
   @note("{actor.person} has a seat there and counts once, so this isn't for {actor.principal}")
 }
 
-// `ending` says what became of the objections that are gone.
+// `ending` says what became of the objections that are gone. A stamp or a revision adds none, so
+// counting them shows whether any is.
 fn Journal.note_objections(edit self, sheet: Sheet, ending: Str) {
+  if sheet.boxes.sum(box => box.objections.size) == @objections.size { return }
   standing = sheet.boxes.flat_map(box => box.objections.map(each => (box.step.name, each)))
+  kept = Set.of(standing)
   for (step, objection) in replace(edit @objections, standing) {
-    if standing.has((step, objection)) { continue }
+    if kept.has((step, objection)) { continue }
     @note("the objection by {signature(objection.person, objection.seat)} at {step} {ending}")
   }
 }

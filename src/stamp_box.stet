@@ -155,7 +155,8 @@ pub fn StampBox.awaited(self) -> List<Text> {
   }
 
   if @stamps.size < @step.quorum { return vacant }
-  vacant.filter(member => @objections.any(objection => objection.seat == member))
+  objecting = Set.of(@objections.map(objection => objection.seat))
+  vacant.filter(member => objecting.has(member))
 }
 
 pub fn StampBox.stamp(edit self, person: Str, seat: Str) {
