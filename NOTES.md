@@ -5,11 +5,15 @@ SPEC.md is silent on these. Each says what the program does for now.
 
 - **Does a stamp come back if its field is changed back?** It doesn't. A lapsed stamp has to be collected again.
 - **Can one objection hold up a quorum?** It can. A step with an unanswered objection isn't complete, however many others have stamped.
-- **Does an objector have to see the answer?** Only if the quorum needs their stamp. Any change to a field that the objection is about answers it.
-- **Does an objection hold when a revision takes its step off the route?** It doesn't block that version. It's kept and shown, and holds again if the step comes back.
+- **Does an objector have to see the answer?** Only if the quorum needs their stamp. Any change to a field that the objection is about answers it, even if the next revision changes it back. So the very values that they objected to can be approved without them. The alternative is to bring the objection back with those values.
+- **Does an objection hold when a revision takes its step off the route?** It doesn't block that version. It's kept and shown, and holds again if the step comes back. So a drafter can get past an objector by changing only a field in the condition.
+- **Does a stamp cover the fields in the conditions that lead to its step?** Only if the step lists them. Under `if amount >= 100`, a stamp that covers just `item` stands when the amount goes up to 9,000,000. The alternative is to cover those fields too.
 - **May someone object when the sheet isn't on their desk,** say after their quorum has been met? They may not, and the report lists the refusal.
 - **May a route approve a version with no stamps at all?** It may not. Every way through a route needs a step.
 - **May the drafter stamp their own proposal?** They may, if the route names them.
+- **Are two spellings that look alike the same?** Only if they're equal in Unicode's normal form C. So ｻﾄｳ and サトウ can be declared as two people, and "Kite" with an invisible character in it gets past `if vendor == "Kite"`, which a `one of` field would prevent. The alternative is to refuse such names and texts.
+- **May a name hold full-width digits or a middle dot,** as in 営業１課 or ジョン・スミス? It may not, and the file is refused.
+- **May a `one of` field have just one choice?** It may. An objection to that field alone then asks the drafter for a revision, though only a stamp can end it. The alternative is to require two choices.
 
 ## Rules that must always hold
 1. A proposal is approved exactly when every step on the route for its current version is complete.
@@ -23,7 +27,6 @@ SPEC.md is silent on these. Each says what the program does for now.
 9. When I'm asked to stamp again, I'm told which of my fields changed, and in which version.
 
 ## Other rules
-- A stamp covers only the fields that its step lists, and not those in the conditions that lead to the step.
 - When an early stamp lapses, later ones still stand. The sheet goes back, and then skips the steps that are still complete.
 - A step that's off the route keeps its stamps in case it comes back. They still lapse if their fields change meanwhile.
 - An approved proposal can be revised, and the new version is approved at once if its route is complete.
@@ -41,7 +44,7 @@ SPEC.md is silent on these. Each says what the program does for now.
 - Two `one of` fields can be compared only if they have the same choices, in any order.
 - An undeclared name or a value of the wrong kind is an error in the file, and then nothing is played.
 - A line ends with LF or CR LF. It's an error for a comment to go on after another kind of line break, such as a lone CR or U+2028.
-- A name begins with a letter in any script, and may go on with digits, `_` and `-`. Case matters, but two people's names can't differ only in case.
+- A name begins with a letter in any script, and may go on with the digits 0 to 9, `_` and `-`. Case matters, but two people's names can't differ only in case.
 - These words can't be names: all, and, any, at, covers, else, for, if, no, not, of, on, or, parallel, sequence, yes.
-- Names and texts are compared in Unicode's normal form C. A text can't hold a control character, and a number has to fit in 64 bits.
+- A text can't hold a control character, and a number has to fit in 64 bits.
 - Blocks, `else if` chains and conditions can nest about 500 deep.

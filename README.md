@@ -129,9 +129,9 @@ These are proved for any route and any history, once the two files have been rea
 
 The proofs stop at both ends. Reading the two files is only tested, which includes how conditions
 group, which steps get a deputy and what a step covers. So are the exit codes, and all that's
-printed apart from the verdict: which rows a section has, how a lapse or a refusal is worded, and
-the History. The proofs cover calls that return, so it's also only tested that no input makes the
-program panic.
+printed apart from the verdict: which rows a section has, which changes a lapse tells of, how a
+refusal is worded, and the History. The proofs cover calls that return, so it's also only tested
+that no input makes the program panic.
 
 Two rules are checked as a route is read: that a quorum's members are all different and enough to
 meet it, and that every way through the route has a step. It's proved that the second check lets no
@@ -140,4 +140,4 @@ empty way through, and only tested that it accepts fair routes.
 Besides examples, the tests compare the History and the report with a plain model's, on generated
 routes and histories that have every form of step, deputy and condition. The model leaves the
 wording of refusals, the route's arrows and parentheses, and free texts to the examples. Scripts run
-the built program on 1,000 steps with 20,000 revisions.
+the built program on 1,000 steps with 20,000 revisions, and on thousands of objections.
