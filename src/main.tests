@@ -320,3 +320,264 @@ test "a route's check only warns of the fields that none of its steps covers" wi
     expect run_command("purchase").stdout.ends_with("  finance  ito for kato\n")
   })
 }
+
+const finance_route = """
+  field item: text
+  field amount: number
+  people hayashi, ito, kato, mori, tanaka
+  deputy tanaka for mori
+  route \{
+    finance: 2 of ito, kato, mori covers amount
+  }
+  """
+
+fn expect_at_finance(events: Str, output: Str) {
+  with_tool(() => {
+    scenarios.write_file("route", finance_route)
+    scenarios.write_file("history", events)
+    expect run_command("route history") == CommandResult { stdout: output }
+  })
+}
+
+test "an objection holds again when its values come back" with scenarios {
+  events = """
+    submit hayashi: item = "Laptops", amount = 900
+    object mori: "Too dear"
+    revise amount = 800
+    revise amount = 900
+    stamp ito
+    stamp kato
+    """
+  output = """
+    History
+      line 1  hayashi submits version 1
+                route: finance
+                on the desk of ito, kato, mori
+      line 2  mori objects at finance on amount: "Too dear"
+                on the desk of hayashi, ito, kato, mori
+      line 3  hayashi revises it to version 2
+                amount changed from 900 to 800
+                the objection by mori at finance is answered
+                on the desk of ito, kato, mori
+      line 4  hayashi revises it to version 3
+                amount changed from 800 to 900
+                the objection by mori at finance holds again
+                on the desk of hayashi, ito, kato, mori
+      line 5  ito stamps finance
+                on the desk of hayashi, kato, mori
+      line 6  kato stamps finance
+                on the desk of hayashi, mori
+
+    NOT APPROVED: version 3 of the proposal by hayashi
+
+    Proposal
+      item    "Laptops"
+      amount  900
+
+    Route: finance
+      finance  objected  2 of 2
+
+    Fields that no step on the route covers
+      item
+
+    On the desk of
+      hayashi  finance  to answer with a revision
+      mori     finance  to stamp after all
+
+    Objections
+      finance  mori  on amount: "Too dear"
+
+    Stamps that stand
+      finance  ito   version 3  amount = 900
+      finance  kato  version 3  amount = 900
+
+    """
+  expect_at_finance(events, output)
+}
+
+test "a stamp on other values doesn't withdraw an answered objection" with scenarios {
+  events = """
+    submit hayashi: item = "Laptops", amount = 900
+    object tanaka for mori: "Too dear"
+    revise amount = 800
+    stamp mori
+    object ito: "Warranty is missing"
+    revise amount = 900
+    """
+  output = """
+    History
+      line 1  hayashi submits version 1
+                route: finance
+                on the desk of ito, kato, mori
+      line 2  tanaka for mori objects at finance on amount: "Too dear"
+                on the desk of hayashi, ito, kato, mori
+      line 3  hayashi revises it to version 2
+                amount changed from 900 to 800
+                the objection by tanaka for mori at finance is answered
+                on the desk of ito, kato, mori
+      line 4  mori stamps finance
+                on the desk of ito, kato
+      line 5  ito objects at finance on amount: "Warranty is missing"
+                on the desk of hayashi, ito, kato
+      line 6  hayashi revises it to version 3
+                amount changed from 800 to 900
+                the stamp by mori at finance lapses
+                the objection by ito at finance is answered
+                the objection by tanaka for mori at finance holds again
+                on the desk of hayashi, ito, kato, mori
+
+    NOT APPROVED: version 3 of the proposal by hayashi
+
+    Proposal
+      item    "Laptops"
+      amount  900
+
+    Route: finance
+      finance  objected  0 of 2
+
+    Fields that no step on the route covers
+      item
+
+    On the desk of
+      hayashi  finance  to answer with a revision
+      ito      finance  to stamp
+      kato     finance  to stamp
+      mori     finance  to stamp after all, or tanaka as deputy
+
+    Objections
+      finance  tanaka for mori  on amount: "Too dear"
+
+    Stamps to collect again
+      finance  mori  version 2  amount changed from 800 to 900 in version 3
+
+    """
+  expect_at_finance(events, output)
+}
+
+test "a stamp in its seat keeps an objection from coming back, until it lapses" with scenarios {
+  events = """
+    submit hayashi: item = "Laptops", amount = 900
+    object mori on item: "Wrong model"
+    revise item = "Tablets"
+    stamp mori
+    stamp ito
+    revise item = "Laptops"
+    revise amount = 950
+    """
+  output = """
+    History
+      line 1  hayashi submits version 1
+                route: finance
+                on the desk of ito, kato, mori
+      line 2  mori objects at finance on item: "Wrong model"
+                on the desk of hayashi, ito, kato, mori
+      line 3  hayashi revises it to version 2
+                item changed from "Laptops" to "Tablets"
+                the objection by mori at finance is answered
+                on the desk of ito, kato, mori
+      line 4  mori stamps finance
+                on the desk of ito, kato
+      line 5  ito stamps finance
+                version 2 is approved
+      line 6  hayashi revises it to version 3
+                item changed from "Tablets" to "Laptops"
+                version 3 is approved
+      line 7  hayashi revises it to version 4
+                amount changed from 900 to 950
+                the stamp by mori at finance lapses
+                the stamp by ito at finance lapses
+                the objection by mori at finance holds again
+                on the desk of hayashi, ito, kato, mori
+
+    NOT APPROVED: version 4 of the proposal by hayashi
+
+    Proposal
+      item    "Laptops"
+      amount  950
+
+    Route: finance
+      finance  objected  0 of 2
+
+    Fields that no step on the route covers
+      item
+
+    On the desk of
+      hayashi  finance  to answer with a revision
+      ito      finance  to stamp
+      kato     finance  to stamp
+      mori     finance  to stamp after all
+
+    Objections
+      finance  mori  on item: "Wrong model"
+
+    Stamps to collect again
+      finance  mori  version 2  amount changed from 900 to 950 in version 4
+      finance  ito   version 2  amount changed from 900 to 950 in version 4
+
+    """
+  expect_at_finance(events, output)
+}
+
+test "an objection comes back only with all of its values, and never once it's withdrawn"
+    with scenarios {
+  events = """
+    submit hayashi: item = "Laptops", amount = 900
+    object mori on item, amount: "Not at this price"
+    revise item = "Tablets", amount = 800
+    revise amount = 900
+    revise item = "Laptops"
+    stamp mori
+    revise amount = 800
+    revise amount = 900
+    """
+  output = """
+    History
+      line 1  hayashi submits version 1
+                route: finance
+                on the desk of ito, kato, mori
+      line 2  mori objects at finance on item, amount: "Not at this price"
+                on the desk of hayashi, ito, kato, mori
+      line 3  hayashi revises it to version 2
+                item changed from "Laptops" to "Tablets"
+                amount changed from 900 to 800
+                the objection by mori at finance is answered
+                on the desk of ito, kato, mori
+      line 4  hayashi revises it to version 3
+                amount changed from 800 to 900
+      line 5  hayashi revises it to version 4
+                item changed from "Tablets" to "Laptops"
+                the objection by mori at finance holds again
+                on the desk of hayashi, ito, kato, mori
+      line 6  mori stamps finance
+                the objection by mori at finance is withdrawn
+                on the desk of ito, kato
+      line 7  hayashi revises it to version 5
+                amount changed from 900 to 800
+                the stamp by mori at finance lapses
+                on the desk of ito, kato, mori
+      line 8  hayashi revises it to version 6
+                amount changed from 800 to 900
+
+    NOT APPROVED: version 6 of the proposal by hayashi
+
+    Proposal
+      item    "Laptops"
+      amount  900
+
+    Route: finance
+      finance  open  0 of 2
+
+    Fields that no step on the route covers
+      item
+
+    On the desk of
+      ito   finance  to stamp
+      kato  finance  to stamp
+      mori  finance  to stamp, or tanaka as deputy
+
+    Stamps to collect again
+      finance  mori  version 4  amount changed from 900 to 800 in version 5; then amount changed from 800 to 900 by version 6
+
+    """
+  expect_at_finance(events, output)
+}
