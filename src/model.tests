@@ -44,7 +44,7 @@ pub fn Model.new(edit rng: Rng) -> Model {
   _ = model.add_stage(edit rng, first, [])
   model.route.add("}\n")
   for _ in 0..rng.below(8) { model.add_deputy(edit rng) }
-  model.add_version(edit rng, "submit a:", fields)
+  model.add_version("submit a:", fields, random_version(edit rng))
   model.add_entry("a submits version 1", [model.route_note(), model.desk_note()])
   model
 }
@@ -63,9 +63,13 @@ fn Model.add_deputy(edit self, edit rng: Rng) {
 fn setting(field: Str, version: Ranks) -> Text { "{field} = {spelled(field, version)}" }
 fn spelled(field: Str, version: Ranks) -> Text { spellings(field)[version[field]] }
 
-fn Model.add_version(edit self, edit rng: Rng, verb: Str, edited: [Text]) {
+fn random_version(edit rng: Rng) -> Ranks {
+  Map.of(fields, field => (field, random_rank(edit rng, field)))
+}
+
+fn Model.add_version(edit self, verb: Str, edited: [Text], values: Ranks) {
   var next = copy @versions.last() else Ranks()
-  for field in edited { next[field] = random_rank(edit rng, field) }
+  for field in edited { next[field] = values[field] }
   @history.add("{verb} " + edited.map(field => setting(field, next)).join(", ") + "\n")
   @versions.push(next)
 }
@@ -176,23 +180,32 @@ fn Model.stamps(self, stage: Int) -> List<Mark> {
   @marks.filter(mark => mark.is_stamp and mark.stage == stage and @changed_in(mark) is none)
 }
 
+// Returns whether `objection` would hold in `version` after the marks `made`, if it hadn't been
+// withdrawn: its fields are as its objector saw them, and no stamp stands in its seat.
+fn Model.would_hold(self, objection: Mark, version: Int, made: [Mark]) -> Bool {
+  @changes(objection.about, objection.version, version).is_empty() and not made.any(
+    mark => mark.is_stamp
+      and mark.stage == objection.stage
+      and mark.seat == objection.seat
+      and not (@changed_in(mark) is some(lapsed_in) and lapsed_in <= version)
+  )
+}
+
 fn Model.objections(self, stage: Int) -> List<Mark> {
-  var standing = List<Mark>()
+  var kept = List<Mark>()
   for at, mark in @marks {
-    is_withdrawn = @marks[at..].any(
-      later => later.is_stamp
-        and later.stage == stage
-        and (later.person == mark.person or later.person == mark.seat)
-    )
-    if not mark.is_stamp
-        and mark.stage == stage
-        and @changed_in(mark) is none
-        and not is_withdrawn {
-      standing.push(mark)
+    if mark.stage != stage { continue }
+    if mark.is_stamp {
+      kept.retain(each => {
+        is_theirs = mark.person == each.person or mark.person == each.seat
+        not (is_theirs and @would_hold(each, mark.version, @marks[..at]))
+      })
+    } else {
+      kept.push(mark)
     }
   }
 
-  standing
+  kept.filter(each => @would_hold(each, @versions.size - 1, @marks))
 }
 
 fn Model.is_short(self, stage: Int) -> Bool {
@@ -233,8 +246,13 @@ pub fn Model.add_event(edit self, edit rng: Rng) {
 
 fn Model.add_revision(edit self, edit rng: Rng) {
   before = copy self
-  edited = rng.sample(fields, 1 + rng.below(3))
-  @add_version(edit rng, "revise", edited)
+  if rng.chance(0.3) and rng.choice(before.marks.filter(mark => not mark.is_stamp)) is some(objection) {
+    // The drafter goes back to the values that someone objected to.
+    @add_version("revise", objection.about, before.versions[objection.version])
+  } else {
+    edited = rng.sample(fields, 1 + rng.below(3))
+    @add_version("revise", edited, random_version(edit rng))
+  }
 
   var notes = @changes(fields, @versions.size - 2, @versions.size - 1)
   if notes.is_empty() { notes.push("no field changed") }
@@ -308,6 +326,12 @@ fn Model.notes_since(self, before: Model, ending: Str) -> List<Text> {
     for mark in before.objections(stage) {
       if not @objections(stage).has(mark) {
         notes.push("the objection by {mark.signature()} at s{stage} {ending}")
+      }
+    }
+
+    for mark in @objections(stage) {
+      if @versions.size > before.versions.size and not before.objections(stage).has(mark) {
+        notes.push("the objection by {mark.signature()} at s{stage} holds again")
       }
     }
   }

@@ -116,6 +116,7 @@ test "the model's histories reach every section of the report" {
     "say which step",
     "is withdrawn",
     "is answered",
+    "holds again",
     "has a seat there",
     "Objections kept",
     "no step on the route covers",
