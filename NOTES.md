@@ -5,7 +5,6 @@ SPEC.md is silent on these. Each says what the program does for now.
 
 - **Does a stamp come back if its field is changed back?** It doesn't. A lapsed stamp has to be collected again.
 - **Can one objection hold up a quorum?** It can. A step with an unanswered objection isn't complete, however many others have stamped.
-- **Does an objector have to see the answer?** Only if the quorum needs their stamp. Any change to a field that the objection is about answers it, even if the next revision changes it back. So the very values that they objected to can be approved without them. The alternative is to bring the objection back with those values.
 - **Does an objection hold when a revision takes its step off the route?** It doesn't block that version. It's kept and shown, and holds again if the step comes back. So a drafter can get past an objector by changing only a field in the condition.
 - **Does a stamp cover the fields in the conditions that lead to its step?** Only if the step lists them. Under `if amount >= 100`, a stamp that covers just `item` stands when the amount goes up to 9,000,000. The alternative is to cover those fields too.
 - **May someone object when the sheet isn't on their desk,** say after their quorum has been met? They may not, and the report lists the refusal.
@@ -21,10 +20,11 @@ SPEC.md is silent on these. Each says what the program does for now.
 3. I'm not asked again for an edit that doesn't concern me. My stamp survives every other edit.
 4. One person counts once toward a quorum, even as a deputy, and so does one seat.
 5. Only I or my deputy can stamp for me, and only when the sheet has reached my step.
-6. Nobody stamps over my objection. It holds until the fields that it's about change, or until I stamp, or the member that I stood in for does.
-7. A sheet that isn't approved is always on somebody's desk, and everyone that it waits for is shown.
+6. Nobody stamps over my objection. It holds until a field that it's about changes, which answers it, or until I stamp, or the member that I stood in for does, which withdraws it.
+7. A sheet that isn't approved is always on the desk of someone who can stamp it, and everyone that it waits for is shown.
 8. No version is approved without a stamp.
 9. When I'm asked to stamp again, I'm told which of my fields changed, and in which version.
+10. My step is never complete on values that I objected to, unless a stamp withdrew that objection while it held, or a stamp stands in its seat.
 
 ## Other rules
 - When an early stamp lapses, later ones still stand. The sheet goes back, and then skips the steps that are still complete.
@@ -35,6 +35,9 @@ SPEC.md is silent on these. Each says what the program does for now.
 - A deputy may act at any time, but a deputy's deputy may not act for the member.
 - A seat holds one stamp, so a member can't stamp or object after their deputy has stamped. No stamp can be taken back.
 - A member's stamp withdraws their deputy's objection. A deputy can't stamp or object over an objection that someone else made in that seat.
+- An objector has to see the answer only if the quorum needs their stamp.
+- A step's objections are listed in the order in which they were first made.
+- The History tells of objections that hold again after a revision's lapses and answers, and before its route: by step in the route file's order, and then as first made.
 - If a proposal has no fields, an objection doesn't put the sheet on the drafter's desk, since only a stamp can end it.
 - One person may stamp several steps, with an event for each.
 - A lapse gives the revision that caused it. If its fields have changed again, it goes on to their current values, each with the last version that changed it.

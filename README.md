@@ -94,9 +94,19 @@ and parentheses.
 | `object A: "reason"` | An objection to the fields that the step covers. It takes `for` and `at` too, and then `on F, G` to name its own fields. |
 | `revise F = VALUE, …` | A new version by the drafter. The route is worked out again. |
 
-An objection holds up its step, and puts the sheet on the drafter's desk too. It ends when one of
-its fields changes, or when the objector stamps after all. A stamp or an objection from someone who
-doesn't have the sheet is refused and changes nothing, and the history goes on.
+An objection holds up its step, and puts the sheet on the drafter's desk too. It remembers the values
+that its fields had. A change to any of them answers it, and then the report leaves it out and it
+hinders nobody. It holds again after any revision that leaves all of its fields with those values
+and no stamp in its seat, even if its step is off the route or the sheet had been approved.
+
+While an objection holds, the objector can withdraw it for good by stamping after all. A stamp
+doesn't withdraw one that's answered, so stamping 800 doesn't take back an objection to 900.
+
+There's one limit: if an objection is about a field that its step doesn't cover, a stamp that stands
+in its seat keeps it from coming back, since changing that field back doesn't lapse the stamp.
+
+A stamp or an objection from someone who doesn't have the sheet is refused and changes nothing, and
+the history goes on.
 
 Both files are UTF-8, with a statement on each line. A line may go on after a comma, and `#` begins a
 comment. In a text, write `\"` and `\\` for a quote and a backslash. NOTES.md has the finer rules.
@@ -121,8 +131,11 @@ These are proved for any route and any history, once the two files have been rea
 - **Turns.** A stamp or an objection is accepted exactly when its person has a free seat at just one
   open step, or at the open step that it names. It goes in that step's box alone. A refused one
   changes nothing, and the reason found for each step is true.
-- **Objections.** An objection has its objector's name, reason and fields, and removes no stamp. It
-  holds until one of its fields changes, or its objector or that seat's member stamps that step.
+- **Objections.** An objection has its objector's name and reason and the values that its fields
+  had, and removes no stamp. It's withdrawn only if its objector or that seat's member stamps that
+  step while it holds. Until then it holds exactly when its fields have those values and its seat
+  has no stamp, and its step is never complete at such a time. A step keeps its objections in the
+  order in which they were first made.
 - **Desks.** The sheet waits for exactly the members whose stamps would help at an open step, and
   for the drafter where an open step has an objection to a field. Until it's approved there's such a
   member, and a stamp of theirs that names the step is accepted.

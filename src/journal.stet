@@ -80,15 +80,30 @@ fn Journal.note_own_seat(edit self, actor: Actor, seat: Seat) {
   @note("{actor.person} has a seat there and counts once, so this isn't for {actor.principal}")
 }
 
-// `ending` says what became of the objections that are gone. A stamp or a revision adds none, so
-// counting them shows whether any is.
+// Tells of the objections that are gone, with `ending` for what became of them, and then of those
+// that are back. A stamp brings none back and a revision withdraws none, so if none has been
+// answered, counting them shows whether there's anything to tell.
 fn Journal.note_objections(edit self, sheet: Sheet, ending: Str) {
-  if sheet.boxes.sum(box => box.objections.size) == @objections.size { return }
+  if sheet.boxes.sum(box => box.objections.size) == @objections.size
+      and @objections.all(((_, each)) => sheet.proposal.has_all(each.about)) {
+    return
+  }
+
   standing = sheet.boxes.flat_map(box => box.objections.map(each => (box.step.name, each)))
-  kept = Set.of(standing)
-  for (step, objection) in replace(edit @objections, standing) {
-    if kept.has((step, objection)) { continue }
-    @note("the objection by {signature(objection.person, objection.seat)} at {step} {ending}")
+  before = replace(edit @objections, standing)
+  @note_each(before, except: Set.of(standing), news: ending)
+  @note_each(standing, except: Set.of(before), news: "holds again")
+}
+
+fn Journal.note_each(
+  edit self,
+  objections: [(Text, Objection)],
+  except: Set<(Text, Objection)>,
+  news: Str,
+) {
+  for (step, objection) in objections {
+    if except.has((step, objection)) { continue }
+    @note("the objection by {signature(objection.person, objection.seat)} at {step} {news}")
   }
 }
 

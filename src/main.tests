@@ -581,3 +581,55 @@ test "an objection comes back only with all of its values, and never once it's w
     """
   expect_at_finance(events, output)
 }
+
+test "objections come back by step and then as first made, off the route too" with scenarios {
+  route = """
+    field n: number
+    field f: flag
+    people d, p, q, r
+    route \{ parallel \{ if f \{ a: r }
+      b: any of p, q } }
+    """
+  events = """
+    submit d: n = 1, f = yes
+    object q on n: "first"
+    object r on n: "second"
+    object p on n: "third"
+    revise n = 2
+    object q on n: "first"
+    revise n = 1, f = no
+    """
+  with_tool(() => {
+    scenarios.write_file("route", route)
+    output = run_command("route -", input: events).stdout
+    expect output.cut_text("\n\n").0.lines().last_items(6).map(line => line.trim()) == [
+      "the objection by q at b is answered",
+      "the objection by r at a holds again",
+      "the objection by q at b holds again",
+      "the objection by p at b holds again",
+      "route: b",
+      "on the desk of d, p, q",
+    ]
+    expect output.ends_with("off the route\n  a  r  on n: \"second\"\n")
+  })
+}
+
+test "an objection that comes back takes an approval away, each time" with scenarios {
+  approved = """
+    submit hayashi: item = "Laptops", amount = 900
+    object mori on item: "Wrong model"
+    revise item = "Tablets"
+    stamp ito
+    stamp kato
+
+    """
+  (back, away) = ("revise item = \"Laptops\"\n", "revise item = \"Tablets\"\n")
+  events = approved + (back + away).repeat(each(0, 2))
+  with_tool(() => {
+    sheet = play_along(finance_route, events).stdout
+    expect sheet.starts_with("APPROVED") and not sheet.contains("mori")
+    expect play_along(finance_route, events + back).stdout.starts_with("NOT APPROVED")
+    expect play_along(finance_route, events + back + "stamp tanaka for mori").exit_code == 1
+    expect play_along(finance_route, events + back + "stamp mori").stdout.starts_with("APPROVED")
+  })
+}

@@ -183,12 +183,13 @@ fn Model.stamps(self, stage: Int) -> List<Mark> {
 // Returns whether `objection` would hold in `version` after the marks `made`, if it hadn't been
 // withdrawn: its fields are as its objector saw them, and no stamp stands in its seat.
 fn Model.would_hold(self, objection: Mark, version: Int, made: [Mark]) -> Bool {
-  @changes(objection.about, objection.version, version).is_empty() and not made.any(
-    mark => mark.is_stamp
-      and mark.stage == objection.stage
-      and mark.seat == objection.seat
-      and not (@changed_in(mark) is some(lapsed_in) and lapsed_in <= version)
-  )
+  @changes(objection.about, objection.version, version).is_empty()
+    and not made.any(
+      mark => mark.is_stamp
+        and mark.stage == objection.stage
+        and mark.seat == objection.seat
+        and not (@changed_in(mark) is some(lapsed_in) and lapsed_in <= version)
+    )
 }
 
 fn Model.objections(self, stage: Int) -> List<Mark> {
@@ -246,7 +247,8 @@ pub fn Model.add_event(edit self, edit rng: Rng) {
 
 fn Model.add_revision(edit self, edit rng: Rng) {
   before = copy self
-  if rng.chance(0.3) and rng.choice(before.marks.filter(mark => not mark.is_stamp)) is some(objection) {
+  if rng.chance(0.3)
+      and rng.choice(before.marks.filter(mark => not mark.is_stamp)) is some(objection) {
     // The drafter goes back to the values that someone objected to.
     @add_version("revise", objection.about, before.versions[objection.version])
   } else {

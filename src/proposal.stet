@@ -42,6 +42,23 @@ pub fn Proposal.agrees_with(self, other: Proposal, fields: [Text]) -> Bool {
   fields.all(field => @values.get(field) == other.values.get(field))
 }
 
+pub data Setting { field: Text, value: Value }
+
+// Returns each of `fields` with the value that it has in this version.
+pub fn Proposal.settings(self, fields: [Text]) -> List<Setting> {
+  claim result.map(each => each.field) == fields
+  claim every other: Proposal { other.has_all(result) == @agrees_with(other, fields) }
+  claim every others: List<Setting> {
+    if others.map(each => each.field) == fields and @has_all(others) { others == result }
+  }
+
+  fields.map(field => Setting { field, value: @values[field] })
+}
+
+pub fn Proposal.has_all(self, settings: [Setting]) -> Bool {
+  settings.all(each => @values.get(each.field) == each.value)
+}
+
 // Returns the next version, in which the fields that `edits` doesn't name keep their values.
 pub fn Proposal.revised(self, edits: Map<Text, Value>) -> Proposal {
   claim result.version == @version + 1

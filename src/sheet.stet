@@ -51,7 +51,7 @@ pub fn Sheet.new(steps: [Step], flow: Flow, drafter: Str, values: Map<Text, Valu
   claim identical(result.proposal.value, Proposal { version: 1, values })
   claim result.boxes.map(box => box.step) == steps
   claim every box in result.boxes {
-    box.stamps.is_empty() and box.lapses.is_empty() and box.objections.is_empty()
+    box.stamps.is_empty() and box.lapses.is_empty() and box.on_record.is_empty()
   }
 
   proposal = Frozen.of(Proposal { version: 1, values })
@@ -85,6 +85,16 @@ pub fn Sheet.is_approved(self) -> Bool {
   claim if result {
     any step, box in @boxes {
       @flow.needs(@proposal.value, step) and not box.stamps.is_empty()
+    }
+  }
+
+  // No step on the route lets through values that were objected to there, unless the objection was
+  // withdrawn or a stamp stands in its seat.
+  claim every step, box in @boxes {
+    every objection in box.on_record {
+      if result and @flow.needs(@proposal.value, step) and @proposal.has_all(objection.about) {
+        any stamp in box.stamps { stamp.seat == objection.seat }
+      }
     }
   }
 
@@ -140,7 +150,7 @@ pub fn Sheet.steps_to_answer(self) -> List<Size> {
   claim every step: Size {
     result.has(step)
       == (@is_due(step)
-        and any objection in @boxes[step].objections { objection.can_be_answered(@proposal.value) })
+        and any objection in @boxes[step].objections { objection.can_be_answered() })
   }
 
   @open_steps().filter(step => @boxes[step].objections.any(each => each.is_about_a_field()))
@@ -288,6 +298,14 @@ pub fn Sheet.stamp(edit self, actor: Actor) -> Seat {
     )
   }
 
+  // It withdraws none that's answered at the time.
+  claim if succeeds {
+    @boxes[result.step].on_record == (old @boxes)[result.step].on_record.filter(
+      each => not (old @boxes)[result.step].objections.has(each)
+        or (each.person != actor.person and each.seat != actor.person)
+    )
+  }
+
   // It ends the lapse in its own seat, and no other.
   claim if succeeds {
     identical(
@@ -317,7 +335,8 @@ pub fn Sheet.object(edit self, actor: Actor, reason: Str, fields: List<Text>?) -
       and box.objections.is_prefix_of(@boxes[step].objections)
   }
 
-  // It goes in one box, as a stamp would, with the objector's name, reason and fields.
+  // It goes in one box, as a stamp would, with the objector's name and reason, and the values
+  // that its fields have now.
   claim if succeeds {
     (old self).fits(actor, result.step)
       and result.member == actor.seat_at(@boxes[result.step].step)
@@ -327,10 +346,16 @@ pub fn Sheet.object(edit self, actor: Actor, reason: Str, fields: List<Text>?) -
             person: actor.person,
             seat: result.member,
             reason,
-            fields: fields else @boxes[result.step].step.covers,
+            about: @proposal.settings(fields else @boxes[result.step].step.covers),
           },
         ]
       and identical(@boxes, (old @boxes).with_item_at(result.step, @boxes[result.step]))
+  }
+
+  // It goes on record too.
+  claim if succeeds {
+    @boxes[result.step].objections.last() is some(made)
+      and @boxes[result.step].on_record == (old @boxes)[result.step].on_record + [made]
   }
 
   claim succeeds == (old self).is_free_to_act(actor)
@@ -338,8 +363,8 @@ pub fn Sheet.object(edit self, actor: Actor, reason: Str, fields: List<Text>?) -
 
   seat = @find_seat(actor)
   edit box = @boxes[seat.step]
-  about = fields else box.step.covers
-  box.object(Objection { person: actor.person, seat: seat.member, reason, fields: about })
+  about = @proposal.settings(fields else box.step.covers)
+  box.object(Objection { person: actor.person, seat: seat.member, reason, about })
   seat
 }
 
@@ -372,18 +397,15 @@ pub fn Sheet.revise(edit self, edits: Map<Text, Value>) {
     }
   }
 
-  // An objection holds exactly until a field that it's about changes.
+  // An objection is answered exactly when a field that it's about changes.
   claim every step, box in old @boxes {
     every objection in box.objections {
-      @boxes[step].objections.has(objection)
-        == (old @proposal).agrees_with(@proposal.value, objection.fields)
+      @boxes[step].objections.has(objection) == @proposal.has_all(objection.about)
     }
   }
 
-  // A revision adds no objection.
-  claim every step, box in old @boxes {
-    every objection in @boxes[step].objections { box.objections.has(objection) }
-  }
+  // The drafter can neither wipe out an objection nor add one.
+  claim every step, box in old @boxes { @boxes[step].on_record == box.on_record }
 
   next = Frozen.of(@proposal.revised(edits))
   for field, value in edits {

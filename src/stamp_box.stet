@@ -1,5 +1,5 @@
 // The part of the sheet that holds one step's stamps and objections.
-import ./proposal { Proposal, Value }
+import ./proposal { Proposal, Setting, Value }
 import ./step { Step }
 
 // `seen` is the version that was in front of `person` when they stamped.
@@ -8,8 +8,16 @@ pub data Stamp { person: Text, seat: Text, seen: Frozen<Proposal> }
 // A stamp that no longer counts, and the version that changed what it had approved.
 pub data Lapse { stamp: Stamp, cause: Frozen<Proposal> }
 
-// A change to any of `fields` answers the objection.
-pub data Objection { person: Text, seat: Text, reason: Text, fields: List<Text> }
+// `about` has the values that were objected to. A change to any of them answers the objection.
+pub data Objection { person: Text, seat: Text, reason: Text, about: List<Setting> }
+
+pub fn Objection.fields(self) -> List<Text> { @about.map(each => each.field) }
+
+// An objection that hasn't been withdrawn holds whenever the proposal has all of its values and no
+// stamp stands in its seat.
+pub spec fn Objection.holds(self, now: Proposal, stamps: [Stamp]) -> Bool {
+  now.has_all(@about) and every stamp in stamps { stamp.seat != @seat }
+}
 
 // Why a person can't stamp or object in a seat.
 pub type Obstacle =
@@ -22,25 +30,25 @@ pub type Obstacle =
 // deputy, but a deputy can't overrule the member or another deputy.
 fn Objection.yields_to(self, person: Str) -> Bool { person == @person or person == @seat }
 
-// Some next version would end this objection.
-pub spec fn Objection.can_be_answered(self, now: Proposal) -> Bool {
-  any next: Proposal { not now.agrees_with(next, @fields) }
+// Some version would answer this objection.
+pub spec fn Objection.can_be_answered(self) -> Bool {
+  any next: Proposal { not next.has_all(@about) }
 }
 
-// Returns a version in which `field` has another value. Only the proof below calls this.
-fn differing(now: Proposal, field: Text) -> Proposal {
+// Returns a version in which the field has another value. Only the proof below calls this.
+fn differing(setting: Setting) -> Proposal {
   var values = Map<Text, Value>()
-  values[field] = :flag(now.values.get(field) != Value.flag(true))
-  Proposal { version: now.version, values }
+  values[setting.field] = :flag(setting.value != Value.flag(true))
+  Proposal { version: 1, values }
 }
 
 // It's about none if the proposal has none, and then only a stamp can end it.
 pub fn Objection.is_about_a_field(self) -> Bool {
-  claim every now: Proposal { result == @can_be_answered(now) } by {
-    if @fields.first() is some(field) { prove not now.agrees_with(differing(now, field), @fields) }
+  claim result == @can_be_answered() by {
+    if @about.first() is some(setting) { prove not differing(setting).has_all(@about) }
   }
 
-  not @fields.is_empty()
+  not @about.is_empty()
 }
 
 pub type StampBox {
@@ -48,8 +56,18 @@ pub type StampBox {
   pub readonly proposal: Frozen<Proposal>,
   pub readonly stamps: List<Stamp> = [],
   pub readonly lapses: List<Lapse> = [],  // Only those whose seats haven't been stamped again.
-  pub readonly objections: List<Objection> = [],
+  pub readonly on_record: List<Objection> = [],  // Every objection that hasn't been withdrawn.
+  pub readonly objections: List<Objection> = [],  // Those of them that hold.
+
+  // What has ever been objected to, so that a revision to other values needn't search the record.
+  disputed_fields: Set<List<Text>> = Set(),
+  disputed_values: Set<List<Setting>> = Set(),
 }
+  claim every each in @on_record {
+    @disputed_fields.has(each.fields()) and @disputed_values.has(each.about)
+  }
+  // The objections that hold are in the order in which they were first made.
+  claim @objections == @on_record.filter(each => each.holds(@proposal.value, @stamps))
   // No stamp counts for a value that its owner didn't see.
   claim every stamp in @stamps {
     every field in @step.covers { stamp.seen.values.get(field) == @proposal.values.get(field) }
@@ -64,7 +82,7 @@ pub type StampBox {
   claim every stamp in @stamps { @stamps.count(other => other.person == stamp.person) == 1 }
   claim every stamp in @stamps { @stamps.count(other => other.seat == stamp.seat) == 1 }
   // Only members and their deputies have objected, and nobody has stamped over an objection.
-  claim every objection in @objections { @step.may_act(objection.person, objection.seat) }
+  claim every objection in @on_record { @step.may_act(objection.person, objection.seat) }
   claim every objection in @objections {
     every stamp in @stamps { stamp.seat != objection.seat }
   }
@@ -87,6 +105,14 @@ pub fn StampBox.new(step: Step, proposal: Frozen<Proposal>) -> StampBox {
 }
 
 pub fn StampBox.is_complete(self) -> Bool {
+  // My step is never complete on values that I objected to, unless the objection was withdrawn or
+  // a stamp stands in its seat.
+  claim every objection in @on_record {
+    if result and @proposal.has_all(objection.about) {
+      any stamp in @stamps { stamp.seat == objection.seat }
+    }
+  }
+
   @stamps.size >= @step.quorum and @objections.is_empty()
 }
 
@@ -159,6 +185,16 @@ pub fn StampBox.awaited(self) -> List<Text> {
   vacant.filter(member => objecting.has(member))
 }
 
+proof fn filter_twice<T: Exact>(
+  items: [T],
+  first: fn(T) -> Bool,
+  second: fn(T) -> Bool,
+  both: fn(T) -> Bool,
+) {
+  require every item in items { both(item) == (first(item) and second(item)) }
+  claim identical(items.filter(first).filter(second), items.filter(both))
+}
+
 pub fn StampBox.stamp(edit self, person: Str, seat: Str) {
   proved require @obstacle(person, seat) is none
   claim if succeeds {
@@ -174,20 +210,55 @@ pub fn StampBox.stamp(edit self, person: Str, seat: Str) {
   claim @objections
     == (old @objections).filter(each => each.person != person and each.seat != person)
 
+  // Only those are struck from the record, so an answered objection stays on it.
+  claim @on_record == (old @on_record).filter(
+    each => not (old @objections).has(each) or (each.person != person and each.seat != person)
+  )
+
   // A lapse is kept until its own seat is stamped again.
   claim identical(@lapses, (old @lapses).filter(lapse => lapse.stamp.seat != seat))
 
   @stamps.push(Stamp { person, seat, seen: @proposal })
   @lapses.retain(lapse => lapse.stamp.seat != seat)
+  prove every lapse in @lapses {
+    @lapses.count(other => other.stamp.seat == lapse.stamp.seat) == 1
+  }
+
+  withdrawn = Set.of(@objections.filter(objection => objection.yields_to(person)))
   @objections.retain(objection => not objection.yields_to(person))
+  if not withdrawn.is_empty() { @on_record.retain(objection => not withdrawn.has(objection)) }
+
+  prove @on_record == (old @on_record).filter(each => not withdrawn.has(each))
+  proof filter_same(
+    old @on_record,
+    each => not withdrawn.has(each),
+    each => not (old @objections).has(each) or (each.person != person and each.seat != person),
+  )
+  proof filter_twice(
+    old @on_record,
+    each => each.holds(@proposal.value, old @stamps),
+    each => not each.yields_to(person),
+    each => @objections.has(each),
+  )
+  proof filter_twice(
+    old @on_record,
+    each => not withdrawn.has(each),
+    each => each.holds(@proposal.value, @stamps),
+    each => @objections.has(each),
+  )
 }
 
 pub fn StampBox.object(edit self, objection: Objection) {
   proved require @obstacle(objection.person, objection.seat) is none
+  proved require @proposal.has_all(objection.about)
+  claim @on_record == old @on_record + [objection]
   claim @objections == old @objections + [objection]
   claim identical(@stamps, old @stamps)
 
+  @on_record.push(objection)
   @objections.push(objection)
+  _ = @disputed_fields.add(objection.fields())
+  _ = @disputed_values.add(objection.about)
 }
 
 // Moves on to the version `next`.
@@ -199,10 +270,12 @@ pub fn StampBox.revise(edit self, next: Frozen<Proposal>) {
     identical(@stamps, old @stamps)
   }
 
-  // An objection holds exactly until a field that it's about changes.
+  // An objection is answered exactly when a field that it's about changes, and stays on record.
   claim every objection in old @objections {
-    @objections.has(objection) == (old @proposal).agrees_with(next, objection.fields)
+    @objections.has(objection) == next.has_all(objection.about)
   }
+
+  claim @on_record == old @on_record
 
   // Each stamp that's lost is kept as a lapse, with this version as its cause.
   claim identical(
@@ -215,10 +288,34 @@ pub fn StampBox.revise(edit self, next: Frozen<Proposal>) {
       },
   )
 
-  @objections.retain(objection => @proposal.agrees_with(next, objection.fields))
-  if not @proposal.agrees_with(next, @step.covers) {
+  stamps_lapse = not @stamps.is_empty() and not @proposal.agrees_with(next, @step.covers)
+  if stamps_lapse {
     @lapses.append(@stamps.map(stamp => Lapse { stamp, cause: next }))
     @stamps.clear()
+  }
+
+  @objections.retain(objection => next.has_all(objection.about))
+
+  // An objection comes back only when its values return or its seat is emptied.
+  may_bring_back = @disputed_fields.any(
+    fields => (stamps_lapse or not @proposal.agrees_with(next, fields))
+      and @disputed_values.has(next.settings(fields))
+  )
+  if may_bring_back {
+    filled = Set.of(@stamps.map(stamp => stamp.seat))
+    @objections = @on_record.filter(each => next.has_all(each.about) and not filled.has(each.seat))
+    proof filter_same(
+      @on_record,
+      each => next.has_all(each.about) and not filled.has(each.seat),
+      each => each.holds(next.value, @stamps),
+    )
+  } else {
+    proof filter_twice(
+      @on_record,
+      each => each.holds(@proposal.value, old @stamps),
+      each => next.has_all(each.about),
+      each => each.holds(next.value, @stamps),
+    )
   }
 
   @proposal = next

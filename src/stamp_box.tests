@@ -34,7 +34,7 @@ test "a stamp lapses with its field, and stays lapsed when the field is changed 
 }
 
 fn objection(person: Str, seat: Str, field: Str = "amount") -> Objection {
-  Objection { person, seat, reason: "too dear", fields: [field] }
+  Objection { person, seat, reason: "too dear", about: draft().settings([field]) }
 }
 
 test "an objection holds up a quorum until the objector stamps" {

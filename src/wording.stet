@@ -22,7 +22,8 @@ pub fn lapse_reason(lapse: Lapse, covers: [Text], sheet: Sheet) -> Text {
 }
 
 pub fn objection(objection: Objection) -> Text {
-  about = if objection.fields.is_empty() { "" } else { "on " + objection.fields.join(", ") + ": " }
+  fields = objection.fields()
+  about = if fields.is_empty() { "" } else { "on " + fields.join(", ") + ": " }
   about + proposal.Value.text(objection.reason).spelling()
 }
 

@@ -46,6 +46,16 @@ awk 'BEGIN {
 promptly stubborn.route stubborn.history
 test "$(grep -c ' is answered$' out)" = 6000
 
+# Someone objects to each of 6,000 amounts, and the drafter then goes back through them all.
+awk 'BEGIN {
+  print "submit p: a = 0, b = 0"
+  for (n = 1; n <= 6000; n++) print "object p: \"no\"\nrevise a = " n
+  for (n = 5999; n >= 0; n--) print "revise a = " n
+}' > haggling.history
+promptly stubborn.route haggling.history
+test "$(grep -c ' holds again$' out)" = 6000
+test "$(grep -c ' is answered$' out)" = 11999
+
 # 2,500 people object, at one step that then gets its quorum, or each at a step of their own. The
 # objections outlast 5,000 revisions, and then 100 are withdrawn and the rest are answered.
 for shape in assembly departments; do
