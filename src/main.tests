@@ -633,3 +633,31 @@ test "an objection that comes back takes an approval away, each time" with scena
     expect play_along(finance_route, events + back + "stamp mori").stdout.starts_with("APPROVED")
   })
 }
+
+test "everyday Japanese names are read" with scenarios {
+  route = """
+    field 第１期: number
+    people 林, ジョン・スミス, ﾒｱﾘ･ﾘｰ
+    route \{
+      営業１課: any of ジョン・スミス, ﾒｱﾘ･ﾘｰ
+    }
+    """
+  events = "submit 林: 第１期 = 500\nstamp ジョン・スミス at 営業１課\n"
+  with_tool(() => {
+    expect play_along(route, events) == CommandResult {
+      stdout: """
+        APPROVED: version 1 of the proposal by 林
+
+        Proposal
+          第１期  500
+
+        Route: 営業１課
+          営業１課  complete  1 of 1
+
+        Stamps that stand
+          営業１課  ジョン・スミス  version 1  第１期 = 500
+
+        """,
+    }
+  })
+}
