@@ -14,6 +14,11 @@ fn problem(source: Str) -> Text {
   "none"
 }
 
+fn is_one_name(source: Str) -> Bool {
+  all = scanned(source) catch _ { return false }
+  all == [:word(normalized(source))]
+}
+
 test "words, symbols and values" {
   expect scanned(`amount>=-1_000 "a \"#\" \\" 2027-04-01 # why`) == [
     :word("amount"),
@@ -28,6 +33,28 @@ test "Japanese names and spaces, and files from Windows" {
   expect scanned("\u{feff}佐々木\u{3000}リーダー # 注\r\n葛\u{e0100}西")
     == [:word("佐々木"), :word("リーダー"), :line_end, :word("葛\u{e0100}西")]
   expect scanned("カ\u{3099}ス") == [:word("\u{30ac}ス")]
+}
+
+test "a name goes on with letters, marks, digits of either width, middle dots, _ and -" {
+  for code in 0..=u32(0xffff) {
+    c = Char.of(code) else continue
+    is_letter = unicode.is_letter(c)
+    may_follow = is_letter
+      or unicode.category(c).label is "Mn" | "Mc" | "Me"
+      or "0123456789０１２３４５６７８９・･_-".contains("{c}")
+    expect is_one_name("営{c}課") == may_follow
+    if may_follow and not is_letter { expect not is_one_name("{c}課") }
+  }
+}
+
+test "numbers and dates take no full-width digit or middle dot" {
+  for c in "０１２３４５６７８９・･".chars {
+    for source in ["{c}", "{c}1", "1{c}", "1{c}1"] {
+      expect problem(source).ends_with("unexpected character '{c}'")
+    }
+
+    expect problem("-{c}") != "none" and problem("2027-04-1{c}") != "none"
+  }
 }
 
 // Editors disagree on whether these end a line. If the program guessed, it could skip a revision
