@@ -39,6 +39,8 @@ fn is_word_char(c: Char) -> Bool {
     or unicode.category(c).label.starts_with("M")
 }
 
+fn is_name_char(c: Char) -> Bool { is_word_char(c) or c is '０'..='９' | '・' | '･' }
+
 // Reads the rest of a text, after its opening quote.
 fn scan_text(edit scanner: Scanner) -> Text {
   var text = ""
@@ -93,7 +95,7 @@ fn scan_token(edit scanner: Scanner) -> Token {
     if scanner.eat(symbol) { return :symbol(symbol) }
   }
 
-  if unicode.is_letter(first) { return :word(scanner.eat_chars_while(is_word_char)) }
+  if unicode.is_letter(first) { return :word(scanner.eat_chars_while(is_name_char)) }
   if not first.is_digit() and first != '-' {
     shown = if unicode.is_printable(first) { "'{first}'" } else { code_point(first) }
     fail scanner.error("unexpected character {shown}")
