@@ -661,3 +661,13 @@ test "everyday Japanese names are read" with scenarios {
     }
   })
 }
+
+test "one person can't be declared in two widths" with scenarios {
+  route = "people 林, サトウ, ｻﾄｳ\nroute \{\n  役員会: 2 of サトウ, ｻﾄｳ\n}\n"
+  with_tool(() => {
+    expect run_command("-", input: route) == CommandResult {
+      exit_code: 2,
+      stderr: "ringi: -:1:16: there's already a person named 'サトウ'\n",
+    }
+  })
+}
