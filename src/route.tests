@@ -1,3 +1,4 @@
+import ./history
 import ./samples { draft }
 
 const header = "field amount: number\nfield vendor: text\npeople ito, kato,\n  mori, ueda\n"
@@ -109,4 +110,43 @@ test "two fields can be compared just if they allow the same choices, however th
   source.add("route \{ if f0 == f1 \{ a: ito } else \{ b: kato } }")
   expect (problem(source) == "none")
     == Department.all.all(each => lists[0].has(each) == lists[1].has(each))
+}
+
+// Each row has one letter in its different cases, widths and encodings.
+const letters: List<List<Text>> = [
+  ["k", "K", "ｋ", "Ｋ"],
+  ["é", "É", "ｅ\u{301}", "Ｅ\u{301}"],
+  ["e", "E", "ｅ", "Ｅ"],
+  ["カ", "ｶ"],
+  ["ガ", "カ\u{3099}", "ｶﾞ", "カﾞ"],
+  ["か"],
+  ["1", "１"],
+  ["・", "･"],
+]
+
+test "two people are refused just if their names differ only in case or width" {
+  names = letters.map(row => row.map(letter => "林{letter}子"))
+  for first_row in names {
+    for first in first_row {
+      for second in names.flat_map(row => row) {
+        found = problem("people {first}\npeople {second}\nroute \{ a: 2 of {first}, {second} }")
+        expect found
+          == if first_row.has(second) {
+            "8: there's already a person named '{unicode.nfc(first)}'"
+          } else {
+            "none"
+          }
+      }
+    }
+  }
+}
+
+test "a name has to be written as it was declared" {
+  (declared, other) = each(("サトウ", "ｻﾄｳ"), ("ｻﾄｳ", "サトウ"), ("Ａｂｅ", "abe"))
+  unknown = "no person named '{other}' has been declared"
+  expect problem("people {declared}\nroute \{ a: {other} }") == "12: {unknown}"
+
+  route = parse("people {declared}\nroute \{ a: {declared} }")
+  expect history.parse("submit {declared}", route) succeeds
+  expect history.parse("submit {other}", route) fails _
 }
