@@ -10,7 +10,7 @@ SPEC.md is silent on these. Each says what the program does for now.
 - **May someone object when the sheet isn't on their desk,** say after their quorum has been met? They may not, and the report lists the refusal.
 - **May a route approve a version with no stamps at all?** It may not. Every way through a route needs a step.
 - **May the drafter stamp their own proposal?** They may, if the route names them.
-- **Are two spellings that look alike the same?** Only if they're equal in Unicode's normal form C. So ｻﾄｳ and サトウ can be declared as two people, and "Kite" with an invisible character in it gets past `if vendor == "Kite"`, which a `one of` field would prevent. The alternative is to refuse such names and texts.
+- **Are two texts that look alike the same?** Only if they're equal in Unicode's normal form C. So "Kite" with an invisible character in it gets past `if vendor == "Kite"`, which a `one of` field would prevent. The alternative is to refuse such names and texts.
 - **May a `one of` field have just one choice?** It may. An objection to that field alone then asks the drafter for a revision, though only a stamp can end it. The alternative is to require two choices.
 
 ## Rules that must always hold
@@ -47,7 +47,7 @@ SPEC.md is silent on these. Each says what the program does for now.
 - An undeclared name or a value of the wrong kind is an error in the file, and then nothing is played.
 - A line ends with LF or CR LF. It's an error for a comment to go on after another kind of line break, such as a lone CR or U+2028.
 - A name begins with a letter in any script, and may go on with the digits 0 to 9 and ０ to ９, the middle dots ・ and ･, `_` and `-`. Numbers and dates take only 0 to 9.
-- Case matters, but two people's names can't differ only in case.
+- A name has to be written as it was declared, but two people's names can't differ only in case, in width or in both (equal in Unicode's form NFKC, ignoring case).
 - These words can't be names: all, and, any, at, covers, else, for, if, no, not, of, on, or, parallel, sequence, yes.
 - A text can't hold a control character, and a number has to fit in 64 bits.
 - Blocks, `else if` chains and conditions can nest about 500 deep.

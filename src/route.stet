@@ -23,7 +23,7 @@ data Delegation { deputy: Deputy, only_at: List<(Text, Size)> }
 type Parser {
   input: Tokens,
   fields: Fields = Map(),
-  people: Map<Text, Text> = Map(),  // Each name is under its `unicode.name_key`.
+  people: Map<Text, Text> = Map(),  // Each name is under its `person_key`.
   steps: Map<Text, Step> = Map(),
   delegations: List<Delegation> = [],
   flow: Flow? = none,
@@ -88,12 +88,14 @@ fn Parser.read_field(edit self) {
   @fields[name] = read_kind(edit @input)
 }
 
-// Names that differ only in case are refused, so that one person can't be counted as two.
+// Names that differ only in case or width share a key, so that one person can't be counted as two.
+fn person_key(name: Str) -> Text { unicode.name_key(unicode.nfkc(name)) }
+
 fn Parser.read_people(edit self) {
   loop {
     start = @input.offset
     name = @input.name("person")
-    key = unicode.name_key(name)
+    key = person_key(name)
     if @people.get(key) is some(earlier) {
       fail @input.error_at(start, "there's already a person named '{earlier}'")
     }
@@ -103,9 +105,7 @@ fn Parser.read_people(edit self) {
   }
 }
 
-fn is_declared(people: Map<Text, Text>, name: Str) -> Bool {
-  people.get(unicode.name_key(name)) == name
-}
+fn is_declared(people: Map<Text, Text>, name: Str) -> Bool { people.get(person_key(name)) == name }
 
 fn Parser.read_person(edit self) -> Text {
   @input.known_name("person", name => is_declared(@people, name))
