@@ -671,3 +671,13 @@ test "one person can't be declared in two widths" with scenarios {
     }
   })
 }
+
+test "a field with a single choice is refused" with scenarios {
+  route = "field currency: one of \"JPY\"\npeople hayashi, ito\nroute \{\n  finance: ito\n}\n"
+  with_tool(() => {
+    expect run_command("-", input: route) == CommandResult {
+      exit_code: 2,
+      stderr: "ringi: -:1:17: 'one of' needs at least two choices that differ\n",
+    }
+  })
+}
