@@ -150,3 +150,18 @@ test "a name has to be written as it was declared" {
   expect history.parse("submit {declared}", route) succeeds
   expect history.parse("submit {other}", route) fails _
 }
+
+test "a field is accepted just if a revision could change it, whichever choice it has" (
+  first: Department,
+  rest: List<Department>,
+) {
+  choices = ([first] + rest).map(each => "\"{each.name}\"")
+  can_change = choices.all(now => choices.any(next => next != now))
+  expect problem("field f: one of " + choices.join(", ") + "\nroute \{ a: ito }")
+    == if can_change { "none" } else { "10: 'one of' needs at least two choices that differ" }
+}
+
+test "a choice that's repeated counts once, in either encoding" {
+  again = each("\u{30ac}ス", "カ\u{3099}ス")
+  expect problem("field f: one of \"\u{30ac}ス\", \"{again}\"").contains("two choices")
+}
