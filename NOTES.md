@@ -11,7 +11,6 @@ SPEC.md is silent on these. Each says what the program does for now.
 - **May a route approve a version with no stamps at all?** It may not. Every way through a route needs a step.
 - **May the drafter stamp their own proposal?** They may, if the route names them.
 - **Are two texts that look alike the same?** Only if they're equal in Unicode's normal form C. So "Kite" with an invisible character in it gets past `if vendor == "Kite"`, which a `one of` field would prevent. The alternative is to refuse such names and texts.
-- **May a `one of` field have just one choice?** It may. An objection to that field alone then asks the drafter for a revision, though only a stamp can end it. The alternative is to require two choices.
 
 ## Rules that must always hold
 1. A proposal is approved exactly when every step on the route for its current version is complete.

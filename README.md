@@ -62,7 +62,7 @@ was lost. The first example ends like this, and examples/laptops.out has all of 
 
 | Write | For |
 |-|-|
-| `field NAME: KIND` | A field. KIND is `text`, `number` (whole), `date`, `flag` (`yes` or `no`) or `one of "a", "b"`. |
+| `field NAME: KIND` | A field. KIND is `text`, `number` (whole), `date`, `flag` (`yes` or `no`) or `one of "a", "b"`, with at least two different choices. |
 | `people A, B` | Everyone who drafts, stamps or stands in. Declare fields and people before you use them. |
 | `deputy A for B` | A may stamp and object for B. Add `at STEP, STEP` to limit where. |
 | `STEP: A` | A step that one person stamps. |

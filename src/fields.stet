@@ -29,14 +29,23 @@ pub fn read_kind(edit input: Tokens) -> Kind {
   if input.eat("number") { return :number }
   if input.eat("date") { return :date }
   if input.eat("flag") { return :flag }
+
+  start = input.offset
   if not input.eat("one") { fail input.expected("text, number, date, flag or 'one of'") }
   input.skip("of")
 
   var options = Set<Text>()
   loop {
     _ = options.add(input.text("a choice in quotes"))
-    if not input.eat_comma() { return :choice(options) }
+    if not input.eat_comma() { break }
   }
+
+  // With only one, no revision could answer an objection to the field.
+  if options.size < 2 {
+    fail input.error_at(start, "'one of' needs at least two choices that differ")
+  }
+
+  :choice(options)
 }
 
 pub fn read_value(edit input: Tokens, field: Str, kind: Kind) -> Value {

@@ -109,7 +109,8 @@ test "two fields can be compared just if they allow the same choices, however th
 
   source.add("route \{ if f0 == f1 \{ a: ito } else \{ b: kato } }")
   expect (problem(source) == "none")
-    == Department.all.all(each => lists[0].has(each) == lists[1].has(each))
+    == (lists.all(choices => Set.of(choices).size >= 2)
+      and Department.all.all(each => lists[0].has(each) == lists[1].has(each)))
 }
 
 // Each row has one letter in its different cases, widths and encodings.
