@@ -681,3 +681,12 @@ test "a field with a single choice is refused" with scenarios {
     }
   })
 }
+
+test "both files can't be standard input" with scenarios {
+  with_tool(() => {
+    expect run_command("- -", input: finance_route) == CommandResult {
+      exit_code: 2,
+      stderr: "ringi: only one of the files can be standard input\n",
+    }
+  })
+}
