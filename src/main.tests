@@ -690,3 +690,22 @@ test "both files can't be standard input" with scenarios {
     }
   })
 }
+
+test "where the files come from changes nothing, unless both are standard input" with scenarios {
+  options = each("", "--quiet ")
+  route = each("purchase", "-")
+  history = each("laptops", "-")
+  with_tool(() => {
+    command = "{options}{route} {history}"
+    if route == history {
+      for input in [purchase, laptops, concat([purchase, laptops])[..], "".bytes] {
+        result = run_command(command, input: input)
+        expect result.exit_code == 2 and result.stdout.is_empty()
+        expect result.stderr.contains("standard input")
+      }
+    } else {
+      expect run_command(command, input: if route == "-" { purchase } else { laptops })
+        == run_command("{options}purchase laptops")
+    }
+  })
+}
