@@ -11,9 +11,10 @@ and why others have to be collected again.
     tmp/main examples/purchase.route                                    # check a route
     tmp/main examples/ringisho.route examples/ringisho.history          # Japanese names
 
-Either file may be `-` for standard input. The exit code is 0 if every event was played, whether or
-not the proposal is approved, 1 if some were refused, 2 for input that can't be read, and 3 if output
-was lost. The first example ends like this, and examples/laptops.out has all of it.
+Either file may be `-` for standard input, but not both. The exit code is 0 if every event was
+played, whether or not the proposal is approved, 1 if some were refused, 2 for input that can't be
+read, and 3 if output was lost. The first example ends like this, and examples/laptops.out has all
+of it.
 
     Route: section -> (finance & legal) -> president
       section    complete  1 of 1

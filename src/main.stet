@@ -12,7 +12,7 @@ import ./route
 
 // Plays a HISTORY of stamps, objections and revisions along an approval ROUTE, and shows where the
 // sheet stands. With no HISTORY, it checks the route and lists its steps. Either file may be - for
-// standard input.
+// standard input, but not both.
 data Options {
   quiet: Bool,  // show only where the sheet stands, and not how it got there
   route: cli.FileOrDash,
@@ -44,6 +44,10 @@ fn load<T: Owned>(file: cli.FileOrDash, parse: fn(Str) -> T fails scan.ParseErro
 }
 
 fn run(options: Options) -> (Text, Exit) {
+  if options.route.path() is none and options.history is some(file) and file.path() is none {
+    fail BadInput { message: "only one of the files can be standard input" }
+  }
+
   rules = load(options.route, source => route.parse(source))
   history_file = options.history else return (report.describe_route(rules), :success)
   events = load(history_file, source => history.parse(source, rules))
