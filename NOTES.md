@@ -1,16 +1,7 @@
 # Notes
 
 ## Open questions
-SPEC.md is silent on these. Each says what the program does for now.
-
-- **Does a stamp come back if its field is changed back?** It doesn't. A lapsed stamp has to be collected again.
-- **Can one objection hold up a quorum?** It can. A step with an unanswered objection isn't complete, however many others have stamped.
-- **Does an objection hold when a revision takes its step off the route?** It doesn't block that version. It's kept and shown, and holds again if the step comes back. So a drafter can get past an objector by changing only a field in the condition.
-- **Does a stamp cover the fields in the conditions that lead to its step?** Only if the step lists them. Under `if amount >= 100`, a stamp that covers just `item` stands when the amount goes up to 9,000,000. The alternative is to cover those fields too.
-- **May someone object when the sheet isn't on their desk,** say after their quorum has been met? They may not, and the report lists the refusal.
-- **May a route approve a version with no stamps at all?** It may not. Every way through a route needs a step.
-- **May the drafter stamp their own proposal?** They may, if the route names them.
-- **Are two texts that look alike the same?** Only if they're equal in Unicode's normal form C. So "Kite" with an invisible character in it gets past `if vendor == "Kite"`, which a `one of` field would prevent. The alternative is to refuse such names and texts.
+None.
 
 ## Rules that must always hold
 1. A proposal is approved exactly when every step on the route for its current version is complete.
@@ -25,6 +16,13 @@ SPEC.md is silent on these. Each says what the program does for now.
 10. My step is never complete on values that I objected to, unless a stamp withdrew that objection while it held, or a stamp stands in its seat.
 
 ## Other rules
+- A lapsed stamp has to be collected again, even if its field is changed back.
+- One objection that holds keeps its step from being complete, however many others have stamped.
+- An objection whose step is off the route doesn't block that version. It's kept and shown, and blocks again if the step comes back. So a drafter can get past an objector by changing only a field in the condition.
+- A stamp covers the fields in the conditions that lead to its step only if the step covers them. Under `if amount >= 100`, a stamp that covers just `item` stands when the amount goes up to 9,000,000.
+- Nobody may object when the sheet isn't on their desk, as after their quorum has been met. The report lists the refusal.
+- The drafter may stamp their own proposal, if the route names them.
+- Texts are compared exactly, in Unicode's normal form C, however alike they look.
 - When an early stamp lapses, later ones still stand. The sheet goes back, and then skips the steps that are still complete.
 - A step that's off the route keeps its stamps in case it comes back. They still lapse if their fields change meanwhile.
 - An approved proposal can be revised, and the new version is approved at once if its route is complete.
@@ -41,7 +39,7 @@ SPEC.md is silent on these. Each says what the program does for now.
 - A lapse gives the revision that caused it. If its fields have changed again, it goes on to their current values, each with the last version that changed it.
 - Once a step has its quorum again, its other lapsed stamps are no longer listed.
 - The report lists the fields that no step on the route covers, since those can be revised without asking anyone.
-- Whether a route has a step on every way is judged by its shape, so write `else` and not two opposite conditions.
+- Every way through a route needs a step. That is judged by its shape, so write `else` and not two opposite conditions.
 - Two `one of` fields can be compared only if they have the same choices, in any order.
 - An undeclared name or a value of the wrong kind is an error in the file, and then nothing is played.
 - A line ends with LF or CR LF. It's an error for a comment to go on after another kind of line break, such as a lone CR or U+2028.

@@ -77,6 +77,10 @@ A condition is a flag, or compares a field with a value or with another field of
 or `!=`, and for numbers and dates by `<`, `<=`, `>` or `>=`. Combine them with `not`, `and`, `or`
 and parentheses.
 
+Use `one of` rather than `text` for a field that a condition tests. Texts are compared exactly, so
+"kite", or "Kite" with an invisible character in it, gets past `if vendor == "Kite"`. With `one of`,
+a value that isn't among the choices is an error.
+
 ## Histories
 
     submit hayashi: item = "Laptops", amount = 900_000, vendor = "Kite Ltd",
@@ -149,9 +153,12 @@ that no input makes the program panic.
 
 Two rules are checked as a route is read: that a quorum's members are all different and enough to
 meet it, and that every way through the route has a step. It's proved that the second check lets no
-empty way through, and only tested that it accepts fair routes.
+empty way through, and only tested that it accepts fair routes. The proofs take different names for
+different people, and any field for one that can be revised. It's only tested that a route can't
+declare a name in two cases or widths, or a field with one choice.
 
 Besides examples, the tests compare the History and the report with a plain model's, on generated
 routes and histories that have every form of step, deputy and condition. The model leaves the
-wording of refusals, the route's arrows and parentheses, and free texts to the examples. Scripts run
-the built program on 1,000 steps with 20,000 revisions, and on thousands of objections.
+wording of refusals, the order of an event's lines in the History, the route's arrows and
+parentheses, and free texts to the examples. Scripts run the built program on 1,000 steps with
+20,000 revisions, and on thousands of objections.
