@@ -182,6 +182,10 @@ pub fn StampBox.awaited(self) -> List<Text> {
 
   if @stamps.size < @step.quorum { return vacant }
   objecting = Set.of(@objections.map(objection => objection.seat))
+  prove if @objections.first() is some(first) {
+    vacant.has(first.seat) and objecting.has(first.seat)
+  }
+
   vacant.filter(member => objecting.has(member))
 }
 
