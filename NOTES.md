@@ -1,7 +1,7 @@
 # Notes
 
 ## Open questions
-None.
+- Should a `when late` deputy be able to withdraw their own objection? Today they can't. It turns the member's task into `to stamp after all`, which is never due, so the member is no longer late. Only the member's stamp or a revision ends it, however long that takes.
 
 ## Rules that must always hold
 1. A proposal is approved exactly when every step on the route for its current version is complete.
@@ -14,6 +14,9 @@ None.
 8. No version is approved without a stamp.
 9. When I'm asked to stamp again, I'm told which of my fields changed, and in which version.
 10. My step is never complete on values that I objected to, unless a stamp withdrew that objection while it held, or a stamp stands in its seat.
+11. A deputy acts in my seat only at a moment when one of their `deputy` lines allows it.
+12. I'm never late until the sheet has been on my desk, with my fields unchanged, for all of my step's working days.
+13. Passing days, absences and returns never change a stamp, an objection or whether the proposal is approved.
 
 ## Other rules
 - A lapsed stamp has to be collected again, even if its field is changed back.
@@ -28,7 +31,9 @@ None.
 - An approved proposal can be revised, and the new version is approved at once if its route is complete.
 - A revision that changes no value still makes a new version, and lapses nothing.
 - A deputy who is also a member of a step fills their own seat there, even if they stamp `for` someone else.
-- A deputy may act at any time, but a deputy's deputy may not act for the member.
+- A deputy whose line has no `when` may act at any time. A deputy's deputy may not act for the member.
+- A deputy's stamp or objection stands after the member is back or no longer late. The deputy can withdraw the objection only at a time when they may act.
+- A deputy needs `at` only if they may act at several steps at that moment.
 - A seat holds one stamp, so a member can't stamp or object after their deputy has stamped. No stamp can be taken back.
 - A member's stamp withdraws their deputy's objection. A deputy can't stamp or object over an objection that someone else made in that seat.
 - An objector has to see the answer only if the quorum needs their stamp.
@@ -39,6 +44,13 @@ None.
 - A lapse gives the revision that caused it. If its fields have changed again, it goes on to their current values, each with the last version that changed it.
 - Once a step has its quorum again, its other lapsed stamps are no longer listed.
 - The report lists the fields that no step on the route covers, since those can be revised without asking anyone.
+- A task that leaves a desk and comes back starts again, even on the same day. `to stamp` and `to stamp after all` are different tasks.
+- A revision doesn't restart `to stamp after all` or the drafter's answer, so long as some objection keeps that row on the desk.
+- An approved proposal that's revised, and approved at once, is approved on the day of that revision.
+- A due date after 9999-12-31 is shown with a five-digit year.
+- Only one `on` may come before `submit`. Later ones may repeat the current day, an absence may end on it, and `back` may name someone who isn't away.
+- A holiday may be listed twice or fall on a weekend, and `holidays` may come before or after the route.
+- `day` and `days` go with any number, but `when away or late` has to be in that order.
 - Every way through a route needs a step. That is judged by its shape, so write `else` and not two opposite conditions.
 - Two `one of` fields can be compared only if they have the same choices, in any order.
 - An undeclared name or a value of the wrong kind is an error in the file, and then nothing is played.
