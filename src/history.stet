@@ -1,10 +1,16 @@
 // Reads a history file. Every name and value in it is checked against the route before any of it
 // is played, since a revision that was skipped as unreadable would leave stale stamps standing.
+import scan { ParseError }
+import ./calendar { Day }
+import ./diary { Notice }
 import ./fields { read_value }
 import ./proposal { Value }
 import ./route { Route }
 import ./sheet { Actor }
 import ./tokens { Tokens }
+
+// The `on` line that begins a dated history.
+pub data Opening { line: Int, day: Day }
 
 pub data Submission { line: Int, drafter: Text, values: Map<Text, Value> }
 
@@ -12,9 +18,10 @@ pub type Action =
   | stamp(Actor)
   | objection(Actor, reason: Text, fields: List<Text>?)
   | revision(Map<Text, Value>)
+  | notice(Notice)
 
 pub data Event { line: Int, action: Action }
-pub data History { submission: Submission, events: List<Event> }
+pub data History { opening: Opening?, submission: Submission, events: List<Event> }
 
 // A field's value after the first `count` events: that of the last revision that names it, or else
 // the one that was submitted.
@@ -40,17 +47,28 @@ pub fn parse(source: Str, route: Route) -> History {
   text = tokens.normalized(source)
   var input = Tokens.new(text)
   input.skip_blank_lines()
+  opening = read_opening(edit input)
   submission = read_submission(edit input, route)
   input.end_line()
 
-  var events = List<Event>()
+  var events = List<Event>(), today = opening?.day
   while input.next is not :end {
     line = input.line
-    events.push(Event { line, action: read_action(edit input, route) })
+    action = read_action(edit input, route, today)
+    if action is :notice(:date(day)) { today = day }
+    events.push(Event { line, action })
     input.end_line()
   }
 
-  History { submission, events }
+  History { opening, submission, events }
+}
+
+fn read_opening(edit input: Tokens) -> Opening? {
+  line = input.line
+  if not input.eat("on") { return none }
+  day = input.day()
+  input.end_line()
+  Opening { line, day }
 }
 
 fn read_submission(edit input: Tokens, route: Route) -> Submission {
@@ -70,10 +88,19 @@ fn read_submission(edit input: Tokens, route: Route) -> Submission {
   Submission { line, drafter, values }
 }
 
-fn read_action(edit input: Tokens, route: Route) -> Action {
+// `today` is none in an undated history.
+fn read_action(edit input: Tokens, route: Route, today: Day?) -> Action {
+  if input.is_at("on") {
+    return :notice(read_notice(edit input, today else fail undated(input)))
+  }
+
   if input.eat("stamp") { return :stamp(read_actor(edit input, route)) }
   if input.eat("revise") { return :revision(read_values(edit input, route)) }
-  if not input.eat("object") { fail input.expected("stamp, object or revise") }
+  if not input.eat("object") {
+    fail input.expected(
+      if today is none { "stamp, object or revise" } else { "stamp, object, revise or on" }
+    )
+  }
 
   actor = read_actor(edit input, route)
   var about: List<Text>? = none
@@ -83,6 +110,22 @@ fn read_action(edit input: Tokens, route: Route) -> Action {
 
   input.skip(":")
   :objection(actor, input.text("a reason in quotes"), about)
+}
+
+fn undated(input: Tokens) -> ParseError {
+  input.error("this history is undated, since it doesn't begin with 'on' and a date")
+}
+
+fn read_notice(edit input: Tokens, today: Day) -> Notice {
+  input.skip("on")
+  :date(read_day_from(edit input, today))
+}
+
+fn read_day_from(edit input: Tokens, today: Day) -> Day {
+  start = input.offset
+  day = input.day()
+  if day >= today { return day }
+  fail input.error_at(start, "this is earlier than the current day, {calendar.spelling(today)}")
 }
 
 fn read_person(edit input: Tokens, route: Route) -> Text {

@@ -57,3 +57,17 @@ test "an event has to fit the route's declarations" {
   expect problem(submit + "revise amount = no")
     == "3:17: expected a whole number for amount, but found 'no'"
 }
+
+test "a dated history begins with one date, just before its proposal" {
+  expect problem("# A comment.\non 2027-06-07\n\n" + submit + "on 2027-06-07") == "none"
+  expect problem("on 2027-06-07\non 2027-06-08\n" + submit)
+    == "2:1: expected 'submit', but found 'on'"
+  expect problem("on 2027-06-07 " + submit)
+    == "1:15: expected the end of the line, but found 'submit'"
+  expect problem("on 7\n" + submit) == "1:4: expected a date, but found '7'"
+}
+
+test "a date is compared with the latest one" {
+  expect problem("on 2027-06-07\n" + submit + "on 2027-07-01\non 2027-06-30")
+    == "5:4: this is earlier than the current day, 2027-07-01"
+}

@@ -1,5 +1,6 @@
 // Tells a history as it's played: each event, and what it did to the stamps, the route and the
 // desks.
+import ./diary { Notice }
 import ./proposal { Proposal }
 import ./sheet { Actor, Seat, Sheet }
 import ./stamp_box { Objection }
@@ -62,6 +63,10 @@ pub fn Journal.revised(edit self, line: Int, before: Proposal, sheet: Sheet) {
   @note_objections(sheet, "is answered")
   @note_route(sheet)
   @note_desks(sheet)
+}
+
+pub fn Journal.noticed(edit self, line: Int, notice: Notice) {
+  @begin_entry(line, wording.notice(notice))
 }
 
 pub fn Journal.refused(edit self, line: Int, attempt: Str, reason: Str) {

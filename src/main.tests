@@ -709,3 +709,46 @@ test "where the files come from changes nothing, unless both are standard input"
     }
   })
 }
+
+const section_route = "field amount: number\npeople hayashi, sato\nroute \{\n  section: sato\n}\n"
+
+test "a date can't be earlier than the current day" with scenarios {
+  events = """
+    on 2027-06-07
+    submit hayashi: amount = 900
+    on 2027-06-07
+    on 2027-06-04
+    stamp sato
+    """
+  with_tool(() => {
+    expect play_along(section_route, events) == CommandResult {
+      exit_code: 2,
+      stderr: "ringi: -:4:4: this is earlier than the current day, 2027-06-07\n",
+    }
+  })
+}
+
+test "an undated history can't have a date" with scenarios {
+  events = "submit hayashi: amount = 900\non 2027-06-07\nstamp sato\n"
+  with_tool(() => {
+    expect play_along(section_route, events) == CommandResult {
+      exit_code: 2,
+      stderr: "ringi: -:2:1: this history is undated, since it doesn't begin with 'on' and a date\n",
+    }
+  })
+}
+
+test "the verdict has the day on which the current version became approved" with scenarios {
+  stamped =
+    "on 2027-06-07\nsubmit hayashi: amount = 900\non 2027-06-08\nstamp sato\non 2027-06-09\n"
+  (later, verdict) = each(
+    ("stamp sato", "APPROVED: version 1 of the proposal by hayashi, on 2027-06-08"),
+    ("revise amount = 900", "APPROVED: version 2 of the proposal by hayashi, on 2027-06-09"),
+    ("revise amount = 800", "NOT APPROVED: version 2 of the proposal by hayashi, as of 2027-06-10"),
+  )
+  with_tool(() => {
+    sheet = play_along(section_route, "{stamped}{later}\non 2027-06-10").stdout
+    expect sheet.lines()[0] == verdict
+    expect sheet.contains("  section  sato  version 1 on 2027-06-08  amount ")
+  })
+}

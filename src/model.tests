@@ -2,6 +2,7 @@
 // none of the program's code. It keeps no boxes and no tree: it logs every version and every mark,
 // and works each answer out again from the whole log.
 import random { Rng }
+import time { Date }
 import ./model_fields { Question, Ranks, declarations, fields, random_rank, spellings }
 
 const people: List<Text> = ["a", "b", "c", "d", "e"]
@@ -20,7 +21,18 @@ data Stage {
 }
 
 // `version` counts from 0.
-data Mark { is_stamp: Bool, stage: Int, person: Text, seat: Text, version: Int, about: List<Text> }
+data Mark {
+  is_stamp: Bool,
+  stage: Int,
+  person: Text,
+  seat: Text,
+  version: Int,
+  about: List<Text>,
+  date: Date?,
+}
+
+// How things stood after a line of the history.
+data Snapshot { date: Date?, version: Int, is_approved: Bool }
 
 // What the report's History says of one event. The notes are sorted.
 pub data Entry { headline: Text, notes: List<Text> }
@@ -33,17 +45,25 @@ pub type Model {
   stages: List<Stage> = [],
   versions: List<Ranks> = [],
   marks: List<Mark> = [],
+  today: Date? = none,
+  snapshots: List<Snapshot> = [],
 }
 
 fn pick(edit rng: Rng, names: [Text]) -> Text { names[rng.below(names.size)] }
 
-pub fn Model.new(edit rng: Rng) -> Model {
+// It's near the end of February in a leap year.
+const first_date = Date { year: 2028, month: 2, day: 18 }
+
+fn later(date: Date, days: Int) -> Date { date.plus_days(days) else panic("9999 is far off") }
+
+pub fn Model.new(edit rng: Rng, is_dated: Bool) -> Model {
   var model = Model {}
   model.route.add("route \{\n")
   first = model.add_part(edit rng, 3, [], [])
   _ = model.add_stage(edit rng, first, [])
   model.route.add("}\n")
   for _ in 0..rng.below(8) { model.add_deputy(edit rng) }
+  if is_dated { model.add_date(later(first_date, rng.below(7))) }
   model.add_version("submit a:", fields, random_version(edit rng))
   model.add_entry("a submits version 1", [model.route_note(), model.desk_note()])
   model
@@ -239,7 +259,19 @@ fn Model.seat(self, stage: Int, person: Text, principal: Text) -> Text? {
 
 fn Model.all_stages(self) -> List<Int> { List.filled_by(@stages.size, stage => stage) }
 
+fn Model.add_date(edit self, date: Date) {
+  @today = date
+  @history.add("on {date}\n")
+  @add_entry("the date is {date}", [])
+}
+
+fn Model.add_notices(edit self, edit rng: Rng, today: Date) {
+  if rng.chance(0.4) { @add_date(later(today, rng.below(5))) }
+}
+
 pub fn Model.add_event(edit self, edit rng: Rng) {
+  if @today is some(today) { @add_notices(edit rng, today) }
+
   // Revisions often follow objections, so that some of those are taken off the route.
   is_revision = rng.chance(if @marks.last()?.is_stamp == false { 0.4 } else { 0.12 })
   if is_revision { @add_revision(edit rng) } else { @add_attempt(edit rng) }
@@ -297,6 +329,7 @@ fn Model.add_attempt(edit self, edit rng: Rng) {
     seat: @seat(stage, person, principal) else panic("it was just found"),
     version: @versions.size - 1,
     about: if about.is_empty() { @stages[stage].covers } else { about },
+    date: @today,
   }
 
   @marks.push(mark)
@@ -313,6 +346,9 @@ fn Model.add_attempt(edit self, edit rng: Rng) {
 fn Model.add_entry(edit self, headline: Str, notes: [Text]) {
   line = @history.count("\n")
   @entries.push(Entry { headline: "line {line} {headline}", notes: notes.sorted() })
+  if @versions.is_empty() { return }
+  is_approved = not @all_stages().any(stage => @is_outstanding(stage))
+  @snapshots.push(Snapshot { date: @today, version: @versions.size - 1, is_approved })
 }
 
 // `ending` is what became of the objections that are gone.
@@ -373,6 +409,7 @@ fn signed(person: Str, seat: Str) -> Text {
 // The rows of the report's sections, with one space between words.
 pub data Expected {
   is_approved: Bool = true,
+  verdict: Text,  // What follows APPROVED or NOT APPROVED.
   values: List<Text> = [],
   progress: List<Text> = [],
   uncovered: List<Text> = [],
@@ -387,6 +424,7 @@ pub data Expected {
 pub fn Model.expected(self) -> Expected {
   now = @versions[@versions.size - 1]
   var expected = Expected {
+    verdict: "version {@versions.size} of the proposal by a{@verdict_date()}",
     values: fields.map(field => "{field} {spelled(field, now)}"),
     uncovered: fields,
   }
@@ -416,13 +454,20 @@ pub fn Model.expected(self) -> Expected {
   expected
 }
 
+fn Model.verdict_date(self) -> Text {
+  today = @today else return ""
+  approval = @snapshots.first_where(each => each.version == @versions.size - 1 and each.is_approved)
+  if approval?.date is some(date) { ", on {date}" } else { ", as of {today}" }
+}
+
 fn Model.state(self, stage: Int) -> Text {
   if not @objections(stage).is_empty() { return "objected" }
   if @is_open(stage) { "open" } else if @is_short(stage) { "later" } else { "complete" }
 }
 
 fn Model.heading(self, mark: Mark) -> Text {
-  "s{mark.stage} {mark.signature()} version {mark.version + 1} "
+  dated = if mark.date is some(date) { "on {date} " } else { "" }
+  "s{mark.stage} {mark.signature()} version {mark.version + 1} {dated}"
 }
 
 fn Model.lapses(self, stage: Int) -> List<Text> {
@@ -430,7 +475,7 @@ fn Model.lapses(self, stage: Int) -> List<Text> {
   stamps = @marks.filter(mark => mark.is_stamp and mark.stage == stage)
   for at, mark in stamps {
     version = @changed_in(mark) else continue
-    if stamps[at + 1..].any(later => later.seat == mark.seat) { continue }
+    if stamps[at + 1..].any(next => next.seat == mark.seat) { continue }
     reason = @changes(mark.about, mark.version, version).join(", ")
     rows.push(
       @heading(mark) + "{reason} in version {version + 1}" + @changes_since(mark.about, version)

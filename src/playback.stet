@@ -1,4 +1,5 @@
 // Plays a history on a new sheet.
+import ./diary { Diary }
 import ./history { Action, Event, History }
 import ./journal { Journal }
 import ./report
@@ -34,16 +35,20 @@ fn after(sheet: Sheet, action: Action) -> (Sheet, Bool)? {
       return (sheet, false)
     }
     :revision(edits) => next.revise(edits)
+    :notice(notice) => next.take_notice(notice)
   }
 
   (next, true)
 }
 
+fn submit(route: Route, history: History) -> Sheet {
+  start = history.submission
+  diary = history.opening.map(opening => Diary.new(opening.day))
+  Sheet.new(route.steps, route.flow, start.drafter, start.values, diary)
+}
+
 pub fn play(route: Route, history: History, keeps_journal: Bool) -> Playback {
-  claim outcome(
-    Sheet.new(route.steps, route.flow, history.submission.drafter, history.submission.values),
-    history.events,
-  ) is some(expected)
+  claim outcome(submit(route, history), history.events) is some(expected)
     and identical(result.sheet, expected.sheet)
     and result.refused.map(each => each.line) == expected.refused_lines
 
@@ -59,11 +64,12 @@ pub fn play(route: Route, history: History, keeps_journal: Bool) -> Playback {
   }
 
   start = history.submission
-  sheet = Sheet.new(route.steps, route.flow, start.drafter, start.values)
+  sheet = submit(route, history)
   spec submitted = sheet
   var playback = Playback { sheet, journal: none }
   if keeps_journal {
     var journal = Journal.new(history.events.last()?.line else start.line)
+    if history.opening is some(opening) { journal.noticed(opening.line, :date(opening.day)) }
     journal.submitted(start.line, playback.sheet)
     playback.journal = journal
   }
@@ -128,6 +134,10 @@ fn Playback.apply(edit self, event: Event) {
       before = @sheet.proposal
       @sheet.revise(edits)
       if edit @journal is some(journal) { journal.revised(line, before.value, @sheet) }
+    }
+    :notice(notice) => {
+      @sheet.take_notice(notice)
+      if edit @journal is some(journal) { journal.noticed(line, notice) }
     }
   }
 }

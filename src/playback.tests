@@ -43,6 +43,7 @@ fn expect_agreement(model: Model) {
   expect entries(output) == model.entries
   expect model.expected() == Expected {
     is_approved: output.contains("\nAPPROVED: "),
+    verdict: (output.cut_text("APPROVED: ").1 else panic("there's a verdict")).cut('\n').0,
     values: rows(output, "Proposal"),
     progress: rows(output, "Route"),
     uncovered: rows(output, "Fields that no step on the route covers"),
@@ -57,7 +58,7 @@ fn expect_agreement(model: Model) {
 
 test "the output matches a plain model's, all through a history" (seed: u64) {
   var rng = random.new(seed)
-  var model = Model.new(edit rng)
+  var model = Model.new(edit rng, is_dated: each(false, true))
   for _ in 0..6 {
     for _ in 0..rng.below(16) { model.add_event(edit rng) }
     expect_agreement(model)
@@ -70,7 +71,7 @@ test "the changes that a lapse tells of lead from what was stamped to the curren
   seed: u64,
 ) {
   var rng = random.new(seed)
-  var model = Model.new(edit rng)
+  var model = Model.new(edit rng, is_dated: false)
   for _ in 0..60 { model.add_event(edit rng) }
 
   playback = played(model.route, model.history)
@@ -95,16 +96,21 @@ test "the changes that a lapse tells of lead from what was stamped to the curren
   }
 }
 
-test "the model's histories reach every section of the report" {
+fn sample_outputs(is_dated: Bool) -> Text {
   var all = ""
   for seed in 0..100 {
     var rng = random.new(seed)
-    var model = Model.new(edit rng)
+    var model = Model.new(edit rng, is_dated)
     for _ in 0..40 { model.add_event(edit rng) }
     expect_agreement(model)
     all.add(played(model.route, model.history).text())
   }
 
+  all
+}
+
+test "the model's histories reach every section of the report" {
+  all = sample_outputs(is_dated: false)
   for part in [
     "\nAPPROVED",
     "\nObjections\n",
@@ -122,6 +128,13 @@ test "the model's histories reach every section of the report" {
     "no step on the route covers",
     " objected ",
   ] {
+    expect all.contains(part)
+  }
+}
+
+test "the model's dated histories reach all that's said about time" {
+  all = sample_outputs(is_dated: true)
+  for part in ["the date is", ", on 2028", ", as of 2028", "version 2 on 2028"] {
     expect all.contains(part)
   }
 }

@@ -1,9 +1,10 @@
 // Describes a route, or a sheet as it stands: whose desk it's on, which stamps stand and which have
 // lapsed.
 import unicode
+import ./calendar
 import ./route { Route }
 import ./sheet { Sheet }
-import ./stamp_box { StampBox }
+import ./stamp_box { Stamp, StampBox }
 import ./wording { signature }
 
 pub type Rows = List<List<Text>>
@@ -54,7 +55,8 @@ pub fn describe_sheet(sheet: Sheet) -> Text {
 
   verdict = if sheet.is_approved() { "APPROVED" } else { "NOT APPROVED" }
   [
-    "{verdict}: version {sheet.proposal.version} of the proposal by {sheet.drafter}\n",
+    "{verdict}: version {sheet.proposal.version} of the proposal by {sheet.drafter}",
+    "{verdict_date(sheet)}\n",
     section("Proposal", sheet.proposal.values.map((field, value) => [field, value.spelling()])),
     section("Route: {wording.route(sheet)}", progress(sheet)),
     uncovered(sheet.proposal.values.keys(), Set.of(on_route.flat_map(box => box.step.covers))),
@@ -65,6 +67,13 @@ pub fn describe_sheet(sheet: Sheet) -> Text {
     section("Stamps kept at steps that are off the route", off_route.flat_map(stamps)),
     section("Objections kept at steps that are off the route", off_route.flat_map(objections)),
   ].join("")
+}
+
+// An approved version takes no more stamps or objections, so the last action is what approved it.
+fn verdict_date(sheet: Sheet) -> Text {
+  diary = sheet.diary else return ""
+  if sheet.is_approved() { return ", on {calendar.spelling(diary.last_action)}" }
+  ", as of {calendar.spelling(diary.today)}"
 }
 
 fn progress(sheet: Sheet) -> Rows {
@@ -108,11 +117,16 @@ fn objections(box: StampBox) -> Rows {
   ])
 }
 
+fn version(stamp: Stamp) -> Text {
+  date = if stamp.day is some(day) { " on {calendar.spelling(day)}" } else { "" }
+  "version {stamp.seen.version}{date}"
+}
+
 fn stamps(box: StampBox) -> Rows {
   box.stamps.map(stamp => [
     box.step.name,
     signature(stamp.person, stamp.seat),
-    "version {stamp.seen.version}",
+    version(stamp),
     box.step.covers.map(field => "{field} = {stamp.seen.values[field].spelling()}").join(", "),
   ])
 }
@@ -123,7 +137,7 @@ fn lapses(box: StampBox, sheet: Sheet) -> Rows {
   box.lapses.map(lapse => [
     box.step.name,
     signature(lapse.stamp.person, lapse.stamp.seat),
-    "version {lapse.stamp.seen.version}",
+    version(lapse.stamp),
     wording.lapse_reason(lapse, box.step.covers, sheet),
   ])
 }

@@ -1,4 +1,5 @@
 // The traveling sheet: a proposal, the route that its current version takes, and its stamps.
+import ./diary { Diary, Notice }
 import ./flow { Flow }
 import ./plan { Plan }
 import ./proposal { Proposal, Value }
@@ -13,6 +14,7 @@ pub type Sheet {
   pub readonly changed_in: Map<Text, Int> = Map(),  // The last version that changed each field.
   pub readonly plan: Plan,
   pub readonly boxes: List<StampBox>,
+  pub readonly diary: Diary?,  // An undated history has none.
 }
   // Every version needs some step.
   claim @flow.is_never_empty()
@@ -45,7 +47,13 @@ pub type Refusal = no_seat | several_steps(List<Size>) | not_on_desk(List<(Size,
 // Why the sheet isn't on someone's desk at a step that names them.
 pub type Hindrance = off_route | not_reached | complete | obstacle(Obstacle)
 
-pub fn Sheet.new(steps: [Step], flow: Flow, drafter: Str, values: Map<Text, Value>) -> Sheet {
+pub fn Sheet.new(
+  steps: [Step],
+  flow: Flow,
+  drafter: Str,
+  values: Map<Text, Value>,
+  diary: Diary? = none,
+) -> Sheet {
   proved require flow.is_never_empty()
   claim result.drafter == drafter and identical(result.flow, flow)
   claim identical(result.proposal.value, Proposal { version: 1, values })
@@ -56,7 +64,7 @@ pub fn Sheet.new(steps: [Step], flow: Flow, drafter: Str, values: Map<Text, Valu
 
   proposal = Frozen.of(Proposal { version: 1, values })
   boxes = steps.map(step => StampBox.new(step, proposal))
-  Sheet { drafter, flow, proposal, plan: flow.plan_for(proposal.value), boxes }
+  Sheet { drafter, flow, proposal, plan: flow.plan_for(proposal.value), boxes, diary }
 }
 
 fn Sheet.completeness(self) -> List<Bool> { @boxes.map(box => box.is_complete()) }
@@ -277,8 +285,9 @@ pub fn Sheet.stamp(edit self, actor: Actor) -> Seat {
     (old self).fits(actor, result.step)
       and result.member == actor.seat_at(@boxes[result.step].step)
       and @boxes[result.step].stamps
-        == (old @boxes)[result.step].stamps
-          + [Stamp { person: actor.person, seat: result.member, seen: @proposal }]
+        == (old @boxes)[result.step].stamps + [
+          Stamp { person: actor.person, seat: result.member, seen: @proposal, day: @diary?.today },
+        ]
       and identical(@boxes, (old @boxes).with_item_at(result.step, @boxes[result.step]))
   }
 
@@ -319,7 +328,8 @@ pub fn Sheet.stamp(edit self, actor: Actor) -> Seat {
   claim if fails { identical(self, old self) }
 
   seat = @find_seat(actor)
-  @boxes[seat.step].stamp(actor.person, seat.member)
+  @boxes[seat.step].stamp(actor.person, seat.member, @diary?.today)
+  @update_diary()
   seat
 }
 
@@ -365,6 +375,7 @@ pub fn Sheet.object(edit self, actor: Actor, reason: Str, fields: List<Text>?) -
   edit box = @boxes[seat.step]
   about = @proposal.settings(fields else box.step.covers)
   box.object(Objection { person: actor.person, seat: seat.member, reason, about })
+  @update_diary()
   seat
 }
 
@@ -415,4 +426,18 @@ pub fn Sheet.revise(edit self, edits: Map<Text, Value>) {
   for edit box in @boxes { box.revise(next) }
   @plan = @flow.plan_for(next.value)
   @proposal = next
+  @update_diary()
+}
+
+fn Sheet.update_diary(edit self) {
+  if edit @diary is some(diary) { diary.record_action() }
+}
+
+pub fn Sheet.take_notice(edit self, notice: Notice) {
+  // Time never changes a stamp, an objection or whether the proposal is approved.
+  claim identical(@boxes, old @boxes) and identical(@proposal, old @proposal)
+  claim @is_approved() == (old self).is_approved()
+
+  edit diary = @diary else panic("only a dated history has notices")
+  diary.take_notice(notice)
 }

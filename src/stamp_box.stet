@@ -1,9 +1,11 @@
 // The part of the sheet that holds one step's stamps and objections.
+import ./calendar { Day }
 import ./proposal { Proposal, Setting, Value }
 import ./step { Step }
 
-// `seen` is the version that was in front of `person` when they stamped.
-pub data Stamp { person: Text, seat: Text, seen: Frozen<Proposal> }
+// `seen` is the version that was in front of `person` when they stamped. `day` is none if the
+// history is undated.
+pub data Stamp { person: Text, seat: Text, seen: Frozen<Proposal>, day: Day? }
 
 // A stamp that no longer counts, and the version that changed what it had approved.
 pub data Lapse { stamp: Stamp, cause: Frozen<Proposal> }
@@ -199,10 +201,10 @@ proof fn filter_twice<T: Exact>(
   claim identical(items.filter(first).filter(second), items.filter(both))
 }
 
-pub fn StampBox.stamp(edit self, person: Str, seat: Str) {
+pub fn StampBox.stamp(edit self, person: Str, seat: Str, day: Day? = none) {
   proved require @obstacle(person, seat) is none
   claim if succeeds {
-    @stamps == old @stamps + [Stamp { person, seat, seen: @proposal }]
+    @stamps == old @stamps + [Stamp { person, seat, seen: @proposal, day }]
   }
 
   // An objection holds, whoever else stamps.
@@ -222,7 +224,7 @@ pub fn StampBox.stamp(edit self, person: Str, seat: Str) {
   // A lapse is kept until its own seat is stamped again.
   claim identical(@lapses, (old @lapses).filter(lapse => lapse.stamp.seat != seat))
 
-  @stamps.push(Stamp { person, seat, seen: @proposal })
+  @stamps.push(Stamp { person, seat, seen: @proposal, day })
   @lapses.retain(lapse => lapse.stamp.seat != seat)
   prove every lapse in @lapses {
     @lapses.count(other => other.stamp.seat == lapse.stamp.seat) == 1

@@ -2,6 +2,7 @@
 import scan { ParseError, Scanner }
 import time { Date }
 import unicode
+import ./calendar { Day }
 import ./proposal { Value }
 
 pub type Token = word(Text) | literal(Value) | symbol(Text) | line_end | end
@@ -170,6 +171,12 @@ pub fn Tokens.text(edit self, wanted: Str) -> Text {
   :literal(:text(text)) = copy @next else fail @expected(wanted)
   @advance()
   text
+}
+
+pub fn Tokens.day(edit self) -> Day {
+  :literal(:date(date)) = copy @next else fail @expected("a date")
+  @advance()
+  date.day_number()
 }
 
 // `noun` says what's being named, for the error.

@@ -1,4 +1,6 @@
 // Puts the parts of a sheet into words.
+import ./calendar
+import ./diary { Notice }
 import ./plan { Plan }
 import ./proposal { Change }
 import ./sheet { Actor, Hindrance, Refusal, Sheet }
@@ -25,6 +27,12 @@ pub fn objection(objection: Objection) -> Text {
   fields = objection.fields()
   about = if fields.is_empty() { "" } else { "on " + fields.join(", ") + ": " }
   about + proposal.Value.text(objection.reason).spelling()
+}
+
+pub fn notice(notice: Notice) -> Text {
+  match notice {
+    :date(day) => "the date is {calendar.spelling(day)}"
+  }
 }
 
 // Returns the current route, as in "section -> (finance & legal) -> president".
