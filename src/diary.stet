@@ -4,9 +4,19 @@ import ./calendar { Day }
 // A line of a history that's about time, and not about the proposal.
 pub type Notice = date(Day)
 
+pub table Task    | words: Str {
+  answer          | "to answer with a revision"
+  stamp           | "to stamp"
+  stamp_after_all | "to stamp after all"
+}
+
+// Something that the sheet is on a person's desk for.
+pub data Duty { person: Text, step: Size, task: Task }
+
 pub type Diary {
   pub readonly today: Day,
   pub readonly last_action: Day,  // Of the last stamp, objection or version that was accepted.
+  pub readonly since: Map<Duty, Day> = Map(),  // The day on which each current duty began.
 }
 
 pub fn Diary.new(today: Day) -> Diary { Diary { today, last_action: today } }
@@ -17,4 +27,13 @@ pub fn Diary.take_notice(edit self, notice: Notice) {
   }
 }
 
-pub fn Diary.record_action(edit self) { @last_action = @today }
+// `duties` are those that the action left, and `changed` are the steps whose fields it changed.
+pub fn Diary.record_action(edit self, duties: [Duty], changed: Set<Size>) {
+  @since = Map.of(duties, duty => (duty, @start_of(duty, changed)))
+  @last_action = @today
+}
+
+fn Diary.start_of(self, duty: Duty, changed: Set<Size>) -> Day {
+  if duty.task is :stamp and changed.has(duty.step) { return @today }
+  @since.get(duty) else @today
+}

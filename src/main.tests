@@ -752,3 +752,47 @@ test "the verdict has the day on which the current version became approved" with
     expect sheet.contains("  section  sato  version 1 on 2027-06-08  amount ")
   })
 }
+
+// Returns the rows under "On the desk of", with one space between words.
+fn desk_rows(result: CommandResult) -> List<Text> {
+  rest = result.stdout.cut_text("\nOn the desk of\n").1 else return []
+  rest.cut_text("\n\n").0.lines().map(line => line.words().list().join(" "))
+}
+
+test "a revision restarts only the rows that are to stamp its fields" with scenarios {
+  events = """
+    on 2027-06-07
+    submit hayashi: item = "Laptops", amount = 900
+    on 2027-06-08
+    object kato on item: "Wrong model"
+    on 2027-06-09
+
+    """
+  (revision, since) = each(
+    ("revise amount = 900", "2027-06-07"),
+    ("revise amount = 800", "2027-06-09"),
+    ("revise amount = 800\nrevise amount = 900", "2027-06-09"),
+  )
+  with_tool(() => {
+    expect desk_rows(play_along(finance_route, events + revision)) == [
+      "hayashi finance to answer with a revision since 2027-06-08",
+      "ito finance to stamp since {since}",
+      "kato finance to stamp after all since 2027-06-08",
+      "mori finance to stamp, or tanaka as deputy since {since}",
+    ]
+  })
+}
+
+test "a task that comes back on the same day starts again" with scenarios {
+  events = """
+    on 2027-06-07
+    submit hayashi: item = "Laptops", amount = 900
+    on 2027-06-08
+    object kato on item: "Wrong model"
+    revise item = "Tablets"
+    """
+  with_tool(() => {
+    expect desk_rows(play_along(finance_route, events))[..2]
+      == ["ito finance to stamp since 2027-06-07", "kato finance to stamp since 2027-06-08"]
+  })
+}

@@ -32,7 +32,10 @@ data Mark {
 }
 
 // How things stood after a line of the history.
-data Snapshot { date: Date?, version: Int, is_approved: Bool }
+data Snapshot { date: Date?, version: Int, is_approved: Bool, jobs: List<Job> }
+
+// The first three columns of a desk's row, without its deputies.
+data Job { person: Text, stage: Int, words: Text }
 
 // What the report's History says of one event. The notes are sorted.
 pub data Entry { headline: Text, notes: List<Text> }
@@ -348,7 +351,12 @@ fn Model.add_entry(edit self, headline: Str, notes: [Text]) {
   @entries.push(Entry { headline: "line {line} {headline}", notes: notes.sorted() })
   if @versions.is_empty() { return }
   is_approved = not @all_stages().any(stage => @is_outstanding(stage))
-  @snapshots.push(Snapshot { date: @today, version: @versions.size - 1, is_approved })
+  @snapshots.push(Snapshot {
+    date: @today,
+    version: @versions.size - 1,
+    is_approved,
+    jobs: @jobs(),
+  })
 }
 
 // `ending` is what became of the objections that are gone.
@@ -385,10 +393,10 @@ fn Model.route_note(self) -> Text {
 }
 
 fn Model.desk_note(self) -> Text {
-  rows = @all_stages().filter(stage => @is_open(stage)).flat_map(stage => @desks(stage))
-  if rows.is_empty() { return "version {@versions.size} is approved" }
-  drafter_first = rows.sorted_by(row => not row.contains("to answer"))
-  "on the desk of " + Set.of(drafter_first.map(row => copy row.cut(' ').0)).keys().join(", ")
+  jobs = @jobs()
+  if jobs.is_empty() { return "version {@versions.size} is approved" }
+  drafter_first = jobs.sorted_by(job => not job.words.contains("to answer"))
+  "on the desk of " + Set.of(drafter_first.map(job => job.person)).keys().join(", ")
 }
 
 // Returns how those of `about` that differ between two versions have changed.
@@ -447,10 +455,9 @@ pub fn Model.expected(self) -> Expected {
     expected.objections.append(objections)
     if @is_outstanding(index) { expected.is_approved = false }
     if @is_short(index) { expected.lapses.append(@lapses(index)) }
-    if @is_open(index) { expected.desks.append(@desks(index)) }
   }
 
-  expected.desks.sort()
+  expected.desks = @jobs().map(job => @desk(job)).sorted()
   expected
 }
 
@@ -499,21 +506,46 @@ fn Model.changes_since(self, about: [Text], from: Int) -> Text {
   if told.is_empty() { "" } else { "; then " + told.join(", ") }
 }
 
-fn Model.desks(self, stage: Int) -> List<Text> {
-  var rows = List<Text>()
-  if not @objections(stage).is_empty() { rows.push("a s{stage} to answer with a revision") }
-  for member in @stages[stage].members {
-    is_objecting = @objections(stage).any(mark => mark.seat == member)
-    if @seat(stage, member, member) is none or not (is_objecting or @is_short(stage)) { continue }
-    var row = "{member} s{stage} to stamp" + if is_objecting { " after all" } else { "" }
-    for (deputy, principal) in @stages[stage].deputies {
-      if principal == member and @seat(stage, deputy, member) == member {
-        row.add(", or {deputy} as deputy")
-      }
+fn Model.jobs(self) -> List<Job> {
+  var jobs = List<Job>()
+  for stage in @all_stages().filter(each => @is_open(each)) {
+    if not @objections(stage).is_empty() {
+      jobs.push(Job { person: "a", stage, words: "to answer with a revision" })
     }
 
-    rows.push(row)
+    for member in @stages[stage].members {
+      is_objecting = @objections(stage).any(mark => mark.seat == member)
+      if @seat(stage, member, member) is none or not (is_objecting or @is_short(stage)) { continue }
+      words = if is_objecting { "to stamp after all" } else { "to stamp" }
+      jobs.push(Job { person: member, stage, words })
+    }
   }
 
-  rows
+  jobs
+}
+
+// Goes back through the history for as long as the job was there. It's none if it isn't there now.
+fn Model.since(self, job: Job) -> Date? {
+  var date: Date? = none
+  for snapshot in reverse @snapshots {
+    changes = @changes(@stages[job.stage].covers, snapshot.version, @versions.size - 1)
+    if not snapshot.jobs.has(job) or (job.words == "to stamp" and not changes.is_empty()) { break }
+    date = snapshot.date
+  }
+
+  date
+}
+
+fn Model.desk(self, job: Job) -> Text {
+  var row = "{job.person} s{job.stage} {job.words}"
+  for (deputy, principal) in @stages[job.stage].deputies {
+    if job.words.starts_with("to stamp")
+        and principal == job.person
+        and @seat(job.stage, deputy, principal) == principal {
+      row.add(", or {deputy} as deputy")
+    }
+  }
+
+  if @since(job) is some(date) { row.add(" since {date}") }
+  row
 }

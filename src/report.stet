@@ -2,6 +2,7 @@
 // lapsed.
 import unicode
 import ./calendar
+import ./diary { Duty }
 import ./route { Route }
 import ./sheet { Sheet }
 import ./stamp_box { Stamp, StampBox }
@@ -60,7 +61,7 @@ pub fn describe_sheet(sheet: Sheet) -> Text {
     section("Proposal", sheet.proposal.values.map((field, value) => [field, value.spelling()])),
     section("Route: {wording.route(sheet)}", progress(sheet)),
     uncovered(sheet.proposal.values.keys(), Set.of(on_route.flat_map(box => box.step.covers))),
-    section("On the desk of", desks(sheet)),
+    section("On the desk of", sheet.duties().map(duty => desk(sheet, duty))),
     section("Objections", on_route.flat_map(objections)),
     section("Stamps that stand", on_route.flat_map(stamps)),
     section("Stamps to collect again", on_route.flat_map(box => lapses(box, sheet))),
@@ -94,19 +95,19 @@ fn progress(sheet: Sheet) -> Rows {
   })
 }
 
-fn desks(sheet: Sheet) -> Rows {
-  answers: Rows = sheet.steps_to_answer()
-    .map(step => [sheet.drafter, sheet.boxes[step].step.name, "to answer with a revision"])
-  answers + sheet.desks().map(seat => desk(sheet.boxes[seat.step], seat.member))
+fn desk(sheet: Sheet, duty: Duty) -> List<Text> {
+  box = sheet.boxes[duty.step]
+  deputies = if duty.task is :answer { "" } else { stand_ins(box, duty.person) }
+  var row: List<Text> = [duty.person, box.step.name, duty.task.words + deputies]
+  if sheet.diary is some(diary) { row.push("since {calendar.spelling(diary.since[duty])}") }
+  row
 }
 
-fn desk(box: StampBox, member: Str) -> List<Text> {
-  is_objecting = box.objections.any(objection => objection.seat == member)
-  task = if is_objecting { "to stamp after all" } else { "to stamp" }
-  deputies = box.step.deputies
+fn stand_ins(box: StampBox, member: Str) -> Text {
+  box.step.deputies
     .filter(deputy => deputy.principal == member and box.obstacle(deputy.person, member) is none)
     .map(deputy => ", or {deputy.person} as deputy")
-  [member, box.step.name, task + deputies.join("")]
+    .join("")
 }
 
 fn objections(box: StampBox) -> Rows {

@@ -1,5 +1,5 @@
 // The traveling sheet: a proposal, the route that its current version takes, and its stamps.
-import ./diary { Diary, Notice }
+import ./diary { Diary, Duty, Notice }
 import ./flow { Flow }
 import ./plan { Plan }
 import ./proposal { Proposal, Value }
@@ -64,7 +64,9 @@ pub fn Sheet.new(
 
   proposal = Frozen.of(Proposal { version: 1, values })
   boxes = steps.map(step => StampBox.new(step, proposal))
-  Sheet { drafter, flow, proposal, plan: flow.plan_for(proposal.value), boxes, diary }
+  var sheet = Sheet { drafter, flow, proposal, plan: flow.plan_for(proposal.value), boxes, diary }
+  sheet.update_diary()
+  sheet
 }
 
 fn Sheet.completeness(self) -> List<Bool> { @boxes.map(box => box.is_complete()) }
@@ -162,6 +164,22 @@ pub fn Sheet.steps_to_answer(self) -> List<Size> {
   }
 
   @open_steps().filter(step => @boxes[step].objections.any(each => each.is_about_a_field()))
+}
+
+// Returns all that the sheet is on someone's desk for, with the drafter's answers first.
+pub fn Sheet.duties(self) -> List<Duty> {
+  answers = @steps_to_answer().map(step => Duty { person: @drafter, step, task: :answer })
+  answers + @open_steps().flat_map(step => @stamp_duties(step))
+}
+
+fn Sheet.stamp_duties(self, step: Size) -> List<Duty> {
+  box = @boxes[step]
+  objecting = Set.of(box.objections.map(objection => objection.seat))
+  box.awaited().map(person => Duty {
+    person,
+    step,
+    task: if objecting.has(person) { :stamp_after_all } else { :stamp },
+  })
 }
 
 // Returns the seat that `actor` would fill at `step`, if the sheet is on their desk there.
@@ -425,12 +443,23 @@ pub fn Sheet.revise(edit self, edits: Map<Text, Value>) {
 
   for edit box in @boxes { box.revise(next) }
   @plan = @flow.plan_for(next.value)
-  @proposal = next
-  @update_diary()
+  before = replace(edit @proposal, next)
+  @update_diary(revised: before)
 }
 
-fn Sheet.update_diary(edit self) {
-  if edit @diary is some(diary) { diary.record_action() }
+// Follows each action that's accepted. After a revision, `revised` is the version that it replaced.
+fn Sheet.update_diary(edit self, revised: Frozen<Proposal>? = none) {
+  if @diary is none { return }
+  duties = @duties()
+  changed = if revised is some(before) { @changed_steps(before.value) } else { Set<Size>() }
+  if edit @diary is some(diary) { diary.record_action(duties, changed) }
+}
+
+// Returns the open steps that cover a field which was different in `before`.
+fn Sheet.changed_steps(self, before: Proposal) -> Set<Size> {
+  Set.of(
+    @open_steps().filter(step => not before.agrees_with(@proposal.value, @boxes[step].step.covers))
+  )
 }
 
 pub fn Sheet.take_notice(edit self, notice: Notice) {
