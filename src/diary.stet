@@ -2,7 +2,7 @@
 import ./calendar { Day }
 
 // A line of a history that's about time, and not about the proposal.
-pub type Notice = date(Day)
+pub type Notice = date(Day) | away(person: Text, until: Day) | back(person: Text)
 
 pub table Task    | words: Str {
   answer          | "to answer with a revision"
@@ -17,6 +17,7 @@ pub type Diary {
   pub readonly today: Day,
   pub readonly last_action: Day,  // Of the last stamp, objection or version that was accepted.
   pub readonly since: Map<Duty, Day> = Map(),  // The day on which each current duty began.
+  pub readonly absences: Map<Text, Day> = Map(),  // Each one's last day, which may have passed.
 }
 
 pub fn Diary.new(today: Day) -> Diary { Diary { today, last_action: today } }
@@ -24,7 +25,15 @@ pub fn Diary.new(today: Day) -> Diary { Diary { today, last_action: today } }
 pub fn Diary.take_notice(edit self, notice: Notice) {
   match notice {
     :date(day) => @today = day
+    :away(person, until) => @absences[person] = until
+    :back(person) => _ = @absences.swap_remove(person)
   }
+}
+
+// Returns the last day of the person's absence, if they're away today.
+pub fn Diary.away_until(self, person: Str) -> Day? {
+  until = try @absences.get(person)
+  if @today <= until { until } else { none }
 }
 
 // `duties` are those that the action left, and `changed` are the steps whose fields it changed.

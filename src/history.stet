@@ -65,7 +65,8 @@ pub fn parse(source: Str, route: Route) -> History {
 
 fn read_opening(edit input: Tokens) -> Opening? {
   line = input.line
-  if not input.eat("on") { return none }
+  if not is_at_notice(input) { return none }
+  if not input.eat("on") { fail undated(input) }
   day = input.day()
   input.end_line()
   Opening { line, day }
@@ -90,15 +91,19 @@ fn read_submission(edit input: Tokens, route: Route) -> Submission {
 
 // `today` is none in an undated history.
 fn read_action(edit input: Tokens, route: Route, today: Day?) -> Action {
-  if input.is_at("on") {
-    return :notice(read_notice(edit input, today else fail undated(input)))
+  if is_at_notice(input) {
+    return :notice(read_notice(edit input, route, today else fail undated(input)))
   }
 
   if input.eat("stamp") { return :stamp(read_actor(edit input, route)) }
   if input.eat("revise") { return :revision(read_values(edit input, route)) }
   if not input.eat("object") {
     fail input.expected(
-      if today is none { "stamp, object or revise" } else { "stamp, object, revise or on" }
+      if today is none {
+        "stamp, object or revise"
+      } else {
+        "stamp, object, revise, on, away or back"
+      }
     )
   }
 
@@ -112,13 +117,20 @@ fn read_action(edit input: Tokens, route: Route, today: Day?) -> Action {
   :objection(actor, input.text("a reason in quotes"), about)
 }
 
+fn is_at_notice(input: Tokens) -> Bool { input.next is :word("on" | "away" | "back") }
+
 fn undated(input: Tokens) -> ParseError {
   input.error("this history is undated, since it doesn't begin with 'on' and a date")
 }
 
-fn read_notice(edit input: Tokens, today: Day) -> Notice {
-  input.skip("on")
-  :date(read_day_from(edit input, today))
+fn read_notice(edit input: Tokens, route: Route, today: Day) -> Notice {
+  if input.eat("on") { return :date(read_day_from(edit input, today)) }
+  if input.eat("back") { return :back(read_person(edit input, route)) }
+
+  input.skip("away")
+  person = read_person(edit input, route)
+  input.skip("until")
+  :away(person, read_day_from(edit input, today))
 }
 
 fn read_day_from(edit input: Tokens, today: Day) -> Day {

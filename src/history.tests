@@ -71,3 +71,18 @@ test "a date is compared with the latest one" {
   expect problem("on 2027-06-07\n" + submit + "on 2027-07-01\non 2027-06-30")
     == "5:4: this is earlier than the current day, 2027-07-01"
 }
+
+test "an absence needs a dated history, a declared person and a day that hasn't passed" {
+  dated = "on 2027-06-07\n" + submit
+  expect problem(dated + "away ito until 2027-06-07\nback ito\nback ueda") == "none"
+  expect problem(dated + "away ito until 2027-06-06")
+    == "4:16: this is earlier than the current day, 2027-06-07"
+  expect problem(dated + "away ito") == "4:9: expected 'until', but found the end of the file"
+  expect problem(dated + "back itou") == "4:6: no person named 'itou' has been declared"
+  expect problem(dated + "gone ito")
+    == "4:1: expected stamp, object, revise, on, away or back, but found 'gone'"
+
+  notice = each("away ito until 2027-06-07\n", "back ito\n")
+  expect problem(submit + notice).starts_with("3:1: this history is undated")
+  expect problem(notice + dated).starts_with("1:1: this history is undated")
+}

@@ -796,3 +796,18 @@ test "a task that comes back on the same day starts again" with scenarios {
       == ["ito finance to stamp since 2027-06-07", "kato finance to stamp since 2027-06-08"]
   })
 }
+
+test "an absence lasts through its day, unless another replaces it or its person is back"
+    with scenarios {
+  events = "on 2027-06-07\nsubmit hayashi: amount = 900\naway sato until 2027-06-09\n"
+  (later, dates) = each(
+    ("on 2027-06-09", "since 2027-06-07, away until 2027-06-09"),
+    ("on 2027-06-10", "since 2027-06-07"),
+    ("back sato", "since 2027-06-07"),
+    ("away sato until 2027-06-07\non 2027-06-08", "since 2027-06-07"),
+    ("on 2027-06-08\nstamp sato\nrevise amount = 1", "since 2027-06-08, away until 2027-06-09"),
+  )
+  with_tool(() => {
+    expect desk_rows(play_along(section_route, events + later)) == ["sato section to stamp {dates}"]
+  })
+}

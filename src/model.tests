@@ -50,6 +50,7 @@ pub type Model {
   marks: List<Mark> = [],
   today: Date? = none,
   snapshots: List<Snapshot> = [],
+  days_off: Set<(Text, Date)> = Set(),  // Each person and day of an absence.
 }
 
 fn pick(edit rng: Rng, names: [Text]) -> Text { names[rng.below(names.size)] }
@@ -270,6 +271,24 @@ fn Model.add_date(edit self, date: Date) {
 
 fn Model.add_notices(edit self, edit rng: Rng, today: Date) {
   if rng.chance(0.4) { @add_date(later(today, rng.below(5))) }
+  if rng.chance(0.7) { return }
+
+  person = pick(edit rng, people)
+  @days_off.retain(each => each.0 != person)
+  if rng.chance(0.2) {
+    @history.add("back {person}\n")
+    return @add_entry("{person} is back", [])
+  }
+
+  first = @today else today
+  last = later(first, rng.below(20))
+  @days_off.extend(first.through(last).map(date => (person, date)))
+  @history.add("away {person} until {last}\n")
+  @add_entry("{person} is away until {last}", [])
+}
+
+fn Model.is_away(self, person: Text) -> Bool {
+  @today is some(today) and @days_off.has((person, today))
 }
 
 pub fn Model.add_event(edit self, edit rng: Rng) {
@@ -547,5 +566,10 @@ fn Model.desk(self, job: Job) -> Text {
   }
 
   if @since(job) is some(date) { row.add(" since {date}") }
+  if @is_away(job.person)
+      and @days_off.keys().last_where(each => each.0 == job.person) is some(last) {
+    row.add(", away until {last.1}")
+  }
+
   row
 }

@@ -2,7 +2,7 @@
 // lapsed.
 import unicode
 import ./calendar
-import ./diary { Duty }
+import ./diary { Diary, Duty }
 import ./route { Route }
 import ./sheet { Sheet }
 import ./stamp_box { Stamp, StampBox }
@@ -99,8 +99,17 @@ fn desk(sheet: Sheet, duty: Duty) -> List<Text> {
   box = sheet.boxes[duty.step]
   deputies = if duty.task is :answer { "" } else { stand_ins(box, duty.person) }
   var row: List<Text> = [duty.person, box.step.name, duty.task.words + deputies]
-  if sheet.diary is some(diary) { row.push("since {calendar.spelling(diary.since[duty])}") }
+  if sheet.diary is some(diary) { row.push(dates(diary, duty)) }
   row
+}
+
+fn dates(diary: Diary, duty: Duty) -> Text {
+  var text = "since {calendar.spelling(diary.since[duty])}"
+  if diary.away_until(duty.person) is some(day) {
+    text.add(", away until {calendar.spelling(day)}")
+  }
+
+  text
 }
 
 fn stand_ins(box: StampBox, member: Str) -> Text {

@@ -32,6 +32,8 @@ pub fn objection(objection: Objection) -> Text {
 pub fn notice(notice: Notice) -> Text {
   match notice {
     :date(day) => "the date is {calendar.spelling(day)}"
+    :away(person, until) => "{person} is away until {calendar.spelling(until)}"
+    :back(person) => "{person} is back"
   }
 }
 
