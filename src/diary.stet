@@ -1,5 +1,6 @@
 // What a sheet knows about time, if its history is dated.
 import ./calendar { Day }
+import ./step { WorkingDays }
 
 // A line of a history that's about time, and not about the proposal.
 pub type Notice = date(Day) | away(person: Text, until: Day) | back(person: Text)
@@ -14,13 +15,16 @@ pub table Task    | words: Str {
 pub data Duty { person: Text, step: Size, task: Task }
 
 pub type Diary {
+  pub readonly holidays: Set<Day>,
   pub readonly today: Day,
   pub readonly last_action: Day,  // Of the last stamp, objection or version that was accepted.
   pub readonly since: Map<Duty, Day> = Map(),  // The day on which each current duty began.
   pub readonly absences: Map<Text, Day> = Map(),  // Each one's last day, which may have passed.
 }
 
-pub fn Diary.new(today: Day) -> Diary { Diary { today, last_action: today } }
+pub fn Diary.new(today: Day, holidays: Set<Day>) -> Diary {
+  Diary { holidays, today, last_action: today }
+}
 
 pub fn Diary.take_notice(edit self, notice: Notice) {
   match notice {
@@ -34,6 +38,16 @@ pub fn Diary.take_notice(edit self, notice: Notice) {
 pub fn Diary.away_until(self, person: Str) -> Day? {
   until = try @absences.get(person)
   if @today <= until { until } else { none }
+}
+
+// Returns the last day for a current duty at a step that allows `within`, if it has one.
+pub fn Diary.due(self, duty: Duty, within: WorkingDays?) -> Day? {
+  if duty.task is not :stamp { return none }
+  calendar.due_day(try @since.get(duty), try within, @holidays)
+}
+
+pub fn Diary.is_late(self, duty: Duty, within: WorkingDays?) -> Bool {
+  @due(duty, within) is some(day) and @today > day
 }
 
 // `duties` are those that the action left, and `changed` are the steps whose fields it changed.

@@ -77,7 +77,7 @@ test "input that can't be read stops everything" with scenarios {
       == CommandResult { exit_code: 2, stderr: "ringi: x: no such file or folder\n" }
     expect run_command("laptops purchase") == CommandResult {
       exit_code: 2,
-      stderr: "ringi: laptops:1:1: expected field, people, deputy or route, but found 'submit'\n",
+      stderr: "ringi: laptops:1:1: expected field, people, deputy, holidays or route, but found 'submit'\n",
     }
 
     expect play(["stamp sato", "revise amont = 6"]) == CommandResult {
@@ -711,6 +711,7 @@ test "where the files come from changes nothing, unless both are standard input"
 }
 
 const section_route = "field amount: number\npeople hayashi, sato\nroute \{\n  section: sato\n}\n"
+const deadline_route = section_route.replace("section: sato", "section: sato within 2 days")
 
 test "a date can't be earlier than the current day" with scenarios {
   events = """
@@ -721,7 +722,7 @@ test "a date can't be earlier than the current day" with scenarios {
     stamp sato
     """
   with_tool(() => {
-    expect play_along(section_route, events) == CommandResult {
+    expect play_along(deadline_route, events) == CommandResult {
       exit_code: 2,
       stderr: "ringi: -:4:4: this is earlier than the current day, 2027-06-07\n",
     }
@@ -731,7 +732,7 @@ test "a date can't be earlier than the current day" with scenarios {
 test "an undated history can't have a date" with scenarios {
   events = "submit hayashi: amount = 900\non 2027-06-07\nstamp sato\n"
   with_tool(() => {
-    expect play_along(section_route, events) == CommandResult {
+    expect play_along(deadline_route, events) == CommandResult {
       exit_code: 2,
       stderr: "ringi: -:2:1: this history is undated, since it doesn't begin with 'on' and a date\n",
     }
@@ -809,5 +810,84 @@ test "an absence lasts through its day, unless another replaces it or its person
   )
   with_tool(() => {
     expect desk_rows(play_along(section_route, events + later)) == ["sato section to stamp {dates}"]
+  })
+}
+
+test "a task is due some working days after it last began, or its fields last changed"
+    with scenarios {
+  route = """
+    field item: text
+    field amount: number
+    field vendor: text
+    people hayashi, sato, ito, kato, abe, mori, yamada
+    route \{
+      parallel \{
+        finance: all of ito, kato covers amount within 3 days
+        legal: abe covers vendor within 4 days
+        sequence \{
+          section: sato covers item
+          stores: mori covers vendor within 2 days
+        }
+        if amount < 1000 \{
+          petty: yamada covers vendor
+        }
+      }
+    }
+    """
+  events = """
+    on 2027-06-07
+    submit hayashi: item = "Desk", amount = 900, vendor = "Kite"
+    stamp ito
+    stamp sato
+    on 2027-06-08
+    stamp yamada
+    revise item = "Desks"
+    on 2027-06-09
+    stamp sato
+    on 2027-06-10
+    revise amount = 1800
+    on 2027-06-12
+    revise amount = 1800, vendor = "Kite"
+    """
+  stdout = """
+    NOT APPROVED: version 4 of the proposal by hayashi, as of 2027-06-12
+
+    Proposal
+      item    "Desks"
+      amount  1_800
+      vendor  "Kite"
+
+    Route: finance & legal & (section -> stores)
+      finance  open      0 of 2
+      legal    open      0 of 1
+      section  complete  1 of 1
+      stores   open      0 of 1
+
+    On the desk of
+      ito   finance  to stamp  since 2027-06-10, due 2027-06-15
+      kato  finance  to stamp  since 2027-06-10, due 2027-06-15
+      abe   legal    to stamp  since 2027-06-07, due 2027-06-11, LATE
+      mori  stores   to stamp  since 2027-06-09, due 2027-06-11, LATE
+
+    Stamps that stand
+      section  sato  version 2 on 2027-06-09  item = "Desks"
+
+    Stamps to collect again
+      finance  ito  version 1 on 2027-06-07  amount changed from 900 to 1_800 in version 3
+
+    Stamps kept at steps that are off the route
+      petty  yamada  version 1 on 2027-06-08  vendor = "Kite"
+
+    """
+  with_tool(() => { expect play_along(route, events) == CommandResult { stdout } })
+}
+
+test "a task is late from the calendar day after it's due, even for someone who's away"
+    with scenarios {
+  events = "on 2027-06-09\nsubmit hayashi: amount = 900\naway sato until 2027-06-30\n"
+  (today, late) = each(("2027-06-11", ""), ("2027-06-12", ", LATE"))
+  with_tool(() => {
+    expect desk_rows(play_along(deadline_route, "{events}on {today}"))
+      == ["sato section to stamp since 2027-06-09, due 2027-06-11{late}, away until 2027-06-30"]
   })
 }

@@ -15,6 +15,7 @@ data Stage {
   members: List<Text>,
   quorum: Int,
   covers: List<Text>,
+  within: Int?,
   after: List<Int>,
   guards: List<Guard>,
   deputies: Set<(Text, Text)> = Set(),  // Each deputy, and whom they stand in for.
@@ -48,6 +49,7 @@ pub type Model {
   stages: List<Stage> = [],
   versions: List<Ranks> = [],
   marks: List<Mark> = [],
+  holidays: List<Date> = [],
   today: Date? = none,
   snapshots: List<Snapshot> = [],
   days_off: Set<(Text, Date)> = Set(),  // Each person and day of an absence.
@@ -67,10 +69,17 @@ pub fn Model.new(edit rng: Rng, is_dated: Bool) -> Model {
   _ = model.add_stage(edit rng, first, [])
   model.route.add("}\n")
   for _ in 0..rng.below(8) { model.add_deputy(edit rng) }
+  for _ in 0..rng.below(4) { model.add_holidays(edit rng) }
   if is_dated { model.add_date(later(first_date, rng.below(7))) }
   model.add_version("submit a:", fields, random_version(edit rng))
   model.add_entry("a submits version 1", [model.route_note(), model.desk_note()])
   model
+}
+
+fn Model.add_holidays(edit self, edit rng: Rng) {
+  dates = List.filled_by(1 + rng.below(6), _ => later(first_date, rng.below(40)))
+  @route.add("holidays " + dates.map(date => "{date}").join(", ") + "\n")
+  @holidays.append(dates)
 }
 
 fn Model.add_deputy(edit self, edit rng: Rng) {
@@ -179,8 +188,15 @@ fn Model.add_stage(edit self, edit rng: Rng, after: [Int], guards: [Guard]) -> L
     " covers " + covers.join(", ")
   }
 
-  @route.add("{name}: " + pick(edit rng, counts) + members.join(", ") + "{ending}\n")
-  @stages.push(Stage { name, members, quorum, covers, after, guards })
+  within: Int? = if rng.chance(0.7) { 1 + rng.below(3) } else { none }
+  deadline = if within is some(days) {
+    " within {days} " + pick(edit rng, ["day", "days"])
+  } else {
+    ""
+  }
+
+  @route.add("{name}: " + pick(edit rng, counts) + members.join(", ") + "{ending}{deadline}\n")
+  @stages.push(Stage { name, members, quorum, covers, within, after, guards })
   [@stages.size - 1]
 }
 
@@ -555,6 +571,17 @@ fn Model.since(self, job: Job) -> Date? {
   date
 }
 
+fn Model.due(self, job: Job) -> Date? {
+  if job.words != "to stamp" { return none }
+  (since, days) = (try @since(job), try @stages[job.stage].within)
+  coming = later(since, 1).through(later(since, 60))
+  coming.filter(date => date.weekday() <= 5 and not @holidays.has(date))[days - 1]
+}
+
+fn Model.is_late(self, job: Job) -> Bool {
+  @due(job) is some(due) and @today is some(today) and due.is_before(today)
+}
+
 fn Model.desk(self, job: Job) -> Text {
   var row = "{job.person} s{job.stage} {job.words}"
   for (deputy, principal) in @stages[job.stage].deputies {
@@ -566,6 +593,8 @@ fn Model.desk(self, job: Job) -> Text {
   }
 
   if @since(job) is some(date) { row.add(" since {date}") }
+  if @due(job) is some(date) { row.add(", due {date}") }
+  if @is_late(job) { row.add(", LATE") }
   if @is_away(job.person)
       and @days_off.keys().last_where(each => each.0 == job.person) is some(last) {
     row.add(", away until {last.1}")

@@ -43,7 +43,7 @@ fn after(sheet: Sheet, action: Action) -> (Sheet, Bool)? {
 
 fn submit(route: Route, history: History) -> Sheet {
   start = history.submission
-  diary = history.opening.map(opening => Diary.new(opening.day))
+  diary = history.opening.map(opening => Diary.new(opening.day, route.holidays))
   Sheet.new(route.steps, route.flow, start.drafter, start.values, diary)
 }
 

@@ -135,8 +135,8 @@ test "the model's histories reach every section of the report" {
 test "the model's dated histories reach all that's said about time" {
   all = sample_outputs(is_dated: true)
   for part in [
-    "the date is", ", on 2028", ", as of 2028", "version 2 on 2028", "since 2028", ", away until",
-    "is back",
+    "the date is", ", on 2028", ", as of 2028", "version 2 on 2028", "since 2028", ", due 2028",
+    ", LATE", ", away until", "is back",
   ] {
     expect all.contains(part)
   }

@@ -6,6 +6,7 @@ import ./diary { Diary, Duty }
 import ./route { Route }
 import ./sheet { Sheet }
 import ./stamp_box { Stamp, StampBox }
+import ./step { Step }
 import ./wording { signature }
 
 pub type Rows = List<List<Text>>
@@ -19,11 +20,8 @@ pub fn section(title: Str, rows: Rows) -> Text {
 }
 
 pub fn describe_route(route: Route) -> Text {
-  steps: Rows = route.steps.map(step => [
-    step.name,
-    "{step.quorum} of " + step.members.join(", "),
-    "covers " + if step.covers.is_empty() { "nothing" } else { step.covers.join(", ") },
-  ])
+  steps: Rows =
+    route.steps.map(step => [step.name, "{step.quorum} of " + step.members.join(", "), terms(step)])
   var deputies: Rows = []
   for step in route.steps {
     for deputy in step.deputies {
@@ -35,6 +33,12 @@ pub fn describe_route(route: Route) -> Text {
     + section("Steps", steps)
     + section("Deputies", deputies)
     + uncovered(route.fields.keys(), Set.of(route.steps.flat_map(step => step.covers)))
+}
+
+fn terms(step: Step) -> Text {
+  covers = if step.covers.is_empty() { "nothing" } else { step.covers.join(", ") }
+  days = step.within else return "covers {covers}"
+  "covers {covers}; within " + days.with_noun("day", "days")
 }
 
 // Warns of the fields that can be revised without asking anyone again.
@@ -99,12 +103,14 @@ fn desk(sheet: Sheet, duty: Duty) -> List<Text> {
   box = sheet.boxes[duty.step]
   deputies = if duty.task is :answer { "" } else { stand_ins(box, duty.person) }
   var row: List<Text> = [duty.person, box.step.name, duty.task.words + deputies]
-  if sheet.diary is some(diary) { row.push(dates(diary, duty)) }
+  if sheet.diary is some(diary) { row.push(dates(diary, duty, box.step)) }
   row
 }
 
-fn dates(diary: Diary, duty: Duty) -> Text {
+fn dates(diary: Diary, duty: Duty, step: Step) -> Text {
   var text = "since {calendar.spelling(diary.since[duty])}"
+  if diary.due(duty, step.within) is some(day) { text.add(", due {calendar.spelling(day)}") }
+  if diary.is_late(duty, step.within) { text.add(", LATE") }
   if diary.away_until(duty.person) is some(day) {
     text.add(", away until {calendar.spelling(day)}")
   }

@@ -1,14 +1,16 @@
 // Reads a route file. README.md describes the language.
 import unicode
+import ./calendar { Day }
 import ./fields { Fields, read_condition, read_kind }
 import ./flow { Flow }
-import ./step { Deputy, Step }
+import ./step { Deputy, Step, WorkingDays }
 import ./tokens { Tokens }
 
 // `flow` names each step by its position in `steps`.
 pub type Route {
   pub readonly fields: Fields,
   pub readonly people: Set<Text>,
+  pub readonly holidays: Set<Day>,
   pub readonly steps: List<Step>,
   pub readonly flow: Flow,
 }
@@ -24,6 +26,7 @@ type Parser {
   input: Tokens,
   fields: Fields = Map(),
   people: Map<Text, Text> = Map(),  // Each name is under its `person_key`.
+  holidays: Set<Day> = Set(),
   steps: Map<Text, Step> = Map(),
   delegations: List<Delegation> = [],
   flow: Flow? = none,
@@ -41,7 +44,13 @@ pub fn parse(source: Str) -> Route {
   parser.appoint_deputies()
 
   people = Set.of(parser.people.values())
-  Route { fields: parser.fields, people, steps: parser.steps.values(), flow }
+  Route {
+    fields: parser.fields,
+    people,
+    holidays: parser.holidays,
+    steps: parser.steps.values(),
+    flow,
+  }
 }
 
 fn Parser.read_declarations(edit self) {
@@ -58,6 +67,8 @@ fn Parser.read_declarations(edit self) {
       @read_people()
     } else if @input.eat("deputy") {
       @read_delegation()
+    } else if @input.eat("holidays") {
+      @read_holidays()
     } else if @input.eat("route") {
       if @flow is not none {
         fail @input.error_at(start, "a file can have only one route")
@@ -70,7 +81,7 @@ fn Parser.read_declarations(edit self) {
 
       @flow = flow
     } else {
-      fail @input.expected("field, people, deputy or route")
+      fail @input.expected("field, people, deputy, holidays or route")
     }
 
     @input.end_line()
@@ -109,6 +120,13 @@ fn is_declared(people: Map<Text, Text>, name: Str) -> Bool { people.get(person_k
 
 fn Parser.read_person(edit self) -> Text {
   @input.known_name("person", name => is_declared(@people, name))
+}
+
+fn Parser.read_holidays(edit self) {
+  loop {
+    _ = @holidays.add(@input.day())
+    if not @input.eat_comma() { return }
+  }
 }
 
 fn Parser.read_delegation(edit self) {
@@ -197,11 +215,21 @@ fn Parser.read_step(edit self) -> Flow {
     @fields.keys()
   }
 
+  within = @read_deadline()
   index = @steps.size
 
   // allow(slow-guard): it runs once for each step, and only compares that step's members.
-  @steps[name] = Step { name, members, quorum, covers }
+  @steps[name] = Step { name, members, quorum, covers, within }
   :step(index)
+}
+
+fn Parser.read_deadline(edit self) -> WorkingDays? {
+  if not @input.eat("within") { return none }
+  :literal(:number(number)) = copy @input.next else fail @input.expected("a number of days")
+  days = WorkingDays.of(number) else fail @input.error("a deadline has to be from 1 to 365 days")
+  @input.advance()
+  if not @input.eat("day") { @input.skip("days") }
+  days
 }
 
 // Reads one person, or a list of them after `2 of`, `any of` or `all of`. Returns the quorum too.

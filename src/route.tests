@@ -50,7 +50,7 @@ fn problem(rest: Str) -> Text {
 
 test "mistakes in declarations" {
   expect problem("") == "1: expected 'route', but found the end of the file"
-  expect problem("step") == "1: expected field, people, deputy or route, but found 'step'"
+  expect problem("step") == "1: expected field, people, deputy, holidays or route, but found 'step'"
   expect problem("field amount: text") == "7: there's already a field named 'amount'"
   expect problem("field a: money")
     == "10: expected text, number, date, flag or 'one of', but found 'money'"
@@ -165,4 +165,25 @@ test "a field is accepted just if a revision could change it, whichever choice i
 test "a choice that's repeated counts once, in either encoding" {
   again = each("\u{30ac}ス", "カ\u{3099}ス")
   expect problem("field f: one of \"\u{30ac}ス\", \"{again}\"").contains("two choices")
+}
+
+test "a deadline is from 1 to 365 days" {
+  route =
+    parse(header + "route \{ a: ito within 1 day\nb: ito covers all within 365 days\nc: ito }")
+  expect route.steps.map(step => step.within) == [1, 365, none]
+  expect problem("route \{ a: ito within {each(-1, 0, 366)} days }")
+    == "23: a deadline has to be from 1 to 365 days"
+  expect problem(`route { a: ito within days }`)
+    == "23: expected a number of days, but found 'days'"
+  expect problem(`route { a: ito within 2 }`) == "25: expected 'days', but found '}'"
+}
+
+test "holidays add up, wherever they're declared" {
+  route = parse(
+    header
+      + "holidays 2027-05-04,\n  2027-05-03\nroute \{ a: ito }\nholidays 2027-05-03, 2027-04-29"
+  )
+  expect route.holidays.keys().sorted().map(calendar.spelling)
+    == ["2027-04-29", "2027-05-03", "2027-05-04"]
+  expect problem("holidays 2027") == "10: expected a date, but found '2027'"
 }

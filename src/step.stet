@@ -3,12 +3,15 @@
 
 pub data Deputy { person: Text, principal: Text }
 
+pub type WorkingDays = Int where 1 <= it <= 365
+
 // Each member has one seat, which is known by the member's name.
 pub data Step {
   name: Text,
   members: List<Text>,
   quorum: Int,
   covers: List<Text>,
+  within: WorkingDays? = none,
   deputies: List<Deputy> = [],
 }
   where 1 <= quorum <= members.size and every j in 0..members.size {
