@@ -891,3 +891,319 @@ test "a task is late from the calendar day after it's due, even for someone who'
       == ["sato section to stamp since 2027-06-09, due 2027-06-11{late}, away until 2027-06-30"]
   })
 }
+
+test "a deputy stands in while the member is away, and deadlines skip holidays" with scenarios {
+  route = """
+    field item: text
+    field amount: number
+    people hayashi, sato, tanaka, ito, kato, mori, abe
+    holidays 2027-04-29
+    holidays 2027-05-03, 2027-05-04, 2027-05-05
+    deputy tanaka for sato when away
+    deputy ito for kato when away
+    route \{
+      section: sato covers item within 2 days
+      parallel \{
+        finance: 2 of ito, kato, mori covers amount within 3 days
+        legal: abe covers item within 1 day
+      }
+    }
+    """
+  events = """
+    on 2027-04-27
+    submit hayashi: item = "Laptops", amount = 900_000
+    stamp tanaka for sato
+    on 2027-04-28
+    away sato until 2027-05-07
+    stamp tanaka for sato
+    back sato
+    stamp ito for kato
+    away mori until 2027-05-31
+    away mori until 2027-05-12
+    on 2027-05-07
+    """
+  stdout = """
+    History
+      line 1   the date is 2027-04-27
+      line 2   hayashi submits version 1
+                 route: section -> (finance & legal)
+                 on the desk of sato
+      line 3   a stamp by tanaka for sato is REFUSED
+                 tanaka may stand in for sato at section only when sato is away
+      line 4   the date is 2027-04-28
+      line 5   sato is away until 2027-05-07
+      line 6   tanaka for sato stamps section
+                 on the desk of ito, kato, mori, abe
+      line 7   sato is back
+      line 8   ito stamps finance
+                 ito has a seat there and counts once, so this isn't for kato
+                 on the desk of kato, mori, abe
+      line 9   mori is away until 2027-05-31
+      line 10  mori is away until 2027-05-12
+      line 11  the date is 2027-05-07
+
+    NOT APPROVED: version 1 of the proposal by hayashi, as of 2027-05-07
+
+    Proposal
+      item    "Laptops"
+      amount  900_000
+
+    Route: section -> (finance & legal)
+      section  complete  1 of 1
+      finance  open      1 of 2
+      legal    open      0 of 1
+
+    On the desk of
+      kato  finance  to stamp  since 2027-04-28, due 2027-05-07
+      mori  finance  to stamp  since 2027-04-28, due 2027-05-07, away until 2027-05-12
+      abe   legal    to stamp  since 2027-04-28, due 2027-04-30, LATE
+
+    Stamps that stand
+      section  tanaka for sato  version 1 on 2027-04-28  item = "Laptops"
+      finance  ito              version 1 on 2027-04-28  amount = 900_000
+
+    Refused
+      line 3  tanaka may stand in for sato at section only when sato is away
+
+    """
+  with_tool(() => {
+    scenarios.write_file("route", route)
+    expect run_command("route -", input: events) == CommandResult { exit_code: 1, stdout }
+  })
+}
+
+test "a deputy's objection outlasts the absence, and only a task to stamp is ever due"
+    with scenarios {
+  route = """
+    field amount: number
+    field vendor: text
+    people hayashi, ito, kato, tanaka, abe
+    deputy tanaka for kato when away
+    route \{
+      parallel \{
+        finance: all of ito, kato covers amount within 2 days
+        legal: abe covers vendor within 2 days
+      }
+    }
+    """
+  events = """
+    on 2027-06-01
+    submit hayashi: amount = 900, vendor = "Kite"
+    away kato until 2027-06-02
+    on 2027-06-02
+    object tanaka for kato: "Too dear"
+    object abe on amount: "Over the contract"
+    on 2027-06-03
+    stamp tanaka for kato
+    on 2027-06-05
+    stamp abe
+    away hayashi until 2027-06-30
+    on 2027-06-21
+    """
+  stdout = """
+    NOT APPROVED: version 1 of the proposal by hayashi, as of 2027-06-21
+
+    Proposal
+      amount  900
+      vendor  "Kite"
+
+    Route: finance & legal
+      finance  objected  0 of 2
+      legal    complete  1 of 1
+
+    On the desk of
+      hayashi  finance  to answer with a revision  since 2027-06-02, away until 2027-06-30
+      ito      finance  to stamp                   since 2027-06-01, due 2027-06-03, LATE
+      kato     finance  to stamp after all         since 2027-06-02
+
+    Objections
+      finance  tanaka for kato  on amount: "Too dear"
+
+    Stamps that stand
+      legal  abe  version 1 on 2027-06-05  vendor = "Kite"
+
+    Refused
+      line 8  tanaka may stand in for kato at finance only when kato is away
+
+    """
+  with_tool(() => {
+    expect play_along(route, events) == CommandResult { exit_code: 1, stdout }
+  })
+}
+
+test "a deputy stands in just at the steps where the member is late" with scenarios {
+  route = """
+    field amount: number
+    people hayashi, sato, tanaka, yamada, abe
+    deputy tanaka for sato when late
+    deputy abe for yamada when away
+    deputy abe for yamada at president when late
+    route \{
+      parallel \{
+        section: sato within 1 day
+        safety: sato within 5 days
+      }
+      president: yamada within 2 days
+    }
+    """
+  events = """
+    on 2027-06-05
+    submit hayashi: amount = 900
+    stamp abe for yamada
+    on 2027-06-07
+    object tanaka for sato at section: "Wait"
+    on 2027-06-08
+    stamp tanaka for sato
+    away sato until 2027-06-18
+    stamp tanaka for sato at safety
+    stamp sato
+    on 2027-06-10
+    stamp abe for yamada
+    on 2027-06-11
+    stamp abe for yamada
+    on 2027-06-30
+    """
+  stdout = """
+    APPROVED: version 1 of the proposal by hayashi, on 2027-06-11
+
+    Proposal
+      amount  900
+
+    Route: (section & safety) -> president
+      section    complete  1 of 1
+      safety     complete  1 of 1
+      president  complete  1 of 1
+
+    Stamps that stand
+      section    tanaka for sato  version 1 on 2027-06-08  amount = 900
+      safety     sato             version 1 on 2027-06-08  amount = 900
+      president  abe for yamada   version 1 on 2027-06-11  amount = 900
+
+    Refused
+      line 3   the sheet isn't at president yet
+      line 5   tanaka may stand in for sato at section only when sato is late
+      line 9   tanaka may stand in for sato at safety only when sato is late
+      line 12  abe may stand in for yamada at president only when yamada is away or late
+
+    """
+  with_tool(() => {
+    expect play_along(route, events) == CommandResult { exit_code: 1, stdout }
+  })
+}
+
+test "a route's check lists its deadlines, and when each deputy may act" with scenarios {
+  route = """
+    field amount: number
+    people sato, tanaka, ito, kato, abe
+    holidays 2027-04-29
+    deputy tanaka for sato when away
+    deputy tanaka for sato at closing
+    deputy abe for ito when late
+    deputy abe for kato when away or late
+    route \{
+      section: sato within 1 day
+      finance: any of ito, kato covers amount within 3 days
+      closing: sato
+    }
+    """
+  stdout = """
+    The route is valid.
+
+    Steps
+      section  1 of sato       covers amount; within 1 day
+      finance  1 of ito, kato  covers amount; within 3 days
+      closing  1 of sato       covers amount
+
+    Deputies
+      section  tanaka for sato when away
+      finance  abe for ito when late
+      finance  abe for kato when away or late
+      closing  tanaka for sato
+
+    """
+  with_tool(() => {
+    expect run_command("-", input: route) == CommandResult { stdout }
+  })
+}
+
+test "the calendar reserves no word, and nobody is away or late in an undated history"
+    with scenarios {
+  route = """
+    field days: number
+    field within: text
+    people away, back, when, late
+    deputy when for late when away or late
+    deputy back for late
+    route \{
+      holidays: late covers days, within within 2 days
+    }
+    """
+  events = """
+    submit away: days = 3, within = "Japan"
+    stamp when for late
+    """
+  stdout = """
+    NOT APPROVED: version 1 of the proposal by away
+
+    Proposal
+      days    3
+      within  "Japan"
+
+    Route: holidays
+      holidays  open  0 of 1
+
+    On the desk of
+      late  holidays  to stamp, or back as deputy
+
+    Refused
+      line 2  when may stand in for late at holidays only when late is away or late
+
+    """
+  with_tool(() => {
+    expect play_along(route, events) == CommandResult { exit_code: 1, stdout }
+  })
+}
+
+test "a deputy who objects for a late member can't withdraw it, since the member is no longer late"
+    with scenarios {
+  route = deadline_route + "people tanaka\ndeputy tanaka for sato when late"
+  late = "on 2027-06-07\nsubmit hayashi: amount = 900\non 2027-06-10\n"
+  with_tool(() => {
+    expect desk_rows(play_along(route, late))
+      == ["sato section to stamp, or tanaka as deputy since 2027-06-07, due 2027-06-09, LATE"]
+    expect play_along(route, late + "object tanaka for sato: \"no\"\nstamp tanaka for sato").stdout
+      .ends_with("line 5  tanaka may stand in for sato at section only when sato is late\n")
+  })
+}
+
+test "a deputy is told of the wrong time only at a step where nothing else is in the way"
+    with scenarios {
+  route = """
+    field f: flag
+    people d, p, q, t
+    deputy t for p when away
+    route \{
+      met: any of p, q
+      parallel \{
+        objected: p
+        taken: all of p, q
+        open: p
+        if f \{ off: p }
+      }
+      later: p
+    }
+    """
+  events =
+    "submit d: f = no\nstamp q\nobject p at objected: \"no\"\nstamp p at taken\nstamp t for p"
+  with_tool(() => {
+    expect play_along(route, events).stdout.cut_text("\nRefused\n  line 5  ").1
+      == [
+        "met already has its quorum",
+        "a deputy can't overrule the objection by p at objected",
+        "p has stamped taken already",
+        "t may stand in for p at open only when p is away",
+        "off isn't on this version's route",
+        "the sheet isn't at later yet\n",
+      ].join("; ")
+  })
+}

@@ -18,7 +18,8 @@ data Stage {
   within: Int?,
   after: List<Int>,
   guards: List<Guard>,
-  deputies: Set<(Text, Text)> = Set(),  // Each deputy, and whom they stand in for.
+  deputies: Set<(Text, Text)> = Set(),          // Each deputy, and whom they stand in for.
+  deputy_lines: List<(Text, Text, Text)> = [],  // The same, with how each line ends.
 }
 
 // `version` counts from 0.
@@ -68,7 +69,11 @@ pub fn Model.new(edit rng: Rng, is_dated: Bool) -> Model {
   first = model.add_part(edit rng, 3, [], [])
   _ = model.add_stage(edit rng, first, [])
   model.route.add("}\n")
-  for _ in 0..rng.below(8) { model.add_deputy(edit rng) }
+  for _ in 0..rng.below(8) { model.add_deputy(edit rng, "") }
+  for _ in 0..rng.below(if is_dated { 16 } else { 3 }) {
+    model.add_deputy(edit rng, pick(edit rng, [" when away", " when late", " when away or late"]))
+  }
+
   for _ in 0..rng.below(4) { model.add_holidays(edit rng) }
   if is_dated { model.add_date(later(first_date, rng.below(7))) }
   model.add_version("submit a:", fields, random_version(edit rng))
@@ -82,14 +87,17 @@ fn Model.add_holidays(edit self, edit rng: Rng) {
   @holidays.append(dates)
 }
 
-fn Model.add_deputy(edit self, edit rng: Rng) {
+fn Model.add_deputy(edit self, edit rng: Rng, ending: Str) {
   [deputy, principal] = rng.sample(people, 2) else panic("two were asked for")
   seats = @stages.filter(stage => stage.members.has(principal)).map(stage => stage.name)
   only_at = rng.sample(seats, min(rng.below(3), seats.size))
   limit = if only_at.is_empty() { "" } else { " at " + only_at.join(", ") }
-  @route.add("deputy {deputy} for {principal}{limit}\n")
+  @route.add("deputy {deputy} for {principal}{limit}{ending}\n")
   for edit stage in @stages {
-    if only_at.is_empty() or only_at.has(stage.name) { stage.deputies.add((deputy, principal)) }
+    if only_at.is_empty() or only_at.has(stage.name) {
+      stage.deputies.add((deputy, principal))
+      stage.deputy_lines.push((deputy, principal, ending))
+    }
   }
 }
 
@@ -274,7 +282,19 @@ fn Model.seat(self, stage: Int, person: Text, principal: Text) -> Text? {
     return none
   }
 
+  if person != seat and not @may_stand_in(stage, person, seat) { return none }
+
   seat
+}
+
+fn Model.may_stand_in(self, stage: Int, person: Text, member: Text) -> Bool {
+  @stages[stage].deputy_lines.any(
+    ((deputy, principal, ending)) => deputy == person
+      and principal == member
+      and (ending.is_empty()
+        or (ending.contains("away") and @is_away(member))
+        or (ending.contains("late") and @is_late(Job { person: member, stage, words: "to stamp" })))
+  )
 }
 
 fn Model.all_stages(self) -> List<Int> { List.filled_by(@stages.size, stage => stage) }

@@ -136,7 +136,7 @@ test "the model's dated histories reach all that's said about time" {
   all = sample_outputs(is_dated: true)
   for part in [
     "the date is", ", on 2028", ", as of 2028", "version 2 on 2028", "since 2028", ", due 2028",
-    ", LATE", ", away until", "is back",
+    ", LATE", ", away until", "is back", "is away\n", "is late\n", "is away or late\n",
   ] {
     expect all.contains(part)
   }

@@ -25,7 +25,8 @@ pub fn describe_route(route: Route) -> Text {
   var deputies: Rows = []
   for step in route.steps {
     for deputy in step.deputies {
-      deputies.push([step.name, signature(deputy.person, deputy.principal)])
+      when = if deputy.when is :always { "" } else { " when {deputy.when.words}" }
+      deputies.push([step.name, signature(deputy.person, deputy.principal) + when])
     }
   }
 
@@ -101,7 +102,7 @@ fn progress(sheet: Sheet) -> Rows {
 
 fn desk(sheet: Sheet, duty: Duty) -> List<Text> {
   box = sheet.boxes[duty.step]
-  deputies = if duty.task is :answer { "" } else { stand_ins(box, duty.person) }
+  deputies = if duty.task is :answer { "" } else { stand_ins(sheet, duty.step, duty.person) }
   var row: List<Text> = [duty.person, box.step.name, duty.task.words + deputies]
   if sheet.diary is some(diary) { row.push(dates(diary, duty, box.step)) }
   row
@@ -118,9 +119,11 @@ fn dates(diary: Diary, duty: Duty, step: Step) -> Text {
   text
 }
 
-fn stand_ins(box: StampBox, member: Str) -> Text {
+fn stand_ins(sheet: Sheet, step: Size, member: Str) -> Text {
+  box = sheet.boxes[step]
   box.step.deputies
     .filter(deputy => deputy.principal == member and box.obstacle(deputy.person, member) is none)
+    .filter(deputy => sheet.is_time_for(step, deputy.person, member))
     .map(deputy => ", or {deputy.person} as deputy")
     .join("")
 }

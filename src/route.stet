@@ -3,7 +3,7 @@ import unicode
 import ./calendar { Day }
 import ./fields { Fields, read_condition, read_kind }
 import ./flow { Flow }
-import ./step { Deputy, Step, WorkingDays }
+import ./step { Deputy, Step, When, WorkingDays }
 import ./tokens { Tokens }
 
 // `flow` names each step by its position in `steps`.
@@ -145,7 +145,17 @@ fn Parser.read_delegation(edit self) {
     has_more = @input.eat_comma()
   }
 
-  @delegations.push(Delegation { deputy: Deputy { person, principal }, only_at })
+  when = @read_when()
+  @delegations.push(Delegation { deputy: Deputy { person, principal, when }, only_at })
+}
+
+fn Parser.read_when(edit self) -> When {
+  if not @input.eat("when") { return :always }
+  if @input.eat("late") { return :late }
+  if not @input.eat("away") { fail @input.expected("'away', 'late' or 'away or late'") }
+  if not @input.eat("or") { return :away }
+  @input.skip("late")
+  :away_or_late
 }
 
 fn Parser.appoint_deputies(edit self) {
@@ -153,7 +163,7 @@ fn Parser.appoint_deputies(edit self) {
     deputy = delegation.deputy
     if delegation.only_at.is_empty() {
       for _, edit step in @steps {
-        if step.members.has(deputy.principal) { step.deputies.push_unique(deputy) }
+        if step.members.has(deputy.principal) { step.appoint(deputy) }
       }
     }
 
@@ -164,7 +174,7 @@ fn Parser.appoint_deputies(edit self) {
         fail @input.error_at(offset, "{deputy.principal} has no seat at {name}")
       }
 
-      step.deputies.push_unique(deputy)
+      step.appoint(deputy)
     }
   }
 }

@@ -187,3 +187,24 @@ test "holidays add up, wherever they're declared" {
     == ["2027-04-29", "2027-05-03", "2027-05-04"]
   expect problem("holidays 2027") == "10: expected a date, but found '2027'"
 }
+
+test "a deputy's lines add up, in any order" {
+  (first, second, sum) = each(
+    (" when away", " when away", When.away),
+    (" when late", " when late", :late),
+    (" when away", " when late", :away_or_late),
+    (" when late", " when away or late", :away_or_late),
+    (" when away or late", "", :always),
+  )
+  lines = ["deputy ueda for ito{first}\n", "deputy ueda for ito at a{second}\n"]
+  route = parse(header + each(lines[0] + lines[1], lines[1] + lines[0]) + `route { a: ito }`)
+  expect route.steps[0].deputies == [Deputy { person: "ueda", principal: "ito", when: sum }]
+}
+
+test "mistakes in a deputy's times" {
+  expect problem("deputy ueda for ito when ill")
+    == "26: expected 'away', 'late' or 'away or late', but found 'ill'"
+  expect problem("deputy ueda for ito when away or ill") == "34: expected 'late', but found 'ill'"
+  expect problem("deputy ueda for ito when late at a")
+    == "31: expected the end of the line, but found 'at'"
+}

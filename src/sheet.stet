@@ -45,7 +45,7 @@ pub data Seat { step: Size, member: Text }
 pub type Refusal = no_seat | several_steps(List<Size>) | not_on_desk(List<(Size, Hindrance)>)
 
 // Why the sheet isn't on someone's desk at a step that names them.
-pub type Hindrance = off_route | not_reached | complete | obstacle(Obstacle)
+pub type Hindrance = off_route | not_reached | complete | obstacle(Obstacle) | wrong_time
 
 pub fn Sheet.new(
   steps: [Step],
@@ -182,11 +182,27 @@ fn Sheet.stamp_duties(self, step: Size) -> List<Duty> {
   })
 }
 
+pub fn Sheet.is_away(self, person: Str) -> Bool {
+  @diary is some(diary) and diary.away_until(person) is not none
+}
+
+pub fn Sheet.is_late(self, step: Size, member: Str) -> Bool {
+  @diary is some(diary)
+    and diary.is_late(Duty { person: member, step, task: :stamp }, @boxes[step].step.within)
+}
+
+// Returns whether this is a time at which `person` may use `seat`. A member always may.
+pub fn Sheet.is_time_for(self, step: Size, person: Str, seat: Str) -> Bool {
+  person == seat
+    or @boxes[step].step.lets_stand_in(person, seat, @is_away(seat), @is_late(step, seat))
+}
+
 // Returns the seat that `actor` would fill at `step`, if the sheet is on their desk there.
 fn Sheet.free_seat(self, actor: Actor, step: Size) -> Seat? {
   box = @boxes[step]
   member = try box.step.seat_for(actor.person, actor.principal)
-  if box.obstacle(actor.person, member) is none { Seat { step, member } } else { none }
+  if box.obstacle(actor.person, member) is not none { return none }
+  if @is_time_for(step, actor.person, member) { Seat { step, member } } else { none }
 }
 
 fn Sheet.free_seats(self, actor: Actor) -> List<Seat> {
@@ -217,6 +233,9 @@ spec fn Sheet.is_hindered(self, actor: Actor, step: Int, hindrance: Hindrance) -
       @flow.needs(@proposal.value, step) and not box.is_complete() and not @is_due(step)
     :complete => box.is_complete()
     :obstacle(obstacle) => box.is_blocked_by(obstacle, actor.person, actor.seat_at(box.step))
+    :wrong_time => @is_due(step)
+      and box.is_free(actor.person, actor.seat_at(box.step))
+      and not @is_time_for(step, actor.person, actor.seat_at(box.step))
   }
 }
 
@@ -232,6 +251,7 @@ fn Sheet.refusal(self, actor: Actor) -> Refusal {
   }
 
   on_route = Set.of(@plan.steps())
+  open = Set.of(@open_steps())
   var hindrances = List<(Size, Hindrance)>()
   for step, box in @boxes {
     invariant hindrances.is_empty() == every earlier in 0..step { not @names(actor, earlier) }
@@ -244,8 +264,10 @@ fn Sheet.refusal(self, actor: Actor) -> Refusal {
       :obstacle(obstacle)
     } else if box.is_complete() {
       :complete
-    } else {
+    } else if not open.has(step) {
       :not_reached
+    } else {
+      :wrong_time
     }
 
     hindrances.push((step, hindrance))
@@ -261,11 +283,12 @@ pub spec fn Actor.seat_at(self, step: Step) -> Text {
   if step.members.has(@person) { @person } else { @principal }
 }
 
-// It's this step's turn, the actor may act there, and their seat is free.
+// It's this step's turn, the actor may act there now, and their seat is free.
 pub spec fn Sheet.fits(self, actor: Actor, step: Int) -> Bool {
   @is_due(step)
     and @names(actor, step)
     and @boxes[step].is_free(actor.person, actor.seat_at(@boxes[step].step))
+    and @is_time_for(step, actor.person, actor.seat_at(@boxes[step].step))
 }
 
 // Exactly one step fits the actor.

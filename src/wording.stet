@@ -5,6 +5,7 @@ import ./plan { Plan }
 import ./proposal { Change }
 import ./sheet { Actor, Hindrance, Refusal, Sheet }
 import ./stamp_box { Lapse, Objection, StampBox }
+import ./step { Step }
 
 pub fn signature(person: Str, seat: Str) -> Text {
   if person == seat { person } else { "{person} for {seat}" }
@@ -69,7 +70,7 @@ pub fn refusal(refusal: Refusal, actor: Actor, sheet: Sheet) -> Text {
     :several_steps(steps) =>
       "say which step, with " + steps.map(step => "'at {sheet.boxes[step].step.name}'").join(" or ")
     :not_on_desk(hindrances) =>
-      hindrances.map(((step, each)) => hindrance(each, sheet.boxes[step].step.name)).join("; ")
+      hindrances.map(((step, each)) => hindrance(each, actor, sheet.boxes[step].step)).join("; ")
   }
 }
 
@@ -84,7 +85,8 @@ fn missing_seat(actor: Actor, sheet: Sheet) -> Text {
   "{actor.person} has no seat at {place}{hint}"
 }
 
-fn hindrance(hindrance: Hindrance, step: Str) -> Text {
+fn hindrance(hindrance: Hindrance, actor: Actor, place: Step) -> Text {
+  step = place.name
   match hindrance {
     :off_route => "{step} isn't on this version's route"
     :not_reached => "the sheet isn't at {step} yet"
@@ -96,5 +98,11 @@ fn hindrance(hindrance: Hindrance, step: Str) -> Text {
       "{signature(stamp.person, stamp.seat)} has stamped {step} already"
     :obstacle(:seat_objects(held)) =>
       "a deputy can't overrule the objection by {signature(held.person, held.seat)} at {step}"
+    :wrong_time => {
+      deputy = place.deputies.first_where(each => each.is_pair(actor.person, actor.principal))
+        else panic("only a deputy has to wait for their time")
+      "{deputy.person} may stand in for {deputy.principal} at {step}"
+        + " only when {deputy.principal} is {deputy.when.words}"
+    }
   }
 }
