@@ -79,6 +79,32 @@ for shape in assembly departments; do
   test "$(grep -c ' is answered$' out)" = 2400
 done
 
+# The last crowd again, with a new day after each event, so that every desk's date is kept up.
+awk 'BEGIN { print "on 2000-01-01" } { print; printf "on %d-01-01\n", 2000 + NR }' crowd.history |
+  sed '/^revise a /d' > dated.history
+promptly crowd.route dated.history
+grep -q 'm2499  *s2499  *to stamp after all  *since 4500-01-01$' out
+
+# The longest deadline, in a century whose months each begin with 28 holidays. Of 999 deputies who
+# try on the first day, none may act. They all may once their members are late.
+{
+  sed 's/^deputy .*/& when late/; s/ }$/ within 365 days }/' wide.route
+  awk 'BEGIN {
+    for (y = 2000; y < 2100; y++) for (m = 1; m <= 12; m++) for (d = 1; d <= 28; d++)
+      printf "holidays %d-%02d-%02d\n", y, m, d
+  }'
+} > slow.route
+{
+  echo 'on 2000-01-01'
+  cat wide.history
+  echo 'on 2100-01-01'
+  sed 1d wide.history
+} > slow.history
+promptly slow.route slow.history || test $? = 1
+test "$(grep -c ' is REFUSED$' out)" = 999
+grep -q 'assembly  open  999 of 1000' out
+grep -q 'to stamp, or d999 as deputy  since 2000-01-01, due 2017-06-30, LATE$' out
+
 # Nesting is played as deep as it's read, and refused beyond that.
 nested() {
   awk -v depth="$1" 'BEGIN {
