@@ -20,6 +20,9 @@ pub spec fn is_working_day(day: Int, holidays: Set<Day>) -> Bool {
 
 // The number of working days after `start` and before `end`.
 pub spec fn working_days_between(start: Int, end: Int, holidays: Set<Day>) -> Int {
+  decreases max(end - start, 0)
+  claim result >= 0
+
   if end <= start + 1 { return 0 }
   working_days_between(start, end - 1, holidays)
     + if is_working_day(end - 1, holidays) { 1 } else { 0 }
@@ -29,14 +32,38 @@ pub spec fn working_days_between(start: Int, end: Int, holidays: Set<Day>) -> In
 pub fn due_day(start: Day, count: Int, holidays: Set<Day>) -> Day {
   require count >= 1
   claim result > start and is_working_day(result, holidays)
-  claim working_days_between(start, result, holidays) == count - 1
+
+  // A day is after it just when that many whole working days have gone by.
+  claim every today: Int {
+    (today > result) == (working_days_between(start, today, holidays) >= count)
+  }
 
   var day = start, passed = 0
   while passed < count {
+    invariant day >= start and passed <= count
+    invariant passed == working_days_between(start, day + 1, holidays)
+    invariant passed < count or (day > start and is_working_day(day, holidays))
+
     day += 1
     days_since_monday = (day + 3).floor_mod(7)
     if days_since_monday < 5 and not holidays.has(day) { passed += 1 }
   }
 
+  prove every today: Int {
+    (today > day) == (working_days_between(start, today, holidays) >= count)
+  } by {
+    never_fewer(start, today, day, holidays)
+    never_fewer(start, day + 1, today, holidays)
+  }
+
   day
+}
+
+proof fn never_fewer(start: Int, end: Int, later: Int, holidays: Set<Day>) {
+  decreases max(later - end, 0)
+  claim if end <= later {
+    working_days_between(start, end, holidays) <= working_days_between(start, later, holidays)
+  }
+
+  if end < later { never_fewer(start, end, later - 1, holidays) }
 }

@@ -26,7 +26,24 @@ pub fn Diary.new(today: Day, holidays: Set<Day>) -> Diary {
   Diary { holidays, today, last_action: today }
 }
 
+// A notice changes the day or one person's absence, and moves no other date.
+pub spec fn Diary.is_after(self, before: Diary, notice: Notice) -> Bool {
+  @today == (if notice is :date(day) { day } else { before.today })
+    and @last_action == before.last_action
+    and identical(@since, before.since)
+    and identical(@holidays, before.holidays)
+    and every person: Text {
+      @absences.get(person) == match notice {
+        :away(who, until) if who == person => some(until)
+        :back(who) if who == person => none
+        else => before.absences.get(person)
+      }
+    }
+}
+
 pub fn Diary.take_notice(edit self, notice: Notice) {
+  claim @is_after(old self, notice)
+
   match notice {
     :date(day) => @today = day
     :away(person, until) => @absences[person] = until
@@ -46,12 +63,27 @@ pub fn Diary.due(self, duty: Duty, within: WorkingDays?) -> Day? {
   calendar.due_day(try @since.get(duty), try within, @holidays)
 }
 
+// It's a task to stamp, and all the working days that it's allowed have gone by since it began.
+pub spec fn Diary.is_overdue(self, duty: Duty, within: WorkingDays?) -> Bool {
+  duty.task is :stamp
+    and @since.get(duty) is some(start)
+    and within is some(days)
+    and calendar.working_days_between(start, @today, @holidays) >= days
+}
+
 pub fn Diary.is_late(self, duty: Duty, within: WorkingDays?) -> Bool {
+  claim result == @is_overdue(duty, within)
+
   @due(duty, within) is some(day) and @today > day
 }
 
 // `duties` are those that the action left, and `changed` are the steps whose fields it changed.
 pub fn Diary.record_action(edit self, duties: [Duty], changed: Set<Size>) {
+  claim every duty: Duty {
+    @since.get(duty)
+      == if duties.has(duty) { some((old self).start_of(duty, changed)) } else { none }
+  }
+
   @since = Map.of(duties, duty => (duty, @start_of(duty, changed)))
   @last_action = @today
 }

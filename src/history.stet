@@ -43,6 +43,21 @@ pub spec fn History.has_stamp(self, count: Int, person: Text, fields: [Text]) ->
   }
 }
 
+// The current day after the first `count` events: that of the last `on` line, if there is one.
+pub spec fn History.day_after(self, count: Int) -> Day? {
+  event = @events.get(count - 1) else return @opening?.day
+  if event.action is :notice(:date(day)) { return day }
+  @day_after(count - 1)
+}
+
+// The end of the person's last absence among the first `count` events, unless they've come back.
+pub spec fn History.absence_after(self, count: Int, person: Text) -> Day? {
+  event = @events.get(count - 1) else return none
+  if event.action is :notice(:away(who, until)) and who == person { return until }
+  if event.action is :notice(:back(who)) and who == person { return none }
+  @absence_after(count - 1, person)
+}
+
 pub fn parse(source: Str, route: Route) -> History {
   text = tokens.normalized(source)
   var input = Tokens.new(text)

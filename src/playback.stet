@@ -1,5 +1,6 @@
 // Plays a history on a new sheet.
-import ./diary { Diary }
+import ./calendar { Day }
+import ./diary { Diary, Duty }
 import ./history { Action, Event, History }
 import ./journal { Journal }
 import ./report
@@ -41,7 +42,34 @@ fn after(sheet: Sheet, action: Action) -> (Sheet, Bool)? {
   (next, true)
 }
 
+// From some time on the day `since` to the end of the first `count` events, the sheet was on the
+// person's desk for this duty without a break, and none of `fields` changed.
+spec fn has_waited(
+  start: Sheet,
+  history: History,
+  count: Int,
+  duty: Duty,
+  fields: [Text],
+  since: Day,
+) -> Bool {
+  if not (0 <= count <= history.events.size) { return false }
+  now = outcome(start, history.events[..count]) else return false
+  if not now.sheet.has_duty(duty) { return false }
+  if history.day_after(count) == since { return true }
+  (every field in fields {
+    history.value_after(count - 1, field) == history.value_after(count, field)
+  }) and has_waited(start, history, count - 1, duty, fields, since)
+}
+
 fn submit(route: Route, history: History) -> Sheet {
+  claim result.drafter == history.submission.drafter and identical(result.flow, route.flow)
+  claim identical(result.proposal.values, history.submission.values)
+    and result.proposal.version == 1
+  claim result.boxes.map(box => box.step) == route.steps
+  claim every box in result.boxes {
+    box.stamps.is_empty() and box.lapses.is_empty() and box.on_record.is_empty()
+  }
+
   start = history.submission
   diary = history.opening.map(opening => Diary.new(opening.day, route.holidays))
   Sheet.new(route.steps, route.flow, start.drafter, start.values, diary)
@@ -60,6 +88,36 @@ pub fn play(route: Route, history: History, keeps_journal: Bool) -> Playback {
   claim every box in result.sheet.boxes {
     every stamp in box.stamps {
       history.has_stamp(history.events.size, stamp.person, box.step.covers)
+    }
+  }
+
+  // The day and the absences are the last ones that the history gave.
+  claim result.sheet.diary?.today == history.day_after(history.events.size)
+  claim if result.sheet.diary is some(diary) {
+    identical(diary.holidays, route.holidays) and every person: Text {
+      diary.absences.get(person) == history.absence_after(history.events.size, person)
+    }
+  }
+
+  // I'm never late until the sheet has been on my desk, with my fields unchanged, for all of my
+  // step's working days.
+  claim every step, box in result.sheet.boxes {
+    every person: Text {
+      if result.sheet.is_overdue(step, person) {
+        duty = Duty { person, step, task: :stamp }
+        result.sheet.diary?.since.get(duty) is some(since)
+          and has_waited(
+            submit(route, history),
+            history,
+            history.events.size,
+            duty,
+            box.step.covers,
+            since,
+          )
+          and history.day_after(history.events.size) is some(today)
+          and box.step.within is some(days)
+          and calendar.working_days_between(since, today, route.holidays) >= days
+      }
     }
   }
 
@@ -85,6 +143,21 @@ pub fn play(route: Route, history: History, keeps_journal: Bool) -> Playback {
 
     invariant every box in playback.sheet.boxes {
       every stamp in box.stamps { history.has_stamp(at, stamp.person, box.step.covers) }
+    }
+
+    invariant playback.sheet.diary?.today == history.day_after(at)
+    invariant if playback.sheet.diary is some(diary) {
+      identical(diary.holidays, route.holidays) and every person: Text {
+        diary.absences.get(person) == history.absence_after(at, person)
+      }
+    }
+
+    invariant every duty: Duty {
+      if duty.task is :stamp
+          and playback.sheet.diary?.since.get(duty) is some(since)
+          and playback.sheet.boxes.get(duty.step) is some(box) {
+        has_waited(submitted, history, at, duty, box.step.covers, since)
+      }
     }
 
     playback.apply(event)
@@ -115,6 +188,16 @@ fn Playback.apply(edit self, event: Event) {
       (event.action is :stamp(actor) and actor.person == stamp.person)
         or any earlier in box.stamps { identical(earlier, stamp) }
     }
+  }
+
+  claim if event.action is :notice(notice) {
+    identical(@sheet.boxes, (old @sheet).boxes)
+      and (old @sheet).diary is some(then)
+      and @sheet.diary is some(now)
+      and now.is_after(then, notice)
+  } else {
+    identical(@sheet, old @sheet)
+      or @sheet.is_dated_from((old @sheet).diary, (old @sheet).proposal.value)
   }
 
   line = event.line

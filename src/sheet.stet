@@ -62,6 +62,8 @@ pub fn Sheet.new(
     box.stamps.is_empty() and box.lapses.is_empty() and box.on_record.is_empty()
   }
 
+  claim result.is_dated_from(diary, result.proposal.value)
+
   proposal = Frozen.of(Proposal { version: 1, values })
   boxes = steps.map(step => StampBox.new(step, proposal))
   var sheet = Sheet { drafter, flow, proposal, plan: flow.plan_for(proposal.value), boxes, diary }
@@ -166,13 +168,40 @@ pub fn Sheet.steps_to_answer(self) -> List<Size> {
   @open_steps().filter(step => @boxes[step].objections.any(each => each.is_about_a_field()))
 }
 
+// The sheet is on this person's desk for this task.
+pub spec fn Sheet.has_duty(self, duty: Duty) -> Bool {
+  box = @boxes.get(duty.step) else return false
+  is_objecting = any objection in box.objections { objection.seat == duty.person }
+  @is_due(duty.step) and match duty.task {
+    :answer => duty.person == @drafter and any each in box.objections { each.can_be_answered() }
+    :stamp => box.awaits(duty.person) and not is_objecting
+    :stamp_after_all => box.awaits(duty.person) and is_objecting
+  }
+}
+
 // Returns all that the sheet is on someone's desk for, with the drafter's answers first.
 pub fn Sheet.duties(self) -> List<Duty> {
-  answers = @steps_to_answer().map(step => Duty { person: @drafter, step, task: :answer })
-  answers + @open_steps().flat_map(step => @stamp_duties(step))
+  claim every duty: Duty { result.has(duty) == @has_duty(duty) }
+
+  var duties = @steps_to_answer().map(step => Duty { person: @drafter, step, task: :answer })
+  steps = @open_steps()
+  for at, step in steps {
+    invariant every duty: Duty {
+      duties.has(duty) == (@has_duty(duty) and (duty.task is :answer or steps[..at].has(duty.step)))
+    }
+
+    duties.append(@stamp_duties(step))
+  }
+
+  duties
 }
 
 fn Sheet.stamp_duties(self, step: Size) -> List<Duty> {
+  proved require @is_due(step)
+  claim every duty: Duty {
+    result.has(duty) == (duty.step == step and duty.task is not :answer and @has_duty(duty))
+  }
+
   box = @boxes[step]
   objecting = Set.of(box.objections.map(objection => objection.seat))
   box.awaited().map(person => Duty {
@@ -182,17 +211,40 @@ fn Sheet.stamp_duties(self, step: Size) -> List<Duty> {
   })
 }
 
-pub fn Sheet.is_away(self, person: Str) -> Bool {
+// A member may use their own seat at any time, and a deputy only while the member is as their
+// lines say.
+pub spec fn Sheet.is_allowed_now(self, step: Size, person: Text, seat: Text) -> Bool {
+  box = @boxes.get(step) else return false
+  is_away = @diary is some(diary) and diary.absences.get(seat) is some(last) and diary.today <= last
+  person == seat or any deputy in box.step.deputies {
+    deputy.person == person and deputy.principal == seat and match deputy.when {
+      :always => true
+      :away => is_away
+      :late => @is_overdue(step, seat)
+      :away_or_late => is_away or @is_overdue(step, seat)
+    }
+  }
+}
+
+pub spec fn Sheet.is_overdue(self, step: Size, member: Text) -> Bool {
+  @diary is some(diary)
+    and @boxes.get(step) is some(box)
+    and diary.is_overdue(Duty { person: member, step, task: :stamp }, box.step.within)
+}
+
+fn Sheet.is_away(self, person: Str) -> Bool {
   @diary is some(diary) and diary.away_until(person) is not none
 }
 
-pub fn Sheet.is_late(self, step: Size, member: Str) -> Bool {
+fn Sheet.is_late(self, step: Size, member: Str) -> Bool {
   @diary is some(diary)
     and diary.is_late(Duty { person: member, step, task: :stamp }, @boxes[step].step.within)
 }
 
 // Returns whether this is a time at which `person` may use `seat`. A member always may.
 pub fn Sheet.is_time_for(self, step: Size, person: Str, seat: Str) -> Bool {
+  claim if step < @boxes.size { result == @is_allowed_now(step, person, seat) }
+
   person == seat
     or @boxes[step].step.lets_stand_in(person, seat, @is_away(seat), @is_late(step, seat))
 }
@@ -235,7 +287,7 @@ spec fn Sheet.is_hindered(self, actor: Actor, step: Int, hindrance: Hindrance) -
     :obstacle(obstacle) => box.is_blocked_by(obstacle, actor.person, actor.seat_at(box.step))
     :wrong_time => @is_due(step)
       and box.is_free(actor.person, actor.seat_at(box.step))
-      and not @is_time_for(step, actor.person, actor.seat_at(box.step))
+      and not @is_allowed_now(step, actor.person, actor.seat_at(box.step))
   }
 }
 
@@ -288,7 +340,7 @@ pub spec fn Sheet.fits(self, actor: Actor, step: Int) -> Bool {
   @is_due(step)
     and @names(actor, step)
     and @boxes[step].is_free(actor.person, actor.seat_at(@boxes[step].step))
-    and @is_time_for(step, actor.person, actor.seat_at(@boxes[step].step))
+    and @is_allowed_now(step, actor.person, actor.seat_at(@boxes[step].step))
 }
 
 // Exactly one step fits the actor.
@@ -364,6 +416,13 @@ pub fn Sheet.stamp(edit self, actor: Actor) -> Seat {
     )
   }
 
+  // A deputy stamps in my seat only at a time that their lines allow.
+  claim if succeeds {
+    (old self).is_allowed_now(result.step, actor.person, result.member)
+  }
+
+  claim if succeeds { @is_dated_from(old @diary, (old @proposal).value) }
+
   // It's accepted if one step fits, and refused if none or several do.
   claim succeeds == (old self).is_free_to_act(actor)
   claim if fails { identical(self, old self) }
@@ -409,6 +468,13 @@ pub fn Sheet.object(edit self, actor: Actor, reason: Str, fields: List<Text>?) -
       and @boxes[result.step].on_record == (old @boxes)[result.step].on_record + [made]
   }
 
+  // A deputy objects in my seat only at a time that their lines allow.
+  claim if succeeds {
+    (old self).is_allowed_now(result.step, actor.person, result.member)
+  }
+
+  claim if succeeds { @is_dated_from(old @diary, (old @proposal).value) }
+
   claim succeeds == (old self).is_free_to_act(actor)
   claim if fails { identical(self, old self) }
 
@@ -422,6 +488,11 @@ pub fn Sheet.object(edit self, actor: Actor, reason: Str, fields: List<Text>?) -
 
 pub fn Sheet.revise(edit self, edits: Map<Text, Value>) {
   claim @proposal.value == (old @proposal).revised(edits)
+  claim every field: Text {
+    @proposal.values.get(field)
+      == if edits.has(field) { edits.get(field) } else { (old @proposal).values.get(field) }
+  }
+
   claim every step, box in old @boxes { @boxes.get(step)?.step == box.step }
   claim @boxes.size == (old @boxes).size
 
@@ -459,6 +530,8 @@ pub fn Sheet.revise(edit self, edits: Map<Text, Value>) {
   // The drafter can neither wipe out an objection nor add one.
   claim every step, box in old @boxes { @boxes[step].on_record == box.on_record }
 
+  claim @is_dated_from(old @diary, (old @proposal).value)
+
   next = Frozen.of(@proposal.revised(edits))
   for field, value in edits {
     if @proposal.values.get(field) != value { @changed_in[field] = next.version }
@@ -470,8 +543,39 @@ pub fn Sheet.revise(edit self, edits: Map<Text, Value>) {
   @update_diary(revised: before)
 }
 
+// What an action does to the diary, given the diary and the version from before it. The day and the
+// absences stay. A duty keeps its date if it was already there, unless it's to stamp fields that
+// have changed, and otherwise dates from today.
+pub spec fn Sheet.is_dated_from(self, diary: Diary?, before: Proposal) -> Bool {
+  then = diary else return @diary is none
+  now = @diary else return false
+  now.today == then.today
+    and now.last_action == then.today
+    and identical(now.absences, then.absences)
+    and identical(now.holidays, then.holidays)
+    and every duty: Duty {
+      now.since.get(duty)
+        == if not @has_duty(duty) {
+          none
+        } else if then.since.has(duty) and not @restarts(duty, before) {
+          then.since.get(duty)
+        } else {
+          some(then.today)
+        }
+    }
+}
+
+pub spec fn Sheet.restarts(self, duty: Duty, before: Proposal) -> Bool {
+  duty.task is :stamp
+    and @boxes.get(duty.step) is some(box)
+    and any field in box.step.covers { before.values.get(field) != @proposal.values.get(field) }
+}
+
 // Follows each action that's accepted. After a revision, `revised` is the version that it replaced.
 fn Sheet.update_diary(edit self, revised: Frozen<Proposal>? = none) {
+  claim @is_dated_from(old @diary, (revised else @proposal).value)
+  claim identical(self, Sheet { ..old self, diary: @diary })
+
   if @diary is none { return }
   duties = @duties()
   changed = if revised is some(before) { @changed_steps(before.value) } else { Set<Size>() }
@@ -489,6 +593,7 @@ pub fn Sheet.take_notice(edit self, notice: Notice) {
   // Time never changes a stamp, an objection or whether the proposal is approved.
   claim identical(@boxes, old @boxes) and identical(@proposal, old @proposal)
   claim @is_approved() == (old self).is_approved()
+  claim old @diary is some(then) and @diary is some(now) and now.is_after(then, notice)
 
   edit diary = @diary else panic("only a dated history has notices")
   diary.take_notice(notice)
