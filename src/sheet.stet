@@ -377,10 +377,12 @@ pub fn Sheet.stamp(edit self, actor: Actor) -> Seat {
   claim if succeeds {
     (old self).fits(actor, result.step)
       and result.member == actor.seat_at(@boxes[result.step].step)
-      and @boxes[result.step].stamps
-        == (old @boxes)[result.step].stamps + [
+      and identical(
+        @boxes[result.step].stamps,
+        (old @boxes)[result.step].stamps + [
           Stamp { person: actor.person, seat: result.member, seen: @proposal, day: @diary?.today },
-        ]
+        ],
+      )
       and identical(@boxes, (old @boxes).with_item_at(result.step, @boxes[result.step]))
   }
 

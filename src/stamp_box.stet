@@ -204,7 +204,7 @@ proof fn filter_twice<T: Exact>(
 pub fn StampBox.stamp(edit self, person: Str, seat: Str, day: Day? = none) {
   proved require @obstacle(person, seat) is none
   claim if succeeds {
-    @stamps == old @stamps + [Stamp { person, seat, seen: @proposal, day }]
+    identical(@stamps, old @stamps + [Stamp { person, seat, seen: @proposal, day }])
   }
 
   // An objection holds, whoever else stamps.
