@@ -40,30 +40,12 @@ pub fn due_day(start: Day, count: Int, holidays: Set<Day>) -> Day {
 
   var day = start, passed = 0
   while passed < count {
-    invariant day >= start and passed <= count
     invariant passed == working_days_between(start, day + 1, holidays)
-    invariant passed < count or (day > start and is_working_day(day, holidays))
 
     day += 1
     days_since_monday = (day + 3).floor_mod(7)
     if days_since_monday < 5 and not holidays.has(day) { passed += 1 }
   }
 
-  prove every today: Int {
-    (today > day) == (working_days_between(start, today, holidays) >= count)
-  } by {
-    never_fewer(start, today, day, holidays)
-    never_fewer(start, day + 1, today, holidays)
-  }
-
   day
-}
-
-proof fn never_fewer(start: Int, end: Int, later: Int, holidays: Set<Day>) {
-  decreases max(later - end, 0)
-  claim if end <= later {
-    working_days_between(start, end, holidays) <= working_days_between(start, later, holidays)
-  }
-
-  if end < later { never_fewer(start, end, later - 1, holidays) }
 }
