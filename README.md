@@ -65,7 +65,7 @@ of it.
 |-|-|
 | `field NAME: KIND` | A field. KIND is `text`, `number` (whole), `date`, `flag` (`yes` or `no`) or `one of "a", "b"`, with at least two different choices. |
 | `people A, B` | Everyone who drafts, stamps or stands in. Declare fields and people before you use them. |
-| `deputy A for B` | A may stamp and object for B. Add `at STEP, STEP` to limit where. |
+| `deputy A for B` | A may stamp and object for B. Add `at STEP, STEP` to limit where, and then a `when` (see below) to limit when. |
 | `STEP: A` | A step that one person stamps. |
 | `STEP: 2 of A, B, C` | A quorum. There are also `any of` and `all of`. |
 | `… covers F, G` | The fields that the step's stamps approve. Without it, or with `covers all`, they cover every field. |
@@ -116,6 +116,38 @@ the history goes on.
 Both files are UTF-8, with a statement on each line. A line may go on after a comma, and `#` begins a
 comment. In a text, write `\"` and `\\` for a quote and a backslash. NOTES.md has the finer rules.
 
+## Dates, deadlines and absences
+
+A history is dated if it begins with `on DATE`, just before `submit`. An undated one can't use the
+three lines below, shows no dates, and has nobody who is away or late.
+
+| In a history | For |
+|-|-|
+| `on DATE` | The current day, which can't go back. Events may happen on any day. |
+| `away A until DATE` | An absence through that day, which can't have passed. It replaces any earlier one. Someone who's away may still act, and stays away. |
+| `back A` | The end of any absence. |
+
+| In a route | For |
+|-|-|
+| `STEP: … within 3 days` | A deadline of 1 to 365 working days, at the end of a step. `day` will do too. |
+| `holidays DATE, DATE` | Days off, on any number of lines. Working days are Monday to Friday, less these. |
+| `deputy … when away` | A deputy who may stamp or object only while the member is away. There are also `when late`, for a member who is LATE at that step, and `when away or late`. Lines for the same pair add up. |
+
+A deputy who is a member of the step fills their own seat there, whatever the `when`.
+
+In a dated history each stamp has its day. The verdict has the day on which the current version
+became approved, or else the current day, and the desks say whom to chase:
+
+    On the desk of
+      kato  finance  to stamp  since 2027-04-28, due 2027-05-07
+      mori  finance  to stamp  since 2027-04-28, due 2027-05-07, away until 2027-05-12
+      abe   legal    to stamp  since 2027-04-28, due 2027-04-30, LATE
+
+`since` is the day from which that person has had that task at that step without a break. A revision
+that changes a field that the step covers also restarts its `to stamp` rows. With `within N days`,
+those rows are due on the Nth working day after `since`, and LATE from the next calendar day. The
+drafter's answers and `to stamp after all` are never due, and an absence moves no date.
+
 ## What's proved, and what's tested
 
 These are proved for any route and any history, once the two files have been read:
@@ -133,9 +165,11 @@ These are proved for any route and any history, once the two files have been rea
   stamped again. That version always differs from the one that was stamped, in a covered field.
 - **Counting.** No person and no seat counts twice at a step, and only members and their deputies
   have stamps. A member fills their own seat, and any other deputy fills the one that they named.
-- **Turns.** A stamp or an objection is accepted exactly when its person has a free seat at just one
-  open step, or at the open step that it names. It goes in that step's box alone. A refused one
-  changes nothing, and the reason found for each step is true.
+- **Turns.** A stamp or an objection is accepted exactly when its person has a free seat that they
+  may use now at just one open step, or at the open step that it names. It goes in that step's box
+  alone. A refused one changes nothing, and the reason found for each step is true.
+- **Deputies.** A deputy stamps or objects in a member's seat only at a moment that their `when` at
+  that step allows. Each line that's added to a step allows what it says, and nothing more.
 - **Objections.** An objection has its objector's name and reason and the values that its fields
   had, and removes no stamp. It's withdrawn only if its objector or that seat's member stamps that
   step while it holds. Until then it holds exactly when its fields have those values and its seat
@@ -144,12 +178,21 @@ These are proved for any route and any history, once the two files have been rea
 - **Desks.** The sheet waits for exactly the members whose stamps would help at an open step, and
   for the drafter where an open step has an objection to a field. Until it's approved there's such a
   member, and a stamp of theirs that names the step is accepted.
+- **Days.** The current day and each absence are the last that the history gave, and a stamp gets
+  the current day. Passing days, absences and returns never change a stamp, an objection, the day
+  on which a task began or whether the proposal is approved.
+- **Deadlines.** A task keeps its first day until it leaves the desk, or a field that it's to stamp
+  changes. Someone is late exactly when all of their step's working days have gone by since their
+  task to stamp began. So nobody is late until the sheet has been on their desk, with their fields
+  unchanged, for that long.
 
 The proofs stop at both ends. Reading the two files is only tested, which includes how conditions
-group, which steps get a deputy and what a step covers. So are the exit codes, and all that's
-printed apart from the verdict: which rows a section has, which changes a lapse tells of, how a
-refusal is worded, and the History. The proofs cover calls that return, so it's also only tested
-that no input makes the program panic.
+group, which steps get a `deputy` line, what a step covers, and that dates never go back. So are the
+exit codes, and all that's printed apart from APPROVED or NOT APPROVED: the verdict's date, which
+rows a section has and the dates in them, which changes a lapse tells of, how a refusal is worded,
+and the History. The proofs count days by number, and it's only tested that their weekends are the
+calendar's. They cover calls that return, so it's also only tested that no input makes the program
+panic.
 
 Two rules are checked as a route is read: that a quorum's members are all different and enough to
 meet it, and that every way through the route has a step. It's proved that the second check lets no
@@ -158,7 +201,7 @@ different people, and any field for one that can be revised. It's only tested th
 declare a name in two cases or widths, or a field with one choice.
 
 Besides examples, the tests compare the History and the report with a plain model's, on generated
-routes and histories that have every form of step, deputy and condition. The model leaves the
-wording of refusals, the order of an event's lines in the History, the route's arrows and
-parentheses, and free texts to the examples. Scripts run the built program on 1,000 steps with
-20,000 revisions, and on thousands of objections.
+routes and histories, dated and undated, that have every form of step, deputy and condition. The
+model leaves the wording of refusals, the order of an event's lines in the History, the route's
+arrows and parentheses, and free texts to the examples. Scripts run the built program on 1,000 steps
+with 20,000 revisions, on thousands of objections, and on a century of holidays.
