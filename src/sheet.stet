@@ -257,7 +257,9 @@ fn Sheet.free_seat(self, actor: Actor, step: Size) -> Seat? {
   if @is_time_for(step, actor.person, member) { Seat { step, member } } else { none }
 }
 
-fn Sheet.free_seats(self, actor: Actor) -> List<Seat> {
+// `steps` are the open steps, or just the one of them that the actor named.
+fn Sheet.free_seats(self, actor: Actor, steps: [Size]) -> List<Seat> {
+  proved require every step: Size { steps.has(step) == (@is_due(step) and actor.allows(step)) }
   claim every seat in result {
     @fits(actor, seat.step) and seat.member == actor.seat_at(@boxes[seat.step].step)
   }
@@ -266,7 +268,6 @@ fn Sheet.free_seats(self, actor: Actor) -> List<Seat> {
     not @fits(actor, step) or any seat in result { seat.step == step }
   }
 
-  steps = @open_steps().filter(step => actor.allows(step))
   steps.filter_map(step => @free_seat(actor, step))
 }
 
@@ -291,8 +292,9 @@ spec fn Sheet.is_hindered(self, actor: Actor, step: Int, hindrance: Hindrance) -
   }
 }
 
-// Explains why `actor` has no free seat at any open step.
-fn Sheet.refusal(self, actor: Actor) -> Refusal {
+// Explains why `actor` has no free seat at any open step. `steps` is as for `free_seats`.
+fn Sheet.refusal(self, actor: Actor, steps: [Size]) -> Refusal {
+  proved require every step: Size { steps.has(step) == (@is_due(step) and actor.allows(step)) }
   proved require every step in 0..@boxes.size { not @fits(actor, step) }
   claim result is not :several_steps(_)
   claim (result is :no_seat) == every step in 0..@boxes.size { not @names(actor, step) }
@@ -303,7 +305,7 @@ fn Sheet.refusal(self, actor: Actor) -> Refusal {
   }
 
   on_route = Set.of(@plan.steps())
-  open = Set.of(@open_steps())
+  open = Set.of(steps)
   var hindrances = List<(Size, Hindrance)>()
   for step, box in @boxes {
     invariant hindrances.is_empty() == every earlier in 0..step { not @names(actor, earlier) }
@@ -363,8 +365,9 @@ fn Sheet.find_seat(self, actor: Actor) -> Seat {
     every step: Size { listed.has(step) == @fits(actor, step) }
   }
 
-  seats = @free_seats(actor)
-  first = seats.first() else fail @refusal(actor)
+  steps = @open_steps().filter(step => actor.allows(step))
+  seats = @free_seats(actor, steps)
+  first = seats.first() else fail @refusal(actor, steps)
   if seats.any(seat => seat.step != first.step) {
     fail Refusal.several_steps(seats.map(seat => seat.step))
   }
