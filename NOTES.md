@@ -1,7 +1,7 @@
 # Notes
 
 ## Open questions
-- Should a `when late` deputy be able to withdraw their own objection? Today they can't. It turns the member's task into `to stamp after all`, which is never due, so the member is no longer late. Only the member's stamp or a revision ends it, however long that takes.
+- What should happen when a step can't have its quorum without a recused drafter, as when sato drafts and the route has `section: sato`, or `all of sato, ito`? The ticket on recusal would leave that sheet on nobody's desk, against rule 7, and letting sato or a deputy stamp would break rule 14. So today a `submit` or `revise` that puts such a step on the route is an error in the history, exit 2, and someone else has to draft that proposal. The alternative is a rule that says who takes over the seat.
 
 ## Rules that must always hold
 1. A proposal is approved exactly when every step on the route for its current version is complete.
@@ -17,6 +17,8 @@
 11. A deputy acts in my seat only at a moment when one of their `deputy` lines allows it.
 12. I'm never late until the sheet has been on my desk, with my fields unchanged, for all of my step's working days.
 13. Passing days, absences and returns never change a stamp, an objection or whether the proposal is approved.
+14. On a route that recuses the drafter, no stamp by me or in my seat counts toward my own proposal.
+15. A route without `recuse drafter` recuses nobody, and its reports say nothing of recusal.
 
 ## Other rules
 - A lapsed stamp has to be collected again, even if its field is changed back.
@@ -24,7 +26,9 @@
 - An objection whose step is off the route doesn't block that version. It's kept and shown, and blocks again if the step comes back. So a drafter can get past an objector by changing only a field in the condition.
 - A stamp covers the fields in the conditions that lead to its step only if the step covers them. Under `if amount >= 100`, a stamp that covers just `item` stands when the amount goes up to 9,000,000.
 - Nobody may object when the sheet isn't on their desk, as after their quorum has been met. The report lists the refusal.
-- The drafter may stamp their own proposal, if the route names them.
+- The drafter may stamp their own proposal, if the route names them and doesn't recuse them.
+- A line that's `for` a recused drafter is refused even if its person has a seat of their own at that step.
+- A step that can't have its quorum without a recused drafter does no harm while it's off the route. Once a version needs it, that's an error, even if the sheet hasn't reached it or a later revision takes it off again.
 - Texts are compared exactly, in Unicode's normal form C, however alike they look.
 - When an early stamp lapses, later ones still stand. The sheet goes back, and then skips the steps that are still complete.
 - A step that's off the route keeps its stamps in case it comes back. They still lapse if their fields change meanwhile.
@@ -33,6 +37,7 @@
 - A deputy who is also a member of a step fills their own seat there, even if they stamp `for` someone else.
 - A deputy whose line has no `when` may act at any time. A deputy's deputy may not act for the member.
 - A deputy's stamp or objection stands after the member is back or no longer late. The deputy can withdraw the objection only at a time when they may act.
+- A `when late` deputy can't withdraw their own objection. It turns the member's task into `to stamp after all`, which is never due, so the member is no longer late. Only the member's stamp or a revision ends it.
 - A deputy needs `at` only if they may act at several steps at that moment.
 - A seat holds one stamp, so a member can't stamp or object after their deputy has stamped. No stamp can be taken back.
 - A member's stamp withdraws their deputy's objection. A deputy can't stamp or object over an objection that someone else made in that seat.
