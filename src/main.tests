@@ -1207,3 +1207,49 @@ test "a deputy is told of the wrong time only at a step where nothing else is in
       ].join("; ")
   })
 }
+
+test "a route's check says that the drafter is recused, which reserves no word" with scenarios {
+  route = """
+    field recuse: number
+    people drafter, recuse, ito
+    recuse drafter
+    route \{
+      recuse: 2 of drafter, recuse, ito
+    }
+    recuse drafter
+    """
+  stdout = """
+    The route is valid.
+    The drafter is recused.
+
+    Steps
+      recuse  2 of drafter, recuse, ito  covers recuse
+
+    """
+  with_tool(() => {
+    expect run_command("-", input: route) == CommandResult { stdout }
+  })
+}
+
+fn office_route(declarations: Str) -> Text {
+  """
+    field item: text
+    field amount: number
+    people hayashi, sato, tanaka, endo, ito, kato, mori
+    {declarations}
+    route \{
+      section: sato covers item
+      finance: 2 of ito, kato, mori covers amount
+    }
+
+    """
+}
+
+test "a route can't recuse someone by name" with scenarios {
+  with_tool(() => {
+    expect run_command("-", input: office_route("recuse ito")) == CommandResult {
+      exit_code: 2,
+      stderr: "ringi: -:4:8: expected 'drafter', but found 'ito'\n",
+    }
+  })
+}

@@ -31,6 +31,7 @@ pub fn describe_route(route: Route) -> Text {
   }
 
   "The route is valid.\n"
+    + (if route.recuses_drafter { "The drafter is recused.\n" } else { "" })
     + section("Steps", steps)
     + section("Deputies", deputies)
     + uncovered(route.fields.keys(), Set.of(route.steps.flat_map(step => step.covers)))

@@ -11,6 +11,7 @@ pub type Route {
   pub readonly fields: Fields,
   pub readonly people: Set<Text>,
   pub readonly holidays: Set<Day>,
+  pub readonly recuses_drafter: Bool,
   pub readonly steps: List<Step>,
   pub readonly flow: Flow,
 }
@@ -27,6 +28,7 @@ type Parser {
   fields: Fields = Map(),
   people: Map<Text, Text> = Map(),  // Each name is under its `person_key`.
   holidays: Set<Day> = Set(),
+  recuses_drafter: Bool = false,
   steps: Map<Text, Step> = Map(),
   delegations: List<Delegation> = [],
   flow: Flow? = none,
@@ -48,6 +50,7 @@ pub fn parse(source: Str) -> Route {
     fields: parser.fields,
     people,
     holidays: parser.holidays,
+    recuses_drafter: parser.recuses_drafter,
     steps: parser.steps.values(),
     flow,
   }
@@ -69,6 +72,8 @@ fn Parser.read_declarations(edit self) {
       @read_delegation()
     } else if @input.eat("holidays") {
       @read_holidays()
+    } else if @input.eat("recuse") {
+      @read_recusal()
     } else if @input.eat("route") {
       if @flow is not none {
         fail @input.error_at(start, "a file can have only one route")
@@ -127,6 +132,12 @@ fn Parser.read_holidays(edit self) {
     _ = @holidays.add(@input.day())
     if not @input.eat_comma() { return }
   }
+}
+
+fn Parser.read_recusal(edit self) {
+  @input.skip("drafter")
+  if @input.next is not :line_end | :end { fail @input.expected("'drafter' alone") }
+  @recuses_drafter = true
 }
 
 fn Parser.read_delegation(edit self) {

@@ -208,3 +208,16 @@ test "mistakes in a deputy's times" {
   expect problem("deputy ueda for ito when late at a")
     == "31: expected the end of the line, but found 'at'"
 }
+
+test "the drafter is recused by a line before or after the route, which may be repeated" {
+  (before, after) = (each(0..3), each(0..3))
+  line = "recuse drafter\n"
+  route = parse(header + line.repeat(before) + "route \{ a: ito }\n" + line.repeat(after))
+  expect route.recuses_drafter == (before + after > 0)
+}
+
+test "only the drafter can be recused" {
+  expect problem("recuse ito") == "8: expected 'drafter', but found 'ito'"
+  expect problem("recuse\ndrafter") == "7: expected 'drafter', but found the end of the line"
+  expect problem("recuse drafter, ito") == "15: expected 'drafter' alone, but found ','"
+}
