@@ -1253,3 +1253,47 @@ test "a route can't recuse someone by name" with scenarios {
     }
   })
 }
+
+fn impasse(line: Int, step: Str, drafter: Str) -> CommandResult {
+  reason = "{step} can't have its quorum without {drafter}, who is the drafter, and is recused"
+  CommandResult { exit_code: 2, stderr: "ringi: -:{line}:1: {reason}\n" }
+}
+
+test "a proposal can't be submitted if a step on its route can't do without the recused drafter"
+    with scenarios {
+  members = each("ito", "any of ito", "all of kato, ito", "2 of ito, kato")
+  route = """
+    people sato, endo, ito, kato
+    deputy endo for ito
+    route \{
+      section: sato
+      finance: {members}
+    }
+
+    """
+  with_tool(() => {
+    expect play_along(route + "recuse drafter", "submit ito") == impasse(1, "finance", "ito")
+    expect play_along(route + "recuse drafter", "submit endo").exit_code == 0
+    expect play_along(route, "submit ito").exit_code == 0
+  })
+}
+
+test "a step that can't do without the recused drafter is harmless until a version needs it"
+    with scenarios {
+  route = """
+    field amount: number
+    field overseas: flag
+    people sato, yamada
+    recuse drafter
+    route \{
+      section: sato covers amount
+      if amount >= 1_000 and overseas \{ president: yamada }
+    }
+    """
+  events = "submit yamada: amount = 5, overseas = no\nrevise amount = 1_000\nstamp sato\n"
+  with_tool(() => {
+    expect play_along(route, events).stdout.starts_with("APPROVED: version 2 ")
+    expect play_along(route, events + "revise overseas = yes\n" + each("", "revise amount = 5"))
+      == impasse(4, "president", "yamada")
+  })
+}
