@@ -72,7 +72,7 @@ fn submit(route: Route, history: History) -> Sheet {
 
   start = history.submission
   diary = history.opening.map(opening => Diary.new(opening.day, route.holidays))
-  Sheet.new(route.steps, route.flow, start.drafter, start.values, diary)
+  Sheet.new(route.steps, route.flow, start.drafter, route.recuses_drafter, start.values, diary)
 }
 
 pub fn play(route: Route, history: History, keeps_journal: Bool) -> Playback {

@@ -9,6 +9,7 @@ import ./step { Step }
 // A step that a revision takes off the route keeps its box, in case a later one brings it back.
 pub type Sheet {
   pub readonly drafter: Text,
+  pub readonly recused: Text?,  // The drafter, if the route recuses them.
   pub readonly flow: Flow,
   pub readonly proposal: Frozen<Proposal>,
   pub readonly changed_in: Map<Text, Int> = Map(),  // The last version that changed each field.
@@ -28,11 +29,17 @@ pub type Sheet {
   }
   // Every stamp is judged against the current version, even on a step that's off the route.
   claim every box in @boxes { identical(box.proposal, @proposal) }
-  // No event rewrites the route or its steps, or changes whose proposal this is.
+  // Only the drafter is ever recused, and then at every step.
+  claim @recused is none or @recused == @drafter
+  claim every box in @boxes { box.recused == @recused }
+  // No step on the route is left short of members by that.
+  claim every step, box in @boxes { box.can_meet_quorum() or not @plan.includes(step) }
+  // No event rewrites the route or its steps, or changes whose proposal this is or who is recused.
   claim every method {
     identical(@flow, old @flow)
       and @boxes.map(box => box.step) == (old @boxes).map(box => box.step)
       and @drafter == old @drafter
+      and @recused == old @recused
   }
 
 // Someone who stamps or objects. `principal` is the person themself unless they act as a deputy,
@@ -42,7 +49,11 @@ pub data Actor { person: Text, principal: Text, step: Size? = none }
 pub data Seat { step: Size, member: Text }
 
 // Why a stamp or an objection changed nothing.
-pub type Refusal = no_seat | several_steps(List<Size>) | not_on_desk(List<(Size, Hindrance)>)
+pub type Refusal =
+  | recused
+  | no_seat
+  | several_steps(List<Size>)
+  | not_on_desk(List<(Size, Hindrance)>)
 
 // Why the sheet isn't on someone's desk at a step that names them.
 pub type Hindrance = off_route | not_reached | complete | obstacle(Obstacle) | wrong_time
@@ -51,11 +62,13 @@ pub fn Sheet.new(
   steps: [Step],
   flow: Flow,
   drafter: Str,
+  is_recused: Bool,
   values: Map<Text, Value>,
   diary: Diary? = none,
 ) -> Sheet {
   proved require flow.is_never_empty()
   claim result.drafter == drafter and identical(result.flow, flow)
+  claim (result.recused is not none) == is_recused
   claim identical(result.proposal.value, Proposal { version: 1, values })
   claim result.boxes.map(box => box.step) == steps
   claim every box in result.boxes {
@@ -65,10 +78,21 @@ pub fn Sheet.new(
   claim result.is_dated_from(diary, result.proposal.value)
 
   proposal = Frozen.of(Proposal { version: 1, values })
-  boxes = steps.map(step => StampBox.new(step, proposal))
-  var sheet = Sheet { drafter, flow, proposal, plan: flow.plan_for(proposal.value), boxes, diary }
+  recused: Text? = if is_recused { drafter } else { none }
+  boxes = steps.map(step => StampBox.new(step, recused, proposal))
+  plan = flow.plan_for(proposal.value)
+  if is_recused { assert_quorums(plan, boxes) }
+  var sheet = Sheet { drafter, recused, flow, proposal, plan, boxes, diary }
   sheet.update_diary()
   sheet
+}
+
+fn assert_quorums(plan: Plan, boxes: [StampBox]) {
+  claim every step, box in boxes { box.can_meet_quorum() or not plan.includes(step) }
+
+  if not plan.steps().all(step => boxes[step].can_meet_quorum()) {
+    panic("`history.parse` rejects a version whose route can't do without its recused drafter")
+  }
 }
 
 fn Sheet.completeness(self) -> List<Bool> { @boxes.map(box => box.is_complete()) }
@@ -114,6 +138,7 @@ pub fn Sheet.is_approved(self) -> Bool {
 }
 
 fn Sheet.desks_at(self, step: Size) -> List<Seat> {
+  proved require @is_due(step)
   claim result.is_empty() == @boxes[step].is_complete()
   claim every seat in result {
     seat.step == step and @boxes[step].obstacle(seat.member, seat.member) is none
@@ -296,7 +321,7 @@ spec fn Sheet.is_hindered(self, actor: Actor, step: Int, hindrance: Hindrance) -
 fn Sheet.refusal(self, actor: Actor, steps: [Size]) -> Refusal {
   proved require every step: Size { steps.has(step) == (@is_due(step) and actor.allows(step)) }
   proved require every step in 0..@boxes.size { not @fits(actor, step) }
-  claim result is not :several_steps(_)
+  claim result is not :recused | :several_steps(_)
   claim (result is :no_seat) == every step in 0..@boxes.size { not @names(actor, step) }
   claim if result is :not_on_desk(hindrances) {
     every entry in hindrances {
@@ -345,9 +370,9 @@ pub spec fn Sheet.fits(self, actor: Actor, step: Int) -> Bool {
     and @is_allowed_now(step, actor.person, actor.seat_at(@boxes[step].step))
 }
 
-// Exactly one step fits the actor.
+// The actor names nobody who is recused, and exactly one step fits them.
 pub spec fn Sheet.is_free_to_act(self, actor: Actor) -> Bool {
-  any step in 0..@boxes.size {
+  @recused != actor.person and @recused != actor.principal and any step in 0..@boxes.size {
     @fits(actor, step)
       and every other in 0..@boxes.size { other == step or not @fits(actor, other) }
   }
@@ -365,6 +390,10 @@ fn Sheet.find_seat(self, actor: Actor) -> Seat {
     every step: Size { listed.has(step) == @fits(actor, step) }
   }
 
+  // Recusal is the reason just when the line names a recused drafter, whatever else is wrong.
+  claim (fails Refusal.recused) == (@recused == actor.person or @recused == actor.principal)
+
+  if @recused == actor.person or @recused == actor.principal { fail Refusal.recused }
   steps = @open_steps().filter(step => actor.allows(step))
   seats = @free_seats(actor, steps)
   first = seats.first() else fail @refusal(actor, steps)
@@ -428,7 +457,7 @@ pub fn Sheet.stamp(edit self, actor: Actor) -> Seat {
 
   claim if succeeds { @is_dated_from(old @diary, (old @proposal).value) }
 
-  // It's accepted if one step fits, and refused if none or several do.
+  // It's accepted if one step fits, and refused if none or several do, or it names someone recused.
   claim succeeds == (old self).is_free_to_act(actor)
   claim if fails { identical(self, old self) }
 
@@ -544,6 +573,7 @@ pub fn Sheet.revise(edit self, edits: Map<Text, Value>) {
 
   for edit box in @boxes { box.revise(next) }
   @plan = @flow.plan_for(next.value)
+  if @recused is not none { assert_quorums(@plan, @boxes) }
   before = replace(edit @proposal, next)
   @update_diary(revised: before)
 }

@@ -17,7 +17,7 @@ fn new_sheet(amount: Int = 100) -> Sheet {
     :parallel([:step(1), :step(2)]),
     :branch(:comparison("amount", :at_least, :value(:number(1000))), :step(3), :sequence([])),
   ])
-  Sheet.new(steps, flow, "hayashi", draft(amount: amount).values)
+  Sheet.new(steps, flow, "hayashi", is_recused: false, values: draft(amount: amount).values)
 }
 
 fn own(person: Str, step: Size? = none) -> Actor { Actor { person, principal: person, step } }

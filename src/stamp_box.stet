@@ -24,6 +24,7 @@ pub spec fn Objection.holds(self, now: Proposal, stamps: [Stamp]) -> Bool {
 // Why a person can't stamp or object in a seat.
 pub type Obstacle =
   | no_authority
+  | recused
   | counted_already(Stamp)
   | seat_taken(Stamp)
   | seat_objects(Objection)
@@ -55,6 +56,7 @@ pub fn Objection.is_about_a_field(self) -> Bool {
 
 pub type StampBox {
   pub readonly step: Step,
+  pub readonly recused: Text?,  // The drafter, if the route recuses them.
   pub readonly proposal: Frozen<Proposal>,
   pub readonly stamps: List<Stamp> = [],
   pub readonly lapses: List<Lapse> = [],  // Only those whose seats haven't been stamped again.
@@ -76,6 +78,9 @@ pub type StampBox {
   }
   // Only members and their deputies have stamped.
   claim every stamp in @stamps { @step.may_act(stamp.person, stamp.seat) }
+  // Nobody who is recused has stamped or objected, and nobody has in their seat.
+  claim every stamp in @stamps { @recused != stamp.person and @recused != stamp.seat }
+  claim every each in @on_record { @recused != each.person and @recused != each.seat }
   // A member's stamp is in their own seat.
   claim every stamp in @stamps {
     stamp.seat == stamp.person or not @step.members.has(stamp.person)
@@ -102,8 +107,13 @@ pub type StampBox {
     @lapses.count(other => other.stamp.seat == lapse.stamp.seat) == 1
   }
 
-pub fn StampBox.new(step: Step, proposal: Frozen<Proposal>) -> StampBox {
-  StampBox { step, proposal }
+pub fn StampBox.new(step: Step, recused: Text?, proposal: Frozen<Proposal>) -> StampBox {
+  StampBox { step, recused, proposal }
+}
+
+// Returns whether the step has enough members for its quorum, apart from one who is recused.
+pub fn StampBox.can_meet_quorum(self) -> Bool {
+  not (@recused is some(person) and @step.depends_on(person))
 }
 
 pub fn StampBox.is_complete(self) -> Bool {
@@ -119,11 +129,12 @@ pub fn StampBox.is_complete(self) -> Bool {
 }
 
 // A member may use their own seat, and anyone else the seat of a member whose deputy they are.
-// Neither the person nor the seat may have a stamp yet, and a deputy can't act over an objection
-// that someone else made in that seat.
+// Neither the person nor the seat may be recused or have a stamp yet, and a deputy can't act over
+// an objection that someone else made in that seat.
 pub spec fn StampBox.is_free(self, person: Str, seat: Str) -> Bool {
   @step.may_act(person, seat)
     and (person == seat or not @step.members.has(person))
+    and (@recused != person and @recused != seat)
     and (every stamp in @stamps { stamp.person != person and stamp.seat != seat })
     and (person == seat or every each in @objections { each.seat != seat or each.person == person })
 }
@@ -132,6 +143,7 @@ pub spec fn StampBox.is_blocked_by(self, obstacle: Obstacle, person: Str, seat: 
   match obstacle {
     :no_authority =>
       not @step.may_act(person, seat) or (person != seat and @step.members.has(person))
+    :recused => @recused == person or @recused == seat
     :counted_already(own) => own.person == person and any stamp in @stamps { identical(stamp, own) }
     :seat_taken(other) => other.seat == seat and any stamp in @stamps { identical(stamp, other) }
     :seat_objects(held) =>
@@ -145,6 +157,7 @@ pub fn StampBox.obstacle(self, person: Str, seat: Str) -> Obstacle? {
   claim if result is some(obstacle) { @is_blocked_by(obstacle, person, seat) }
 
   if @step.seat_for(person, seat) != seat { return :no_authority }
+  if @recused == person or @recused == seat { return :recused }
   if @stamps.first_where(stamp => stamp.person == person) is some(own) {
     return :counted_already(own)
   }
@@ -158,18 +171,20 @@ pub fn StampBox.obstacle(self, person: Str, seat: Str) -> Obstacle? {
   none
 }
 
-// A member's stamp would help if their seat is empty, and either the step is short of its quorum or
-// there's an objection in that seat.
+// A member's stamp would help if they aren't recused, their seat is empty, and either the step is
+// short of its quorum or there's an objection in that seat.
 pub spec fn StampBox.awaits(self, member: Str) -> Bool {
   opaque
 
   (any each in @step.members { each == member })
+    and @recused != member
     and (every stamp in @stamps { stamp.seat != member })
     and (@stamps.size < @step.quorum or any objection in @objections { objection.seat == member })
 }
 
 // Returns the members whose stamps would help to complete the step.
 pub fn StampBox.awaited(self) -> List<Text> {
+  proved require @can_meet_quorum()
   claim every member: Text { result.has(member) == @awaits(member) }
 
   // An incomplete step is never stuck: it waits for someone who is free to stamp.
@@ -177,9 +192,14 @@ pub fn StampBox.awaited(self) -> List<Text> {
   claim every member in result { @obstacle(member, member) is none }
 
   filled = Set.of(@stamps.map(stamp => stamp.seat))
-  vacant = @step.members.filter(member => not filled.has(member))
-  prove if vacant.is_empty() { @step.members.size <= @stamps.size } by {
-    pigeonhole(@step.members, member => member, @stamps.map(stamp => stamp.seat))
+  vacant = @step.members.filter(member => not filled.has(member) and @recused != member)
+  prove if vacant.is_empty() { @step.quorum <= @stamps.size } by {
+    seats = @stamps.map(stamp => stamp.seat)
+    if @recused is some(person) and @step.members.has(person) {
+      pigeonhole(@step.members, member => member, seats + [person])
+    } else {
+      pigeonhole(@step.members, member => member, seats)
+    }
   }
 
   if @stamps.size < @step.quorum { return vacant }

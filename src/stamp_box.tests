@@ -1,6 +1,8 @@
 import ./samples { draft, finance }
 
-fn finance_box(quorum: Int) -> StampBox { StampBox.new(finance(quorum), Frozen.of(draft())) }
+fn finance_box(quorum: Int) -> StampBox {
+  StampBox.new(finance(quorum), recused: none, proposal: Frozen.of(draft()))
+}
 
 test "a quorum is met by enough different people" {
   var box = finance_box(quorum: 2)

@@ -66,6 +66,7 @@ fn joined(outlines: [Outline], joint: Str) -> Outline {
 
 pub fn refusal(refusal: Refusal, actor: Actor, sheet: Sheet) -> Text {
   match refusal {
+    :recused => "{sheet.drafter} is the drafter, and is recused"
     :no_seat => missing_seat(actor, sheet)
     :several_steps(steps) =>
       "say which step, with " + steps.map(step => "'at {sheet.boxes[step].step.name}'").join(" or ")
@@ -92,6 +93,7 @@ fn hindrance(hindrance: Hindrance, actor: Actor, place: Step) -> Text {
     :not_reached => "the sheet isn't at {step} yet"
     :complete => "{step} already has its quorum"
     :obstacle(:no_authority) => panic("`Step.seat_for` only gives a seat that the person may fill")
+    :obstacle(:recused) => panic("a line that names a recused drafter is refused for that alone")
     :obstacle(:counted_already(stamp)) =>
       "{stamp.person} has stamped {step} already, and counts once"
     :obstacle(:seat_taken(stamp)) =>
