@@ -46,7 +46,10 @@ pub type Model {
   pub readonly route: Text = declarations + "people a, b, c, d, e\n",
   pub readonly history: Text = "",
   pub readonly refused_lines: List<Int> = [],
+  pub readonly recused_lines: List<Int> = [],  // Those of them that name a recused drafter.
+  pub readonly hopeless_line: Int? = none,     // The first version that can't do without them.
   pub readonly entries: List<Entry> = [],
+  is_recused: Bool,  // The drafter is always a.
   stages: List<Stage> = [],
   versions: List<Ranks> = [],
   marks: List<Mark> = [],
@@ -63,8 +66,9 @@ const first_date = Date { year: 2028, month: 2, day: 18 }
 
 fn later(date: Date, days: Int) -> Date { date.plus_days(days) else panic("9999 is far off") }
 
-pub fn Model.new(edit rng: Rng, is_dated: Bool) -> Model {
-  var model = Model {}
+pub fn Model.new(edit rng: Rng, is_dated: Bool, is_recused: Bool = false) -> Model {
+  var model = Model { is_recused }
+  if is_recused { model.route.add("recuse drafter\n") }
   model.route.add("route \{\n")
   first = model.add_part(edit rng, 3, [], [])
   _ = model.add_stage(edit rng, first, [])
@@ -113,6 +117,19 @@ fn Model.add_version(edit self, verb: Str, edited: [Text], values: Ranks) {
   for field in edited { next[field] = values[field] }
   @history.add("{verb} " + edited.map(field => setting(field, next)).join(", ") + "\n")
   @versions.push(next)
+  if @hopeless_line is none
+      and @all_stages().any(
+        stage => @is_on_route(stage)
+          and @lacks_members(@stages[stage].members, @stages[stage].quorum)
+      ) {
+    @hopeless_line = @history.count("\n")
+  }
+}
+
+fn Model.recuses(self, person: Str) -> Bool { @is_recused and person == "a" }
+
+fn Model.lacks_members(self, members: [Text], quorum: Int) -> Bool {
+  members.count(member => not @recuses(member)) < quorum
 }
 
 // Adds a part that comes after some stages, and returns the stages in it.
@@ -183,6 +200,12 @@ fn Model.add_stage(edit self, edit rng: Rng, after: [Int], guards: [Guard]) -> L
   name = "s{@stages.size}"
   members = rng.sample(people, 1 + rng.below(3))
   quorum = 1 + rng.below(members.size)
+
+  // Few steps depend on a recused drafter, so that most histories can be played.
+  if @lacks_members(members, quorum) and rng.chance(0.7) {
+    return @add_stage(edit rng, after, guards)
+  }
+
   var counts: List<Text> = ["{quorum} of "]
   if quorum == 1 { counts.push("any of ") }
   if quorum == members.size { counts.push("all of ") }
@@ -272,6 +295,7 @@ fn Model.is_open(self, stage: Int) -> Bool {
 // Returns the seat that the person can fill now, if there is one.
 fn Model.seat(self, stage: Int, person: Text, principal: Text) -> Text? {
   members = @stages[stage].members
+  if @recuses(person) or @recuses(principal) { return none }
   if not @is_open(stage) or not members.has(principal) { return none }
   if person != principal and not @stages[stage].deputies.has((person, principal)) { return none }
 
@@ -376,6 +400,7 @@ fn Model.add_attempt(edit self, edit rng: Rng) {
   )
   [stage] = possible else {
     @refused_lines.push(@history.count("\n"))
+    if @recuses(person) or @recuses(principal) { @recused_lines.push(@history.count("\n")) }
     attempt = if is_stamp { "a stamp" } else { "an objection" }
     return @add_entry("{attempt} by {signed(person, principal)} is REFUSED", [])
   }

@@ -37,9 +37,22 @@ fn entries(output: Str) -> List<Entry> {
 }
 
 fn expect_agreement(model: Model) {
+  if model.hopeless_line is some(line) {
+    _ = played(model.route, model.history) catch e {
+      expect e.line == line and e.message.contains("can't have its quorum without a,")
+      return
+    }
+
+    panic("line {line} should have been an error")
+  }
+
   playback = played(model.route, model.history)
   output = playback.text()
   expect playback.refused.map(each => each.line) == model.refused_lines
+  expect playback.refused
+      .filter(each => each.reason == "a is the drafter, and is recused")
+      .map(each => each.line)
+    == model.recused_lines
   expect entries(output) == model.entries
   expect model.expected() == Expected {
     is_approved: output.contains("\nAPPROVED: "),
@@ -58,7 +71,7 @@ fn expect_agreement(model: Model) {
 
 test "the output matches a plain model's, all through a history" (seed: u64) {
   var rng = random.new(seed)
-  var model = Model.new(edit rng, is_dated: each(false, true))
+  var model = Model.new(edit rng, is_dated: each(false, true), is_recused: each(false, true))
   for _ in 0..6 {
     for _ in 0..rng.below(16) { model.add_event(edit rng) }
     expect_agreement(model)
@@ -96,14 +109,16 @@ test "the changes that a lapse tells of lead from what was stamped to the curren
   }
 }
 
-fn sample_outputs(is_dated: Bool) -> Text {
+fn sample_outputs(is_dated: Bool, is_recused: Bool = false) -> Text {
   var all = ""
   for seed in 0..100 {
     var rng = random.new(seed)
-    var model = Model.new(edit rng, is_dated)
+    var model = Model.new(edit rng, is_dated, is_recused)
     for _ in 0..40 { model.add_event(edit rng) }
     expect_agreement(model)
-    all.add(played(model.route, model.history).text())
+    all.add(played(model.route, model.history).text() catch e {
+      "error on line {e.line}: {e.message}\n"
+    })
   }
 
   all
@@ -140,4 +155,22 @@ test "the model's dated histories reach all that's said about time" {
   ] {
     expect all.contains(part)
   }
+}
+
+test "the model's histories with a recused drafter reach approvals, refusals and errors" {
+  all = sample_outputs(is_dated: false, is_recused: true)
+  for part in [
+    "\nAPPROVED",
+    "a stamp by a is REFUSED",
+    "an objection by a is REFUSED",
+    " for a is REFUSED",
+    "to answer with a revision",
+    "as deputy",
+    "error on line 1: ",
+  ] {
+    expect all.contains(part)
+  }
+
+  // Some of the errors are in revisions.
+  expect all.count("error on line ") > all.count("error on line 1: ")
 }
