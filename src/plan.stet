@@ -16,6 +16,8 @@ pub spec fn Plan.is_finished(self, complete: [Bool]) -> Bool {
 
 // A step is open if it's incomplete, and all that comes before it in a sequence is finished.
 pub spec fn Plan.is_open(self, complete: [Bool], step: Int) -> Bool {
+  claim if result { @includes(step) }
+
   match self {
     :step(index) => index == step and complete.get(step) == false
     :parallel(parts) => any part in parts { part.is_open(complete, step) }

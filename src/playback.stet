@@ -63,6 +63,7 @@ spec fn has_waited(
 
 fn submit(route: Route, history: History) -> Sheet {
   claim result.drafter == history.submission.drafter and identical(result.flow, route.flow)
+  claim (result.recused is not none) == route.recuses_drafter
   claim identical(result.proposal.values, history.submission.values)
     and result.proposal.version == 1
   claim result.boxes.map(box => box.step) == route.steps
@@ -88,6 +89,17 @@ pub fn play(route: Route, history: History, keeps_journal: Bool) -> Playback {
   claim every box in result.sheet.boxes {
     every stamp in box.stamps {
       history.has_stamp(history.events.size, stamp.person, box.step.covers)
+    }
+  }
+
+  // Where the route recuses me, no stamp on my proposal is mine or in my seat. Elsewhere nobody is
+  // recused.
+  claim (result.sheet.recused is not none) == route.recuses_drafter
+  claim if route.recuses_drafter {
+    every box in result.sheet.boxes {
+      every stamp in box.stamps {
+        stamp.person != history.submission.drafter and stamp.seat != history.submission.drafter
+      }
     }
   }
 
@@ -145,6 +157,7 @@ pub fn play(route: Route, history: History, keeps_journal: Bool) -> Playback {
       every stamp in box.stamps { history.has_stamp(at, stamp.person, box.step.covers) }
     }
 
+    invariant playback.sheet.recused == submitted.recused
     invariant playback.sheet.diary?.today == history.day_after(at)
     invariant if playback.sheet.diary is some(diary) {
       identical(diary.holidays, route.holidays) and every person: Text {
@@ -180,6 +193,8 @@ fn Playback.apply(edit self, event: Event) {
         (old @sheet).proposal.values.get(field)
       }
   }
+
+  claim @sheet.recused == (old @sheet).recused
 
   // Each stamp is either this event's, or was there before.
   claim @sheet.boxes.size == (old @sheet).boxes.size

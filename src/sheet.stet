@@ -148,6 +148,7 @@ fn Sheet.desks_at(self, step: Size) -> List<Seat> {
     result.has(seat) == (seat.step == step and @boxes[step].awaits(seat.member))
   }
 
+  prove @plan.is_open(@completeness(), step)
   @boxes[step].awaited().map(member => Seat { step, member })
 }
 
@@ -208,6 +209,9 @@ pub spec fn Sheet.has_duty(self, duty: Duty) -> Bool {
 pub fn Sheet.duties(self) -> List<Duty> {
   claim every duty: Duty { result.has(duty) == @has_duty(duty) }
 
+  // A recused drafter is never asked for a stamp.
+  claim every duty in result { @recused != duty.person or duty.task is :answer }
+
   var duties = @steps_to_answer().map(step => Duty { person: @drafter, step, task: :answer })
   steps = @open_steps()
   for at, step in steps {
@@ -227,6 +231,7 @@ fn Sheet.stamp_duties(self, step: Size) -> List<Duty> {
     result.has(duty) == (duty.step == step and duty.task is not :answer and @has_duty(duty))
   }
 
+  prove @plan.is_open(@completeness(), step)
   box = @boxes[step]
   objecting = Set.of(box.objections.map(objection => objection.seat))
   box.awaited().map(person => Duty {
