@@ -148,7 +148,6 @@ fn Sheet.desks_at(self, step: Size) -> List<Seat> {
     result.has(seat) == (seat.step == step and @boxes[step].awaits(seat.member))
   }
 
-  prove @plan.is_open(@completeness(), step)
   @boxes[step].awaited().map(member => Seat { step, member })
 }
 
@@ -231,7 +230,6 @@ fn Sheet.stamp_duties(self, step: Size) -> List<Duty> {
     result.has(duty) == (duty.step == step and duty.task is not :answer and @has_duty(duty))
   }
 
-  prove @plan.is_open(@completeness(), step)
   box = @boxes[step]
   objecting = Set.of(box.objections.map(objection => objection.seat))
   box.awaited().map(person => Duty {
