@@ -20,6 +20,22 @@ awk 'BEGIN {
 grep -q '^APPROVED: version 20001 ' out
 test "$(grep -c ' lapses$' out)" = 20000
 
+# The same with a recused drafter, whose own step is off the route until one last revision.
+{
+  printf 'field audited: flag\npeople boss\nrecuse drafter\n'
+  sed 's/^}$/if audited { audit: boss }\n}/' long.route
+} > recusing.route
+{
+  sed '1s/p0:/boss: audited = no,/' long.history
+  echo 'stamp p0 for boss'
+} > recusing.history
+"$PROGRAM" recusing.route recusing.history > out || test $? = 1
+grep -q '^APPROVED: version 20001 ' out
+grep -q '^  line 41002  boss is the drafter, and is recused$' out
+echo 'revise audited = yes' >> recusing.history
+"$PROGRAM" recusing.route recusing.history > out 2>&1 || test $? = 2
+grep -q ":41003:1: audit can't have its quorum without boss" out
+
 # A quorum of 1,000 members, whose deputies stamp for all but the last of them.
 awk 'BEGIN {
   for (i = 0; i < 1000; i++) print "people m" i ", d" i "\ndeputy d" i " for m" i
