@@ -66,6 +66,7 @@ of it.
 | `field NAME: KIND` | A field. KIND is `text`, `number` (whole), `date`, `flag` (`yes` or `no`) or `one of "a", "b"`, with at least two different choices. |
 | `people A, B` | Everyone who drafts, stamps or stands in. Declare fields and people before you use them. |
 | `deputy A for B` | A may stamp and object for B. Add `at STEP, STEP` to limit where, and then a `when` (see below) to limit when. |
+| `recuse drafter` | Keeps drafters from approving their own proposals (see below). It may come before or after the route. |
 | `STEP: A` | A step that one person stamps. |
 | `STEP: 2 of A, B, C` | A quorum. There are also `any of` and `all of`. |
 | `… covers F, G` | The fields that the step's stamps approve. Without it, or with `covers all`, they cover every field. |
@@ -148,6 +149,23 @@ that changes a field that the step covers also restarts its `to stamp` rows. Wit
 those rows are due on the Nth working day after `since`, and LATE from the next calendar day. The
 drafter's answers and `to stamp after all` are never due, and an absence moves no date.
 
+## Recusing the drafter
+
+On a route with the line `recuse drafter`, the drafter may not stamp or object, in their own seat or
+as a deputy, and nobody may do so for them. A `stamp` or `object` line that names them, as its person
+or after `for`, is refused with `ito is the drafter, and is recused`. The sheet never goes to them
+for a stamp, and they aren't shown as anyone's deputy. They still revise, and are asked to answer
+objections. Checking such a route prints `The drafter is recused.`
+
+Quorums don't change, so when ito drafts, `2 of ito, kato, mori` needs both kato and mori. A step
+such as `finance: ito` or `all of ito, kato` could then never be complete. So a `submit` or a
+`revise` that puts one on the route is an error, exit 2, and nothing is played:
+
+    ringi: pens.history:1:1: finance can't have its quorum without ito, who is the drafter, and is recused
+
+To let ito draft such a proposal, give that step a member to spare, as in `any of ito, kato`. A
+deputy doesn't help.
+
 ## What's proved, and what's tested
 
 These are proved for any route and any history, once the two files have been read:
@@ -165,9 +183,13 @@ These are proved for any route and any history, once the two files have been rea
   stamped again. That version always differs from the one that was stamped, in a covered field.
 - **Counting.** No person and no seat counts twice at a step, and only members and their deputies
   have stamps. A member fills their own seat, and any other deputy fills the one that they named.
-- **Turns.** A stamp or an objection is accepted exactly when its person has a free seat that they
-  may use now at just one open step, or at the open step that it names. It goes in that step's box
-  alone. A refused one changes nothing, and the reason found for each step is true.
+- **Turns.** A stamp or an objection is accepted exactly when it doesn't name a recused drafter, and
+  its person has a free seat that they may use now at just one open step, or at the open step that
+  it names. It goes in that step's box alone. A refused one changes nothing, and the reason found
+  for each step is true.
+- **Recusal.** On a route that recuses the drafter, no stamp or objection on the sheet is theirs or
+  in their seat, and they never have a task to stamp. Recusal is the reason found for a refusal
+  exactly when the line names them. On any other route, nobody is recused.
 - **Deputies.** A deputy stamps or objects in a member's seat only at a moment that their `when` at
   that step allows. Each line that's added to a step allows what it says, and nothing more.
 - **Objections.** An objection has its objector's name and reason and the values that its fields
@@ -200,8 +222,14 @@ empty way through, and only tested that it accepts fair routes. The proofs take 
 different people, and any field for one that can be revised. It's only tested that a route can't
 declare a name in two cases or widths, or a field with one choice.
 
+A third is checked for each version, as the history is read and again as it's played: that no step
+on its route needs a recused drafter for its quorum. It's proved that a sheet which passes is never
+stuck, and only tested that the reader rejects just the versions that would be. It's also only
+tested that a route without `recuse drafter` prints what it did before there was such a line.
+
 Besides examples, the tests compare the History and the report with a plain model's, on generated
-routes and histories, dated and undated, that have every form of step, deputy and condition. The
-model leaves the wording of refusals, the order of an event's lines in the History, the route's
-arrows and parentheses, and free texts to the examples. Scripts run the built program on 1,000 steps
-with 20,000 revisions, on thousands of objections, and on a century of holidays.
+routes and histories, dated and undated, with and without recusal, that have every form of step,
+deputy and condition. The model leaves the wording of most refusals, the order of an event's lines
+in the History, the route's arrows and parentheses, and free texts to the examples. Scripts run the
+built program on 1,000 steps with 20,000 revisions, on thousands of objections, and on a century of
+holidays.
