@@ -168,68 +168,67 @@ deputy doesn't help.
 
 ## What's proved, and what's tested
 
-These are proved for any route and any history, once the two files have been read:
+These rules are proved for any route and any history. They're about the sheet that the program works
+out. Reading the two files and printing the report are only tested, as the next list says.
 
-- **The route.** Each version's route has exactly the steps whose conditions come out their way. A
-  step is open exactly when it's incomplete, and those that the version needs before it are
-  complete.
+- **The route.** Each version's route has exactly the steps that its conditions call for. A step on
+  it is open exactly when it's incomplete and the steps before it are complete.
 - **Approval.** A version is approved exactly when every step on its route has its quorum and no
-  objection, and never without a stamp. The report's verdict says APPROVED only then.
-- **The history.** Each event is played once and in order, and the refused lines are those of the
-  events that the sheet refused. Each field has the last value that the history gave it. Each stamp
-  on the sheet goes back to a `stamp` by that person, and none of its fields has changed since.
-- **Lapses.** A revision lapses a step's stamps if it changes a field that they cover, and otherwise
-  leaves them alone. Each lapsed stamp is kept, with the version that lapsed it, until its seat is
-  stamped again. That version always differs from the one that was stamped, in a covered field.
+  objection that holds, and never without a stamp. The report says APPROVED only then.
+- **The history.** Each event is played once and in order, and each refused one is recorded with its
+  line. Each field has the last value that the history gave it. Each stamp that stands comes from a
+  `stamp` line by that person, and none of its fields has changed since.
+- **Lapses.** A revision lapses a step's stamps exactly when it changes a field that they cover. The
+  sheet remembers each lapsed stamp, and the version that lapsed it, until its seat is stamped again.
+  The report doesn't list those at a step that has its quorum again, or is off the route.
 - **Counting.** No person and no seat counts twice at a step, and only members and their deputies
   have stamps. A member fills their own seat, and any other deputy fills the one that they named.
-- **Turns.** A stamp or an objection is accepted exactly when it doesn't name a recused drafter, and
-  its person has a free seat that they may use now at just one open step, or at the open step that
-  it names. It goes in that step's box alone. A refused one changes nothing, and the reason found
-  for each step is true.
-- **Recusal.** On a route that recuses the drafter, no stamp or objection on the sheet is theirs or
-  in their seat, and they never have a task to stamp. Recusal is the reason found for a refusal
-  exactly when the line names them. On any other route, nobody is recused.
-- **Deputies.** A deputy stamps or objects in a member's seat only at a moment that their `when` at
-  that step allows. Each line that's added to a step allows what it says, and nothing more.
-- **Objections.** An objection has its objector's name and reason and the values that its fields
-  had, and removes no stamp. It's withdrawn only if its objector or that seat's member stamps that
-  step while it holds. Until then it holds exactly when its fields have those values and its seat
-  has no stamp, and its step is never complete at such a time. A step keeps its objections in the
-  order in which they were first made.
-- **Desks.** The sheet waits for exactly the members whose stamps would help at an open step, and
-  for the drafter where an open step has an objection to a field. Until it's approved there's such a
-  member, and a stamp of theirs that names the step is accepted.
-- **Days.** The current day and each absence are the last that the history gave, and a stamp gets
-  the current day. Passing days, absences and returns never change a stamp, an objection, the day
-  on which a task began or whether the proposal is approved.
-- **Deadlines.** A task keeps its first day until it leaves the desk, or a field that it's to stamp
-  changes. Someone is late exactly when all of their step's working days have gone by since their
-  task to stamp began. So nobody is late until the sheet has been on their desk, with their fields
-  unchanged, for that long.
+- **Turns.** A stamp or an objection is accepted exactly when its line fits just one open step, and
+  names no recused drafter. It fits where its person may act now, for themselves or for the member
+  named by `for`, in a free seat. With `at`, only that step counts. It changes the stamps and
+  objections of no other step, and a refused one changes nothing.
+- **Recusal.** On a route that recuses the drafter, no stamp or objection is theirs or in their seat,
+  and they're never asked to stamp. On any other route, nobody is recused.
+- **Deputies.** A deputy stamps or objects in a member's seat only at a time that their `when` allows
+  at that step. Several lines for the same pair add up, and allow nothing more.
+- **Objections.** An objection keeps its objector's name, its reason and the values objected to, and
+  removes no stamp. It holds exactly when its fields have those values and its seat has no stamp,
+  and its step is never complete while it holds. It ends for good only if the objector, or the member
+  whose seat it's in, stamps that step while it holds. A step keeps its objections in the order in
+  which they were first made.
+- **Desks.** The sheet waits for exactly the members whose stamps would help at an open step, and for
+  the drafter where an open step has an objection to a field. Until it's approved, it waits for at
+  least one member, whose stamp `at` that step would be accepted.
+- **Days.** The current day and each absence are the last that the history gave, and a stamp gets the
+  current day. Passing days, absences and returns never change a stamp, an objection, the day on
+  which a task began or whether the proposal is approved.
+- **Deadlines.** A task keeps its `since` day while it stays on the desk, except that `to stamp`
+  starts again when a field that the step covers changes. Someone is late exactly when all of the
+  step's working days have gone by since their `to stamp` began.
 
-The proofs stop at both ends. Reading the two files is only tested, which includes how conditions
-group, which steps get a `deputy` line, what a step covers, and that dates never go back. So are the
-exit codes, and all that's printed apart from APPROVED or NOT APPROVED: the verdict's date, which
-rows a section has and the dates in them, which changes a lapse tells of, how a refusal is worded,
-and the History. The proofs count days by number, and it's only tested that their weekends are the
-calendar's. They cover calls that return, so it's also only tested that no input makes the program
-panic.
+These are only tested:
 
-Two rules are checked as a route is read: that a quorum's members are all different and enough to
-meet it, and that every way through the route has a step. It's proved that the second check lets no
-empty way through, and only tested that it accepts fair routes. The proofs take different names for
-different people, and any field for one that can be revised. It's only tested that a route can't
-declare a name in two cases or widths, or a field with one choice.
+- **Reading the two files.** That includes how conditions group, what a step covers, which steps get
+  a `deputy` line, whether the route recuses the drafter, and that dates never go back. It also
+  includes refusing one name in two cases or widths, and a field with one choice. The proofs take
+  different names to be different people, and every field to be one that can be revised.
+- **All that's printed, apart from APPROVED or NOT APPROVED.** That includes the History, which rows
+  a section has, their dates and LATE, the changes that a lapse tells of, and the reason shown for a
+  refusal. The functions that find a refusal's reason are proved to find a true one, but not that
+  it's the one shown. It also includes that reports are unchanged without `recuse drafter`.
+- **The exit codes,** and that no input makes the program panic.
+- **The calendar.** The proofs count days by number, so it's only tested that their weekends fall on
+  Saturday and Sunday.
 
-A third is checked for each version, as the history is read and again as it's played: that no step
-on its route needs a recused drafter for its quorum. It's proved that a sheet which passes is never
-stuck, and only tested that the reader rejects just the versions that would be. It's also only
-tested that a route without `recuse drafter` prints what it did before there was such a line.
+The proofs also rely on three checks that run every time, and reject input with exit code 2. It's
+only tested that they reject nothing more than this:
+
+- A quorum whose members aren't all different, or are too few to meet it.
+- A route that has a way through it with no step.
+- A version with a step on its route that needs a recused drafter for its quorum.
 
 Besides examples, the tests compare the History and the report with a plain model's, on generated
-routes and histories, dated and undated, with and without recusal, that have every form of step,
-deputy and condition. The model leaves the wording of most refusals, the order of an event's lines
-in the History, the route's arrows and parentheses, and free texts to the examples. Scripts run the
-built program on 1,000 steps with 20,000 revisions, on thousands of objections, and on a century of
-holidays.
+routes and histories that have every form of step, deputy and condition, with and without dates and
+recusal. Only the examples check the wording of most refusals, the order of an event's lines in the
+History, the route's arrows and parentheses, and free texts. Scripts run the built program on 1,000
+steps with 20,000 revisions, on thousands of objections, and on a century of holidays.
