@@ -75,3 +75,81 @@ marked "settled" were made ordinary rules by a ticket, and are here so that the 
 8. **Two people's names can look the same.** `people` accepts `ito` beside `ito` with U+FE0F after
    it, or `葛城` beside `葛城` with a variation selector. They count as two toward a quorum, and on a
    route with recusal one can approve what the other drafted. The route file has to declare both.
+
+## 2027-01-09, at c46eff1
+
+A second look at the same code, where the review above didn't go. One bug, which needs one deputy
+for two members of a step. The bug above is still there, since no code has changed.
+
+### What I tried
+- 3,000 drawn routes and dated histories, of which 2,752 played and the rest needed a recused
+  drafter. After each line, the History's route, desks, lapses and objections agreed with the report
+  for the history so far. So did the 44,000 reasons given for refusals, and `--quiet`.
+- The same files with people, fields and steps named `stamp`, `when`, `recuse` and the like, and
+  with comments, full-width spaces, CR LF and a byte order mark. Only the names changed.
+- The 2,237 of them without `recuse drafter`, against a build from before that ticket. The reports
+  and the route checks were identical.
+- 20,000 drawn conditions over every kind of field, against Python's answers. All agreed.
+- Files that were swapped, doubled, in Shift JIS or UTF-16, or given through pipes, closed standard
+  streams, a file name that isn't UTF-8, and a limit on the output's size. Each gave a report or a
+  fitting error. So did a text of 1 MB, 100,000 choices, and a dated quorum of 5,000 that lapses and
+  is stamped again, which was the slowest, at 5 s.
+
+### Bug: a deputy withdraws an objection in a seat where they may not act, and it's APPROVED
+Run `ringi` on this route and history:
+
+    field amount: number
+    people hayashi, ito, kato, tanaka
+    deputy tanaka for ito when late
+    deputy tanaka for kato when late
+    route { finance: any of ito, kato within 1 day }
+
+    on 2027-01-11
+    submit hayashi: amount = 900
+    on 2027-01-13
+    object tanaka for ito: "Too dear"
+    stamp tanaka for ito
+    stamp tanaka for kato
+
+**The right answer** is NOT APPROVED, with the objection in ito's seat still holding. NOTES.md says
+"A `when late` deputy can't withdraw their own objection", and "Only the member's stamp or a
+revision ends it". The owner confirmed that rule in the ticket on recusal. Here ito hasn't stamped,
+and nothing was revised. Rule 11 also lets a deputy act in ito's seat only when a line allows it.
+
+**The program** rightly refuses line 5, with `tanaka may stand in for ito at finance only when ito
+is late`. But at line 6 it prints `the objection by tanaka for ito at finance is withdrawn`, and
+then `APPROVED`. The report below the History has no trace of the objection.
+
+It's the same with `deputy tanaka for ito when away` and a plain `deputy tanaka for kato`. Tanaka
+objects while ito is away, ito comes back, and `stamp tanaka for kato` clears ito's seat.
+
+Rule 6 and README.md say, with no exception, that an objector's stamp withdraws their objection,
+and the claims on `stamp` say so too. The rules conflict here. I took the one on `when late`
+deputies to win, since it's the narrower one and the owner chose it last. If the owner wants
+today's answer, then that line of NOTES.md is what's wrong.
+
+### For the owner to decide
+These go on from the list above. README.md or NOTES.md allows each, or could be read to, and I saw
+each happen.
+
+9. **A deputy's stamp hides a change from the member.** On `section: sato`, sato stamps 900, the
+   amount goes to 9,000, and tanaka stamps for sato. Then `item` is revised. Sato is asked to stamp,
+   and the report tells only of `item`, though sato last stamped 900. It follows the seat, where
+   rule 9 speaks of the person.
+10. **Checking a route doesn't warn of a field that only conditional steps cover.** The check of
+    examples/purchase.route lists no uncovered field. Yet on a domestic purchase of 900,000, the
+    drafter can change the vendor after approval, and it stays APPROVED. Only that sheet's report
+    lists `vendor` as uncovered.
+11. **An edit that doesn't concern a step can clear its lateness.** Take `section: sato covers item`
+    and then `finance: ito covers amount within 1 day`. Seven weeks on, `item` is revised and sato
+    stamps again that day. Ito is no longer LATE, and `since` is that day. If ito had objected, the
+    drafter isn't asked to answer while the sheet is back at section.
+12. **A `deputy` line that does nothing is accepted.** If it's written backwards, as `deputy sato
+    for tanaka` where tanaka has no seat, the route is valid, and the check just lists no deputy.
+13. **A route that has lost its last line can still be valid.** `recuse drafter` may come after the
+    route, so a copy that's cut short there lets drafters approve their own proposals. A sheet's
+    report doesn't say whether its drafter is recused.
+14. **Some spellings of a name are merged, and some aren't.** Changing a payee from 神田 written with
+    U+FA19, the old form of 神, to the usual form gives `no field changed`, and the stamps stand.
+    The report prints the usual form for both. And `people Işık, IŞIK` is accepted as two people,
+    since case isn't matched as in Turkish, with the results in 8 above.
