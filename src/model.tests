@@ -31,6 +31,7 @@ data Mark {
   version: Int,
   about: List<Text>,
   date: Date?,
+  stands_in_for: List<Text>,  // The members for whom the person could act there just before it.
 }
 
 // How things stood after a line of the history.
@@ -50,6 +51,7 @@ pub type Model {
   pub readonly hopeless_line: Int? = none,     // The first version that can't do without them.
   pub readonly entries: List<Entry> = [],
   is_recused: Bool,  // The drafter is always a.
+  general_deputy: Text? = none,
   stages: List<Stage> = [],
   versions: List<Ranks> = [],
   marks: List<Mark> = [],
@@ -85,6 +87,20 @@ pub fn Model.new(edit rng: Rng, is_dated: Bool, is_recused: Bool = false) -> Mod
   model
 }
 
+// Returns a dated model in which one person stands in for all the others, each on terms of their
+// own, and makes many of the stamps and objections.
+pub fn Model.with_general_deputy(edit rng: Rng) -> Model {
+  var model = Model.new(edit rng, is_dated: true)
+  deputy = pick(edit rng, people)
+  for principal in people.filter(person => person != deputy) {
+    ending = pick(edit rng, ["", " when away", " when late", " when away or late"])
+    model.appoint(deputy, principal, [], ending)
+  }
+
+  model.general_deputy = deputy
+  model
+}
+
 fn Model.add_holidays(edit self, edit rng: Rng) {
   dates = List.filled_by(1 + rng.below(6), _ => later(first_date, rng.below(40)))
   @route.add("holidays " + dates.map(date => "{date}").join(", ") + "\n")
@@ -94,7 +110,10 @@ fn Model.add_holidays(edit self, edit rng: Rng) {
 fn Model.add_deputy(edit self, edit rng: Rng, ending: Str) {
   [deputy, principal] = rng.sample(people, 2) else panic("two were asked for")
   seats = @stages.filter(stage => stage.members.has(principal)).map(stage => stage.name)
-  only_at = rng.sample(seats, min(rng.below(3), seats.size))
+  @appoint(deputy, principal, rng.sample(seats, min(rng.below(3), seats.size)), ending)
+}
+
+fn Model.appoint(edit self, deputy: Text, principal: Text, only_at: [Text], ending: Str) {
   limit = if only_at.is_empty() { "" } else { " at " + only_at.join(", ") }
   @route.add("deputy {deputy} for {principal}{limit}{ending}\n")
   for edit stage in @stages {
@@ -269,7 +288,8 @@ fn Model.objections(self, stage: Int) -> List<Mark> {
     if mark.stage != stage { continue }
     if mark.is_stamp {
       kept.retain(each => {
-        is_theirs = mark.person == each.person or mark.person == each.seat
+        is_theirs = mark.person == each.seat
+          or (mark.person == each.person and mark.stands_in_for.has(each.seat))
         not (is_theirs and @would_hold(each, mark.version, @marks[..at]))
       })
     } else {
@@ -385,9 +405,10 @@ fn Model.add_attempt(edit self, edit rng: Rng) {
   principal = pick(edit rng, if rng.chance(0.8) { @stages[aim].members } else { people })
   appointed = @stages.flat_map(stage => stage.deputies.keys()).filter(pair => pair.1 == principal)
   deputy = rng.choice(appointed)?.0 else pick(edit rng, people)
-  person = if rng.chance(0.6) { principal } else { deputy }
+  general = if @general_deputy is not none and rng.chance(0.7) { @general_deputy } else { none }
+  person = general else (if rng.chance(0.6) { principal } else { deputy })
   names_stage = rng.chance(0.5)
-  is_stamp = rng.chance(0.85)
+  is_stamp = rng.chance(if general is none { 0.85 } else { 0.5 })
   about = if is_stamp { List<Text>() } else { rng.sample(fields, rng.below(2)) }
 
   @history.add((if is_stamp { "stamp " } else { "object " }) + signed(person, principal))
@@ -413,6 +434,7 @@ fn Model.add_attempt(edit self, edit rng: Rng) {
     version: @versions.size - 1,
     about: if about.is_empty() { @stages[stage].covers } else { about },
     date: @today,
+    stands_in_for: @stages[stage].members.filter(member => @may_stand_in(stage, person, member)),
   }
 
   @marks.push(mark)

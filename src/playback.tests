@@ -78,6 +78,16 @@ test "the output matches a plain model's, all through a history" (seed: u64) {
   }
 }
 
+// Other histories seldom have one deputy act in two seats of a step.
+test "the output matches the model's when one deputy stands in for everyone" {
+  for seed in 0..200 {
+    var rng = random.new(seed)
+    var model = Model.with_general_deputy(edit rng)
+    for _ in 0..40 { model.add_event(edit rng) }
+    expect_agreement(model)
+  }
+}
+
 // This doesn't ask the model what a row should say. Whoever reads only their own row has to be able
 // to get from the values that they stamped to those that they're asked to stamp.
 test "the changes that a lapse tells of lead from what was stamped to the current version" (

@@ -430,6 +430,16 @@ pub fn Sheet.stamp(edit self, actor: Actor) -> Seat {
     }
   }
 
+  // Nobody ends an objection in my seat, or strikes it from the record, unless they may act there
+  // at that moment.
+  claim every step, box in old @boxes {
+    every objection in box.on_record {
+      (old self).is_allowed_now(step, actor.person, objection.seat)
+        or (@boxes[step].on_record.has(objection)
+          and @boxes[step].objections.has(objection) == box.objections.has(objection))
+    }
+  }
+
   // It withdraws the objections that the actor or their deputies made at that step, and adds none.
   claim if succeeds {
     @boxes[result.step].objections == (old @boxes)[result.step].objections.filter(
