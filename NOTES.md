@@ -9,7 +9,7 @@
 3. I'm not asked again for an edit that doesn't concern me. My stamp survives every other edit.
 4. One person counts once toward a quorum, even as a deputy, and so does one seat.
 5. Only I or my deputy can stamp for me, and only when the sheet has reached my step.
-6. Nobody stamps over my objection. It holds until a field that it's about changes, which answers it, or until I stamp, or the member that I stood in for does, which withdraws it.
+6. Nobody stamps over my objection. It holds until a field that it's about changes, which answers it, or until a stamp withdraws it: mine, while I may act in its seat, or that of the member that I stood in for.
 7. A sheet that isn't approved is always on the desk of someone who can stamp it, and everyone that it waits for is shown.
 8. No version is approved without a stamp.
 9. When I'm asked to stamp again, I'm told which of my fields changed, and in which version.
@@ -19,6 +19,7 @@
 13. Passing days, absences and returns never change a stamp, an objection or whether the proposal is approved.
 14. On a route that recuses the drafter, no stamp by me or in my seat counts toward my own proposal.
 15. A route without `recuse drafter` recuses nobody, and its reports say nothing of recusal.
+16. A deputy withdraws an objection in my seat only at a moment when they may act there.
 
 ## Other rules
 - A lapsed stamp has to be collected again, even if its field is changed back.
@@ -36,7 +37,8 @@
 - A revision that changes no value still makes a new version, and lapses nothing.
 - A deputy who is also a member of a step fills their own seat there, even if they stamp `for` someone else.
 - A deputy whose line has no `when` may act at any time. A deputy's deputy may not act for the member.
-- A deputy's stamp or objection stands after the member is back or no longer late. The deputy can withdraw the objection only at a time when they may act.
+- A deputy's stamp or objection stands after the member is back or no longer late.
+- A deputy who has stamped in another seat, and so left their objection holding, can't withdraw it while that stamp stands, even if the member is away again. They count once.
 - A `when late` deputy can't withdraw their own objection. It turns the member's task into `to stamp after all`, which is never due, so the member is no longer late. Only the member's stamp or a revision ends it.
 - A deputy needs `at` only if they may act at several steps at that moment.
 - A seat holds one stamp, so a member can't stamp or object after their deputy has stamped. No stamp can be taken back.

@@ -106,7 +106,9 @@ hinders nobody. It holds again after any revision that leaves all of its fields 
 and no stamp in its seat, even if its step is off the route or the sheet had been approved.
 
 While an objection holds, the objector can withdraw it for good by stamping after all. A stamp
-doesn't withdraw one that's answered, so stamping 800 doesn't take back an objection to 900.
+doesn't withdraw one that's answered, so stamping 800 doesn't take back an objection to 900. A
+deputy's stamp withdraws their objection in another seat of that step only if their `when` allows
+them that seat just before the stamp. Otherwise the stamp counts, and the objection holds.
 
 There's one limit: if an objection is about a field that its step doesn't cover, a stamp that stands
 in its seat keeps it from coming back, since changing that field back doesn't lapse the stamp.
@@ -193,9 +195,9 @@ out. Reading the two files and printing the report are only tested, as the next 
   at that step. Several lines for the same pair add up, and allow nothing more.
 - **Objections.** An objection keeps its objector's name, its reason and the values objected to, and
   removes no stamp. It holds exactly when its fields have those values and its seat has no stamp,
-  and its step is never complete while it holds. It ends for good only if the objector, or the member
-  whose seat it's in, stamps that step while it holds. A step keeps its objections in the order in
-  which they were first made.
+  and its step is never complete while it holds. It ends for good exactly when that step is stamped
+  while it holds, by the member whose seat it's in, or by the objector at a moment when they may act
+  in that seat. A step keeps its objections in the order in which they were first made.
 - **Desks.** The sheet waits for exactly the members whose stamps would help at an open step, and for
   the drafter where an open step has an objection to a field. Until it's approved, it waits for at
   least one member, whose stamp `at` that step would be accepted.

@@ -407,6 +407,28 @@ fn Sheet.find_seat(self, actor: Actor) -> Seat {
   first
 }
 
+// A member may withdraw any objection in their seat, and a deputy their own while they may act
+// there.
+pub spec fn Sheet.may_withdraw(self, step: Size, person: Text, objection: Objection) -> Bool {
+  person == objection.seat
+    or (person == objection.person and @is_allowed_now(step, person, objection.seat))
+}
+
+// Returns the seats in which `person` has an objection at `step`, and may still act.
+fn Sheet.usable_seats(self, step: Size, person: Text) -> Set<Text> {
+  proved require step < @boxes.size
+  claim every seat: Text {
+    result.has(seat)
+      == (@is_allowed_now(step, person, seat)
+        and any each in @boxes[step].objections { each.person == person and each.seat == seat })
+  }
+
+  own = @boxes[step].objections.filter(each => each.person == person)
+  seats = Set.of(own.map(each => each.seat))
+  prove every each in @boxes[step].objections { each.person != person or seats.has(each.seat) }
+  Set.of(seats.keys().filter(seat => @is_time_for(step, person, seat)))
+}
+
 pub fn Sheet.stamp(edit self, actor: Actor) -> Seat {
   // A stamp goes in one box, at a step that the sheet has reached, and in the actor's seat there.
   claim if succeeds {
@@ -440,10 +462,10 @@ pub fn Sheet.stamp(edit self, actor: Actor) -> Seat {
     }
   }
 
-  // It withdraws the objections that the actor or their deputies made at that step, and adds none.
+  // It withdraws just these objections at that step, and adds none.
   claim if succeeds {
     @boxes[result.step].objections == (old @boxes)[result.step].objections.filter(
-      each => each.person != actor.person and each.seat != actor.person
+      each => not (old self).may_withdraw(result.step, actor.person, each)
     )
   }
 
@@ -451,7 +473,7 @@ pub fn Sheet.stamp(edit self, actor: Actor) -> Seat {
   claim if succeeds {
     @boxes[result.step].on_record == (old @boxes)[result.step].on_record.filter(
       each => not (old @boxes)[result.step].objections.has(each)
-        or (each.person != actor.person and each.seat != actor.person)
+        or not (old self).may_withdraw(result.step, actor.person, each)
     )
   }
 
@@ -475,7 +497,25 @@ pub fn Sheet.stamp(edit self, actor: Actor) -> Seat {
   claim if fails { identical(self, old self) }
 
   seat = @find_seat(actor)
-  @boxes[seat.step].stamp(actor.person, seat.member, @diary?.today)
+  usable_seats = @usable_seats(seat.step, actor.person)
+  spec held = @boxes[seat.step].objections
+  prove every each in held {
+    @may_withdraw(seat.step, actor.person, each)
+      == (each.seat == seat.member or (each.person == actor.person and usable_seats.has(each.seat)))
+  }
+
+  @boxes[seat.step].stamp(actor.person, seat.member, @diary?.today, usable_seats)
+  proof filter_same(
+    held,
+    each => each.seat != seat.member
+      and not (each.person == actor.person and usable_seats.has(each.seat)),
+    each => not (old self).may_withdraw(seat.step, actor.person, each),
+  )
+  proof filter_same(
+    (old @boxes)[seat.step].on_record,
+    each => not held.has(each) or @boxes[seat.step].objections.has(each),
+    each => not held.has(each) or not (old self).may_withdraw(seat.step, actor.person, each),
+  )
   @update_diary()
   seat
 }

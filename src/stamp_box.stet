@@ -29,8 +29,8 @@ pub type Obstacle =
   | seat_taken(Stamp)
   | seat_objects(Objection)
 
-// Returns whether a stamp by `person` takes this objection back. A member can overrule their
-// deputy, but a deputy can't overrule the member or another deputy.
+// Returns whether `person` can overrule this objection. A member can overrule their deputy, but a
+// deputy can't overrule the member or another deputy.
 fn Objection.yields_to(self, person: Str) -> Bool { person == @person or person == @seat }
 
 // Some version would answer this objection.
@@ -221,7 +221,15 @@ proof fn filter_twice<T: Exact>(
   claim identical(items.filter(first).filter(second), items.filter(both))
 }
 
-pub fn StampBox.stamp(edit self, person: Str, seat: Str, day: Day? = none) {
+// The stamp withdraws each objection that yields to `person`, in `seat` or in one of
+// `usable_seats`, which are seats that they may act in at this moment.
+pub fn StampBox.stamp(
+  edit self,
+  person: Str,
+  seat: Str,
+  day: Day? = none,
+  usable_seats: Set<Text> = Set(),
+) {
   proved require @obstacle(person, seat) is none
   claim if succeeds {
     identical(@stamps, old @stamps + [Stamp { person, seat, seen: @proposal, day }])
@@ -232,14 +240,14 @@ pub fn StampBox.stamp(edit self, person: Str, seat: Str, day: Day? = none) {
     person == objection.person or person == objection.seat or @objections.has(objection)
   }
 
-  // The person's own objections and their deputies' are withdrawn, and none is added.
-  claim @objections
-    == (old @objections).filter(each => each.person != person and each.seat != person)
+  // Those in this seat are withdrawn, and the person's own in the usable ones. None is added.
+  claim @objections == (old @objections).filter(
+    each => each.seat != seat and not (each.person == person and usable_seats.has(each.seat))
+  )
 
   // Only those are struck from the record, so an answered objection stays on it.
-  claim @on_record == (old @on_record).filter(
-    each => not (old @objections).has(each) or (each.person != person and each.seat != person)
-  )
+  claim @on_record
+    == (old @on_record).filter(each => not (old @objections).has(each) or @objections.has(each))
 
   // A lapse is kept until its own seat is stamped again.
   claim identical(@lapses, (old @lapses).filter(lapse => lapse.stamp.seat != seat))
@@ -250,20 +258,32 @@ pub fn StampBox.stamp(edit self, person: Str, seat: Str, day: Day? = none) {
     @lapses.count(other => other.stamp.seat == lapse.stamp.seat) == 1
   }
 
-  withdrawn = Set.of(@objections.filter(objection => objection.yields_to(person)))
-  @objections.retain(objection => not objection.yields_to(person))
-  if not withdrawn.is_empty() { @on_record.retain(objection => not withdrawn.has(objection)) }
+  withdrawn = Set.of(
+    @objections.filter(
+      each => each.yields_to(person) and (each.seat == seat or usable_seats.has(each.seat))
+    )
+  )
+  if not withdrawn.is_empty() {
+    @objections.retain(objection => not withdrawn.has(objection))
+    @on_record.retain(objection => not withdrawn.has(objection))
+  }
 
+  prove @objections == (old @objections).filter(each => not withdrawn.has(each))
+  proof filter_same(
+    old @objections,
+    each => not withdrawn.has(each),
+    each => each.seat != seat and not (each.person == person and usable_seats.has(each.seat)),
+  )
   prove @on_record == (old @on_record).filter(each => not withdrawn.has(each))
   proof filter_same(
     old @on_record,
     each => not withdrawn.has(each),
-    each => not (old @objections).has(each) or (each.person != person and each.seat != person),
+    each => not (old @objections).has(each) or @objections.has(each),
   )
   proof filter_twice(
     old @on_record,
     each => each.holds(@proposal.value, old @stamps),
-    each => not each.yields_to(person),
+    each => not withdrawn.has(each),
     each => @objections.has(each),
   )
   proof filter_twice(
