@@ -48,6 +48,7 @@ pub type Model {
   pub readonly history: Text = "",
   pub readonly refused_lines: List<Int> = [],
   pub readonly recused_lines: List<Int> = [],  // Those of them that name a recused drafter.
+  pub readonly unclear_lines: List<Text> = [], // Those that need an `at`, each with its reason.
   pub readonly hopeless_line: Int? = none,     // The first version that can't do without them.
   pub readonly entries: List<Entry> = [],
   is_recused: Bool,  // The drafter is always a.
@@ -314,6 +315,11 @@ fn Model.is_open(self, stage: Int) -> Bool {
 
 // Returns the seat that the person can fill now, if there is one.
 fn Model.seat(self, stage: Int, person: Text, principal: Text) -> Text? {
+  seat = try @seat_but_for_when(stage, person, principal)
+  if person == seat or @may_stand_in(stage, person, seat) { seat } else { none }
+}
+
+fn Model.seat_but_for_when(self, stage: Int, person: Text, principal: Text) -> Text? {
   members = @stages[stage].members
   if @recuses(person) or @recuses(principal) { return none }
   if not @is_open(stage) or not members.has(principal) { return none }
@@ -325,8 +331,6 @@ fn Model.seat(self, stage: Int, person: Text, principal: Text) -> Text? {
       and @objections(stage).any(mark => mark.seat == seat and mark.person != person) {
     return none
   }
-
-  if person != seat and not @may_stand_in(stage, person, seat) { return none }
 
   seat
 }
@@ -416,11 +420,23 @@ fn Model.add_attempt(edit self, edit rng: Rng) {
   if not about.is_empty() { @history.add(" on {about[0]}") }
   @history.add(if is_stamp { "\n" } else { ": \"no\"\n" })
 
-  possible = all.filter(
+  var possible = all.filter(
     stage => (stage == aim or not names_stage) and @seat(stage, person, principal) is not none
   )
+  if person != principal
+      and not names_stage
+      and possible is [only]
+      and @seat(only, person, principal) == person {
+    possible = all.filter(stage => @seat_but_for_when(stage, person, principal) is not none)
+  }
+
   [stage] = possible else {
     @refused_lines.push(@history.count("\n"))
+    if not possible.is_empty() {
+      choices = possible.map(each => "'at s{each}'").join(" or ")
+      @unclear_lines.push("{@history.count("\n")} say which step, with {choices}")
+    }
+
     if @recuses(person) or @recuses(principal) { @recused_lines.push(@history.count("\n")) }
     attempt = if is_stamp { "a stamp" } else { "an objection" }
     return @add_entry("{attempt} by {signed(person, principal)} is REFUSED", [])

@@ -53,6 +53,10 @@ fn expect_agreement(model: Model) {
       .filter(each => each.reason == "a is the drafter, and is recused")
       .map(each => each.line)
     == model.recused_lines
+  expect playback.refused
+      .filter(each => each.reason.starts_with("say which step"))
+      .map(each => "{each.line} {each.reason}")
+    == model.unclear_lines
   expect entries(output) == model.entries
   expect model.expected() == Expected {
     is_approved: output.contains("\nAPPROVED: "),

@@ -381,6 +381,19 @@ pub spec fn Sheet.is_free_to_act(self, actor: Actor) -> Bool {
   }
 }
 
+// A stamp or an objection by `actor` would be accepted, and go in their own seat at this step.
+spec fn Sheet.fills_own_seat(self, actor: Actor, step: Int) -> Bool {
+  @is_free_to_act(actor)
+    and @fits(actor, step)
+    and actor.seat_at(@boxes[step].step) == actor.person
+}
+
+// Whether a line fills my own seat never depends on who is away or late.
+pub proof fn own_seat_is_timeless(sheet: Sheet, other: Sheet, actor: Actor, step: Int) {
+  require identical(other, Sheet { ..sheet, diary: other.diary })
+  claim sheet.fills_own_seat(actor, step) == other.fills_own_seat(actor, step)
+}
+
 // Returns the one seat in which `actor` can act now. It never guesses among several, since a stamp
 // in the wrong box would approve fields that its owner didn't mean to.
 fn Sheet.find_seat(self, actor: Actor) -> Seat {
