@@ -20,6 +20,7 @@
 14. On a route that recuses the drafter, no stamp by me or in my seat counts toward my own proposal.
 15. A route without `recuse drafter` recuses nobody, and its reports say nothing of recusal.
 16. A deputy withdraws an objection in my seat only at a moment when they may act there.
+17. Whether a `for` line fills my own seat never depends on who is away or late.
 
 ## Other rules
 - A lapsed stamp has to be collected again, even if its field is changed back.
@@ -40,7 +41,8 @@
 - A deputy's stamp or objection stands after the member is back or no longer late.
 - A deputy who has stamped in another seat, and so left their objection holding, can't withdraw it while that stamp stands, even if the member is away again. They count once.
 - A `when late` deputy can't withdraw their own objection. It turns the member's task into `to stamp after all`, which is never due, so the member is no longer late. Only the member's stamp or a revision ends it.
-- A deputy needs `at` only if they may act at several steps at that moment.
+- A line that would fill a member's seat as their deputy needs `at` only if it fits several steps at that moment.
+- If a line fits several steps at that moment, its refusal names just those, and not one that a `when` rules out.
 - A seat holds one stamp, so a member can't stamp or object after their deputy has stamped. No stamp can be taken back.
 - A member's stamp withdraws their deputy's objection. A deputy can't stamp or object over an objection that someone else made in that seat.
 - An objector has to see the answer only if the quorum needs their stamp.

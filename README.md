@@ -136,7 +136,9 @@ three lines below, shows no dates, and has nobody who is away or late.
 | `holidays DATE, DATE` | Days off, on any number of lines. Working days are Monday to Friday, less these. |
 | `deputy … when away` | A deputy who may stamp or object only while the member is away. There are also `when late`, for a member who is LATE at that step, and `when away or late`. Lines for the same pair add up. |
 
-A deputy who is a member of the step fills their own seat there, whatever the `when`.
+A deputy who is a member of the step fills their own seat there, whatever the `when`. But a `for`
+line with no `at` is refused if it would do that, and only a `when` keeps it from fitting another
+open step too. The reason names all those steps: `say which step, with 'at finance' or 'at legal'`.
 
 In a dated history each stamp has its day. The verdict has the day on which the current version
 became approved, or else the current day, and the desks say whom to chase:
@@ -187,8 +189,10 @@ out. Reading the two files and printing the report are only tested, as the next 
   have stamps. A member fills their own seat, and any other deputy fills the one that they named.
 - **Turns.** A stamp or an objection is accepted exactly when its line fits just one open step, and
   names no recused drafter. It fits where its person may act now, for themselves or for the member
-  named by `for`, in a free seat. With `at`, only that step counts. It changes the stamps and
-  objections of no other step, and a refused one changes nothing.
+  named by `for`, in a free seat. With `at`, only that step counts. If the line would fill its
+  person's own seat, steps that only a `when` rules out count too, so whether it does never depends
+  on who is away or late. It changes the stamps and objections of no other step, and a refused one
+  changes nothing.
 - **Recusal.** On a route that recuses the drafter, no stamp or objection is theirs or in their seat,
   and they're never asked to stamp. On any other route, nobody is recused.
 - **Deputies.** A deputy stamps or objects in a member's seat only at a time that their `when` allows

@@ -47,9 +47,9 @@ pub type Model {
   pub readonly route: Text = declarations + "people a, b, c, d, e\n",
   pub readonly history: Text = "",
   pub readonly refused_lines: List<Int> = [],
-  pub readonly recused_lines: List<Int> = [],  // Those of them that name a recused drafter.
-  pub readonly unclear_lines: List<Text> = [], // Those that need an `at`, each with its reason.
-  pub readonly hopeless_line: Int? = none,     // The first version that can't do without them.
+  pub readonly recused_lines: List<Int> = [],   // Those of them that name a recused drafter.
+  pub readonly unclear_lines: List<Text> = [],  // Those that need an `at`, each with its reason.
+  pub readonly hopeless_line: Int? = none,      // The first version that can't do without them.
   pub readonly entries: List<Entry> = [],
   is_recused: Bool,  // The drafter is always a.
   general_deputy: Text? = none,

@@ -277,23 +277,22 @@ pub fn Sheet.is_time_for(self, step: Size, person: Str, seat: Str) -> Bool {
     or @boxes[step].step.lets_stand_in(person, seat, @is_away(seat), @is_late(step, seat))
 }
 
-// Returns the seat that `actor` would fill at `step`, if the sheet is on their desk there.
+// Returns the seat that `actor` would fill at `step`, if nothing but a `when` could keep them out.
 fn Sheet.free_seat(self, actor: Actor, step: Size) -> Seat? {
   box = @boxes[step]
   member = try box.step.seat_for(actor.person, actor.principal)
-  if box.obstacle(actor.person, member) is not none { return none }
-  if @is_time_for(step, actor.person, member) { Seat { step, member } } else { none }
+  if box.obstacle(actor.person, member) is none { Seat { step, member } } else { none }
 }
 
 // `steps` are the open steps, or just the one of them that the actor named.
 fn Sheet.free_seats(self, actor: Actor, steps: [Size]) -> List<Seat> {
   proved require every step: Size { steps.has(step) == (@is_due(step) and actor.allows(step)) }
   claim every seat in result {
-    @fits(actor, seat.step) and seat.member == actor.seat_at(@boxes[seat.step].step)
+    @could_fit(actor, seat.step) and seat.member == actor.seat_at(@boxes[seat.step].step)
   }
 
   claim every step in 0..@boxes.size {
-    not @fits(actor, step) or any seat in result { seat.step == step }
+    not @could_fit(actor, step) or any seat in result { seat.step == step }
   }
 
   steps.filter_map(step => @free_seat(actor, step))
@@ -320,7 +319,7 @@ spec fn Sheet.is_hindered(self, actor: Actor, step: Int, hindrance: Hindrance) -
   }
 }
 
-// Explains why `actor` has no free seat at any open step. `steps` is as for `free_seats`.
+// Explains why `actor` fits no open step. `steps` is as for `free_seats`.
 fn Sheet.refusal(self, actor: Actor, steps: [Size]) -> Refusal {
   proved require every step: Size { steps.has(step) == (@is_due(step) and actor.allows(step)) }
   proved require every step in 0..@boxes.size { not @fits(actor, step) }
@@ -365,27 +364,36 @@ pub spec fn Actor.seat_at(self, step: Step) -> Text {
   if step.members.has(@person) { @person } else { @principal }
 }
 
-// It's this step's turn, the actor may act there now, and their seat is free.
-pub spec fn Sheet.fits(self, actor: Actor, step: Int) -> Bool {
+// It's this step's turn, the actor may act there at some times, and their seat is free.
+pub spec fn Sheet.could_fit(self, actor: Actor, step: Int) -> Bool {
   @is_due(step)
     and @names(actor, step)
     and @boxes[step].is_free(actor.person, actor.seat_at(@boxes[step].step))
-    and @is_allowed_now(step, actor.person, actor.seat_at(@boxes[step].step))
 }
 
-// The actor names nobody who is recused, and exactly one step fits them.
+// And this is one of those times.
+pub spec fn Sheet.fits(self, actor: Actor, step: Int) -> Bool {
+  @could_fit(actor, step) and @is_allowed_now(step, actor.person, actor.seat_at(@boxes[step].step))
+}
+
+// The actor fits this step and no other.
+pub spec fn Sheet.fits_only(self, actor: Actor, step: Int) -> Bool {
+  @fits(actor, step) and every other in 0..@boxes.size { other == step or not @fits(actor, other) }
+}
+
+// The actor names nobody who is recused, and exactly one step fits them. If that's in their own
+// seat, no other step would fit at another time either.
 pub spec fn Sheet.is_free_to_act(self, actor: Actor) -> Bool {
   @recused != actor.person and @recused != actor.principal and any step in 0..@boxes.size {
-    @fits(actor, step)
-      and every other in 0..@boxes.size { other == step or not @fits(actor, other) }
+    @fits_only(actor, step)
+      and (actor.seat_at(@boxes[step].step) != actor.person
+        or every other in 0..@boxes.size { other == step or not @could_fit(actor, other) })
   }
 }
 
 // A stamp or an objection by `actor` would be accepted, and go in their own seat at this step.
 spec fn Sheet.fills_own_seat(self, actor: Actor, step: Int) -> Bool {
-  @is_free_to_act(actor)
-    and @fits(actor, step)
-    and actor.seat_at(@boxes[step].step) == actor.person
+  @is_free_to_act(actor) and @fits(actor, step) and actor.seat_at(@boxes[step].step) == actor.person
 }
 
 // Whether a line fills my own seat never depends on who is away or late.
@@ -402,8 +410,13 @@ fn Sheet.find_seat(self, actor: Actor) -> Seat {
   }
 
   claim succeeds == @is_free_to_act(actor)
+
+  // It names the steps that fit, and if that's just one, those that only a `when` rules out too.
   claim if fails Refusal.several_steps(listed) {
-    every step: Size { listed.has(step) == @fits(actor, step) }
+    fits_one = any step in 0..@boxes.size { @fits_only(actor, step) }
+    every step: Size {
+      listed.has(step) == if fits_one { @could_fit(actor, step) } else { @fits(actor, step) }
+    }
   }
 
   // Recusal is the reason just when the line names a recused drafter, whatever else is wrong.
@@ -411,10 +424,18 @@ fn Sheet.find_seat(self, actor: Actor) -> Seat {
 
   if @recused == actor.person or @recused == actor.principal { fail Refusal.recused }
   steps = @open_steps().filter(step => actor.allows(step))
-  seats = @free_seats(actor, steps)
+  free = @free_seats(actor, steps)
+  seats = free.filter(seat => @is_time_for(seat.step, actor.person, seat.member))
   first = seats.first() else fail @refusal(actor, steps)
   if seats.any(seat => seat.step != first.step) {
     fail Refusal.several_steps(seats.map(seat => seat.step))
+  }
+
+  prove @fits_only(actor, first.step)
+
+  // Someone who names a member may have meant a step where it's the wrong time to stand in.
+  if first.member == actor.person and free.any(seat => seat.step != first.step) {
+    fail Refusal.several_steps(free.map(seat => seat.step))
   }
 
   first
