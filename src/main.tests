@@ -1775,3 +1775,89 @@ test "a line with 'for' needs 'at' just when its own seat may not be the one tha
     }
   })
 }
+
+test "a member is told of the changes since their own stamp, though a deputy has stamped since"
+    with scenarios {
+  route = """
+    field amount: number
+    field item: text
+    people hayashi, sato, tanaka
+    deputy tanaka for sato
+    route \{ section: sato }
+    """
+  events = """
+    submit hayashi: amount = 900, item = "Pens"
+    stamp sato
+    revise amount = 9_000
+    stamp tanaka for sato
+    revise item = "Ink"
+    """
+  stdout = """
+    NOT APPROVED: version 3 of the proposal by hayashi
+
+    Proposal
+      amount  9_000
+      item    "Ink"
+
+    Route: section
+      section  open  0 of 1
+
+    On the desk of
+      sato  section  to stamp, or tanaka as deputy
+
+    Stamps to collect again
+      section  sato             version 1  amount changed from 900 to 9_000 in version 2; then item changed from "Pens" to "Ink" by version 3
+      section  tanaka for sato  version 2  item changed from "Pens" to "Ink" in version 3
+
+    """
+  with_tool(() => { expect play_along(route, events) == CommandResult { stdout } })
+}
+
+test "a seat keeps its member's last lapsed stamp and a deputy's, and shows none while filled"
+    with scenarios {
+  route = """
+    field amount: number
+    people hayashi, sato, tanaka, ito, abe, kato, mori
+    deputy tanaka for sato
+    deputy abe for ito
+    deputy mori for kato
+    route \{ board: all of sato, ito, kato }
+    """
+  events = """
+    submit hayashi: amount = 100
+    stamp sato
+    stamp ito
+    stamp kato
+    revise amount = 200
+    stamp tanaka for sato
+    stamp abe for ito
+    revise amount = 300
+    stamp tanaka for sato
+    stamp ito
+    revise amount = 400
+    stamp mori for kato
+    """
+  stdout = """
+    NOT APPROVED: version 4 of the proposal by hayashi
+
+    Proposal
+      amount  400
+
+    Route: board
+      board  open  1 of 3
+
+    On the desk of
+      sato  board  to stamp, or tanaka as deputy
+      ito   board  to stamp, or abe as deputy
+
+    Stamps that stand
+      board  mori for kato  version 4  amount = 400
+
+    Stamps to collect again
+      board  sato             version 1  amount changed from 100 to 200 in version 2; then amount changed from 200 to 400 by version 4
+      board  tanaka for sato  version 3  amount changed from 300 to 400 in version 4
+      board  ito              version 3  amount changed from 300 to 400 in version 4
+
+    """
+  with_tool(() => { expect play_along(route, events) == CommandResult { stdout } })
+}
