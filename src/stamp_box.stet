@@ -106,6 +106,21 @@ pub type StampBox {
   claim every lapse in @lapses {
     @lapses.count(other => other.stamp.seat == lapse.stamp.seat) == 1
   }
+  // What a member last stamped is never forgotten, whatever anyone else does.
+  claim every method {
+    every stamp: Stamp {
+      if stamp.person == stamp.seat and (old self).remembers(stamp) {
+        @remembers(stamp)
+          or (@stamps.size > (old @stamps).size and @stamps.last()?.person == stamp.person)
+      }
+    }
+  }
+
+// The stamp stands here, or is kept as a lapse.
+spec fn StampBox.remembers(self, stamp: Stamp) -> Bool {
+  (any each in @stamps { identical(each, stamp) })
+    or any lapse in @lapses { identical(lapse.stamp, stamp) }
+}
 
 pub fn StampBox.new(step: Step, recused: Text?, proposal: Frozen<Proposal>) -> StampBox {
   StampBox { step, recused, proposal }
