@@ -12,7 +12,7 @@
 6. Nobody stamps over my objection. It holds until a field that it's about changes, which answers it, or until a stamp withdraws it: mine, while I may act in its seat, or that of the member that I stood in for.
 7. A sheet that isn't approved is always on the desk of someone who can stamp it, and everyone that it waits for is shown.
 8. No version is approved without a stamp.
-9. When I'm asked to stamp again, I'm told which of my fields changed, and in which version.
+9. When I'm asked to stamp a step again, I'm told of each of its fields that differs from what I myself last stamped there, and in which version it changed.
 10. My step is never complete on values that I objected to, unless a stamp withdrew that objection while it held, or a stamp stands in its seat.
 11. A deputy acts in my seat only at a moment when one of their `deputy` lines allows it.
 12. I'm never late until the sheet has been on my desk, with my fields unchanged, for all of my step's working days.
@@ -51,6 +51,7 @@
 - If a proposal has no fields, an objection doesn't put the sheet on the drafter's desk, since only a stamp can end it.
 - One person may stamp several steps, with an event for each.
 - A lapse gives the revision that caused it. If its fields have changed again, it goes on to their current values, each with the last version that changed it.
+- It's the member who is asked to stamp. A deputy who is shown beside them isn't told what changed since their own stamp, once anyone has stamped in that seat after it.
 - Once a step has its quorum again, its other lapsed stamps are no longer listed.
 - The report lists the fields that no step on the route covers, since those can be revised without asking anyone.
 - A task that leaves a desk and comes back starts again, even on the same day. `to stamp` and `to stamp after all` are different tasks.

@@ -113,6 +113,10 @@ them that seat just before the stamp. Otherwise the stamp counts, and the object
 There's one limit: if an objection is about a field that its step doesn't cover, a stamp that stands
 in its seat keeps it from coming back, since changing that field back doesn't lapse the stamp.
 
+A member's own lapsed stamp is remembered until they stamp that step again themselves, and a deputy's
+until anyone stamps in that seat. So a seat may have two rows under "Stamps to collect again", in the
+order in which they lapsed. Neither is listed while a stamp stands in that seat.
+
 A stamp or an objection from someone who doesn't have the sheet is refused and changes nothing, and
 the history goes on.
 
@@ -183,7 +187,8 @@ out. Reading the two files and printing the report are only tested, as the next 
   line. Each field has the last value that the history gave it. Each stamp that stands comes from a
   `stamp` line by that person, and none of its fields has changed since.
 - **Lapses.** A revision lapses a step's stamps exactly when it changes a field that they cover. The
-  sheet remembers each lapsed stamp, and the version that lapsed it, until its seat is stamped again.
+  sheet remembers each lapsed stamp, and the version that lapsed it: a member's until they stamp that
+  step again themselves, and a deputy's until anyone stamps in that seat.
   The report doesn't list those at a step that has its quorum again, or is off the route.
 - **Counting.** No person and no seat counts twice at a step, and only members and their deputies
   have stamps. A member fills their own seat, and any other deputy fills the one that they named.

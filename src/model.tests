@@ -600,9 +600,12 @@ fn Model.lapses(self, stage: Int) -> List<Text> {
   stamps = @marks.filter(mark => mark.is_stamp and mark.stage == stage)
   for at, mark in stamps {
     version = @changed_in(mark) else continue
-    is_replaced = stamps[at + 1..].any(
-      next => if mark.person == mark.seat { next.person == mark.person } else { next.seat == mark.seat }
-    )
+    is_replaced = stamps[at + 1..].any(next => if mark.person == mark.seat {
+      next.person == mark.person
+    } else {
+      next.seat == mark.seat
+    })
+
     if is_replaced or @stamps(stage).any(standing => standing.seat == mark.seat) { continue }
     reason = @changes(mark.about, mark.version, version).join(", ")
     rows.push(

@@ -151,10 +151,8 @@ fn stamps(box: StampBox) -> Rows {
   ])
 }
 
-// Once a step has its quorum again, nobody is asked for the other stamps that lapsed there.
 fn lapses(box: StampBox, sheet: Sheet) -> Rows {
-  if box.stamps.size >= box.step.quorum { return [] }
-  box.lapses.map(lapse => [
+  box.lapses_to_collect().map(lapse => [
     box.step.name,
     signature(lapse.stamp.person, lapse.stamp.seat),
     version(lapse.stamp),

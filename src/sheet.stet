@@ -511,11 +511,14 @@ pub fn Sheet.stamp(edit self, actor: Actor) -> Seat {
     )
   }
 
-  // It ends the lapse in its own seat, and no other.
+  // It ends the actor's own lapse as a member, and any deputy's in its seat, and no other.
   claim if succeeds {
     identical(
       @boxes[result.step].lapses,
-      (old @boxes)[result.step].lapses.filter(lapse => lapse.stamp.seat != result.member),
+      (old @boxes)[result.step].lapses.filter(
+        lapse => lapse.stamp.seat
+          != (if lapse.stamp.is_by_deputy() { result.member } else { actor.person })
+      ),
     )
   }
 

@@ -7,8 +7,16 @@ import ./step { Step }
 // history is undated.
 pub data Stamp { person: Text, seat: Text, seen: Frozen<Proposal>, day: Day? }
 
+pub fn Stamp.is_by_deputy(self) -> Bool { @person != @seat }
+
 // A stamp that no longer counts, and the version that changed what it had approved.
 pub data Lapse { stamp: Stamp, cause: Frozen<Proposal> }
+
+// A member's lapse is kept until they stamp again themselves, and a deputy's until anyone stamps in
+// that seat.
+pub fn Lapse.outlasts(self, person: Str, seat: Str) -> Bool {
+  @stamp.seat != seat or (person != seat and not @stamp.is_by_deputy())
+}
 
 // `about` has the values that were objected to. A change to any of them answers the objection.
 pub data Objection { person: Text, seat: Text, reason: Text, about: List<Setting> }
@@ -59,8 +67,8 @@ pub type StampBox {
   pub readonly recused: Text?,  // The drafter, if the route recuses them.
   pub readonly proposal: Frozen<Proposal>,
   pub readonly stamps: List<Stamp> = [],
-  pub readonly lapses: List<Lapse> = [],  // Only those whose seats haven't been stamped again.
-  pub readonly on_record: List<Objection> = [],  // Every objection that hasn't been withdrawn.
+  pub readonly lapses: List<Lapse> = [],          // In the order in which they lapsed.
+  pub readonly on_record: List<Objection> = [],   // Every objection that hasn't been withdrawn.
   pub readonly objections: List<Objection> = [],  // Those of them that hold.
 
   // What has ever been objected to, so that a revision to other values needn't search the record.
@@ -78,6 +86,7 @@ pub type StampBox {
   }
   // Only members and their deputies have stamped.
   claim every stamp in @stamps { @step.may_act(stamp.person, stamp.seat) }
+  claim every lapse in @lapses { @step.may_act(lapse.stamp.person, lapse.stamp.seat) }
   // Nobody who is recused has stamped or objected, and nobody has in their seat.
   claim every stamp in @stamps { @recused != stamp.person and @recused != stamp.seat }
   claim every each in @on_record { @recused != each.person and @recused != each.seat }
@@ -99,17 +108,21 @@ pub type StampBox {
       lapse.stamp.seen.values.get(field) != lapse.cause.values.get(field)
     }
   }
-  // A stamp isn't asked for again once its seat has another, and no seat is asked twice.
+  // No lapse is kept after a stamp that ends it, so a seat has at most its member's and one
+  // deputy's.
   claim every lapse in @lapses {
-    every stamp in @stamps { stamp.seat != lapse.stamp.seat }
+    every stamp in @stamps { lapse.outlasts(stamp.person, stamp.seat) }
   }
   claim every lapse in @lapses {
-    @lapses.count(other => other.stamp.seat == lapse.stamp.seat) == 1
+    @lapses.count(
+      other => other.stamp.seat == lapse.stamp.seat
+        and other.stamp.is_by_deputy() == lapse.stamp.is_by_deputy()
+    ) == 1
   }
   // What a member last stamped is never forgotten, whatever anyone else does.
   claim every method {
     every stamp: Stamp {
-      if stamp.person == stamp.seat and (old self).remembers(stamp) {
+      if not stamp.is_by_deputy() and (old self).remembers(stamp) {
         @remembers(stamp)
           or (@stamps.size > (old @stamps).size and @stamps.last()?.person == stamp.person)
       }
@@ -226,6 +239,13 @@ pub fn StampBox.awaited(self) -> List<Text> {
   vacant.filter(member => objecting.has(member))
 }
 
+// Returns the lapses to tell of. Once the step has its quorum again, there are none.
+pub fn StampBox.lapses_to_collect(self) -> List<Lapse> {
+  if @stamps.size >= @step.quorum { return [] }
+  filled = Set.of(@stamps.map(stamp => stamp.seat))
+  @lapses.filter(lapse => not filled.has(lapse.stamp.seat))
+}
+
 proof fn filter_twice<T: Exact>(
   items: [T],
   first: fn(T) -> Bool,
@@ -264,13 +284,26 @@ pub fn StampBox.stamp(
   claim @on_record
     == (old @on_record).filter(each => not (old @objections).has(each) or @objections.has(each))
 
-  // A lapse is kept until its own seat is stamped again.
-  claim identical(@lapses, (old @lapses).filter(lapse => lapse.stamp.seat != seat))
+  // It ends the person's own lapse as a member, and any deputy's in this seat, and no other.
+  claim identical(
+    @lapses,
+    (old @lapses).filter(
+      lapse => lapse.stamp.seat != (if lapse.stamp.is_by_deputy() { seat } else { person })
+    ),
+  )
 
   @stamps.push(Stamp { person, seat, seen: @proposal, day })
-  @lapses.retain(lapse => lapse.stamp.seat != seat)
+  @lapses.retain(lapse => lapse.outlasts(person, seat))
+  proof filter_same(
+    old @lapses,
+    lapse => lapse.outlasts(person, seat),
+    lapse => lapse.stamp.seat != (if lapse.stamp.is_by_deputy() { seat } else { person }),
+  )
   prove every lapse in @lapses {
-    @lapses.count(other => other.stamp.seat == lapse.stamp.seat) == 1
+    @lapses.count(
+      other => other.stamp.seat == lapse.stamp.seat
+        and other.stamp.is_by_deputy() == lapse.stamp.is_by_deputy()
+    ) == 1
   }
 
   withdrawn = Set.of(
