@@ -1861,3 +1861,53 @@ test "a seat keeps its member's last lapsed stamp and a deputy's, and shows none
     """
   with_tool(() => { expect play_along(route, events) == CommandResult { stdout } })
 }
+
+test "an objector is told what changed since their stamp, though the step has its quorum"
+    with scenarios {
+  route = """
+    field amount: number
+    field vendor: text
+    people hayashi, ito, kato, mori, abe
+    route \{ finance: 2 of ito, kato, mori, abe covers amount }
+    """
+  events = """
+    submit hayashi: amount = 900, vendor = "Kite"
+    object ito on vendor: "Banned"
+    revise vendor = "Other"
+    stamp ito
+    stamp abe
+    revise amount = 9_000
+    stamp kato
+    stamp mori
+    revise vendor = "Kite"
+    """
+  stdout = """
+    NOT APPROVED: version 4 of the proposal by hayashi
+
+    Proposal
+      amount  9_000
+      vendor  "Kite"
+
+    Route: finance
+      finance  objected  2 of 2
+
+    Fields that no step on the route covers
+      vendor
+
+    On the desk of
+      hayashi  finance  to answer with a revision
+      ito      finance  to stamp after all
+
+    Objections
+      finance  ito  on vendor: "Banned"
+
+    Stamps that stand
+      finance  kato  version 3  amount = 9_000
+      finance  mori  version 3  amount = 9_000
+
+    Stamps to collect again
+      finance  ito  version 2  amount changed from 900 to 9_000 in version 3
+
+    """
+  with_tool(() => { expect play_along(route, events) == CommandResult { stdout } })
+}
