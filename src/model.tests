@@ -572,7 +572,7 @@ pub fn Model.expected(self) -> Expected {
     expected.stamps.append(stamps)
     expected.objections.append(objections)
     if @is_outstanding(index) { expected.is_approved = false }
-    if @is_short(index) { expected.lapses.append(@lapses(index)) }
+    expected.lapses.append(@lapses(index))
   }
 
   expected.desks = @jobs().map(job => @desk(job)).sorted()
@@ -607,6 +607,10 @@ fn Model.lapses(self, stage: Int) -> List<Text> {
     })
 
     if is_replaced or @stamps(stage).any(standing => standing.seat == mark.seat) { continue }
+    if not @is_short(stage) and not @objections(stage).any(each => each.seat == mark.seat) {
+      continue
+    }
+
     reason = @changes(mark.about, mark.version, version).join(", ")
     rows.push(
       @heading(mark) + "{reason} in version {version + 1}" + @changes_since(mark.about, version)
@@ -614,6 +618,16 @@ fn Model.lapses(self, stage: Int) -> List<Text> {
   }
 
   rows
+}
+
+// Returns the settings in this member's own last stamp at a step that the proposal no longer has,
+// as each field and the spelling of its value.
+pub fn Model.outdated(self, member: Str, step: Str) -> List<(Text, Text)> {
+  stamp = @marks.last_where(
+    mark => mark.is_stamp and mark.person == member and @stages[mark.stage].name == step
+  ) else return []
+  (then, now) = (@versions[stamp.version], @versions[@versions.size - 1])
+  stamp.about.filter(field => then[field] != now[field]).map(field => (field, spelled(field, then)))
 }
 
 // Tells of those of `about` that are no longer as they were in the version `from`.

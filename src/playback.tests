@@ -123,6 +123,29 @@ test "the changes that a lapse tells of lead from what was stamped to the curren
   }
 }
 
+// This goes by the desks that are printed, and only asks the model who last stamped what.
+test "whoever is asked to stamp is told of each field that differs from their own last stamp" {
+  for seed in 0..100 {
+    var rng = random.new(seed)
+    var model = Model.new(edit rng, is_dated: false)
+    for _ in 0..60 {
+      model.add_event(edit rng)
+      output = played(model.route, model.history).text()
+      told = rows(output, "Stamps to collect again")
+      for desk in rows(output, "On the desk of") {
+        [member, step, "to", task, ..] = desk.words().list() else panic("a desk has a task")
+        if task == "answer" { continue }
+        for (field, value) in model.outdated(member, step) {
+          expect told.any(
+            row => row.starts_with("{step} {member} version ")
+              and row.contains(" {field} changed from {value} to ")
+          )
+        }
+      }
+    }
+  }
+}
+
 fn sample_outputs(is_dated: Bool, is_recused: Bool = false) -> Text {
   var all = ""
   for seed in 0..100 {

@@ -241,6 +241,13 @@ pub fn StampBox.awaited(self) -> List<Text> {
 
 // Returns the lapses to tell of. Once the step has its quorum again, there are none.
 pub fn StampBox.lapses_to_collect(self) -> List<Lapse> {
+  // Whoever is asked to stamp is told of each lapse in their seat.
+  claim every lapse in @lapses {
+    if @awaits(lapse.stamp.seat) {
+      any told in result { identical(told, lapse) }
+    }
+  }
+
   if @stamps.size >= @step.quorum { return [] }
   filled = Set.of(@stamps.map(stamp => stamp.seat))
   @lapses.filter(lapse => not filled.has(lapse.stamp.seat))
