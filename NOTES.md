@@ -52,7 +52,6 @@
 - One person may stamp several steps, with an event for each.
 - A lapse gives the revision that caused it. If its fields have changed again, it goes on to their current values, each with the last version that changed it.
 - It's the member who is asked to stamp. A deputy who is shown beside them isn't told what changed since their own stamp, once anyone has stamped in that seat after it.
-- Once a step has its quorum again, its other lapsed stamps are no longer listed.
 - The report lists the fields that no step on the route covers, since those can be revised without asking anyone.
 - A task that leaves a desk and comes back starts again, even on the same day. `to stamp` and `to stamp after all` are different tasks.
 - A revision doesn't restart `to stamp after all` or the drafter's answer, so long as some objection keeps that row on the desk.

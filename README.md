@@ -115,7 +115,8 @@ in its seat keeps it from coming back, since changing that field back doesn't la
 
 A member's own lapsed stamp is remembered until they stamp that step again themselves, and a deputy's
 until anyone stamps in that seat. So a seat may have two rows under "Stamps to collect again", in the
-order in which they lapsed. Neither is listed while a stamp stands in that seat.
+order in which they lapsed. Neither is listed while a stamp stands in that seat. Once a step has its
+quorum, it lists only the lapsed stamps of seats where an objection holds.
 
 A stamp or an objection from someone who doesn't have the sheet is refused and changes nothing, and
 the history goes on.
@@ -188,8 +189,9 @@ out. Reading the two files and printing the report are only tested, as the next 
   `stamp` line by that person, and none of its fields has changed since.
 - **Lapses.** A revision lapses a step's stamps exactly when it changes a field that they cover. The
   sheet remembers each lapsed stamp, and the version that lapsed it: a member's until they stamp that
-  step again themselves, and a deputy's until anyone stamps in that seat.
-  The report doesn't list those at a step that has its quorum again, or is off the route.
+  step again themselves, and a deputy's until anyone stamps in that seat. Those to collect again at a
+  step on the route are exactly the ones in seats whose stamps would help there, so they include the
+  last stamp of any member who is asked for another. Printing them, and their changes, is only tested.
 - **Counting.** No person and no seat counts twice at a step, and only members and their deputies
   have stamps. A member fills their own seat, and any other deputy fills the one that they named.
 - **Turns.** A stamp or an objection is accepted exactly when its line fits just one open step, and

@@ -57,6 +57,8 @@ pub fn describe_sheet(sheet: Sheet) -> Text {
   steps = Set.of(sheet.plan.steps())
   var on_route = List<StampBox>(), off_route = List<StampBox>()
   for step, box in sheet.boxes {
+    invariant every each in on_route { each.can_meet_quorum() }
+
     if steps.has(step) { on_route.push(box) } else { off_route.push(box) }
   }
 
@@ -152,6 +154,8 @@ fn stamps(box: StampBox) -> Rows {
 }
 
 fn lapses(box: StampBox, sheet: Sheet) -> Rows {
+  proved require box.can_meet_quorum()
+
   box.lapses_to_collect().map(lapse => [
     box.step.name,
     signature(lapse.stamp.person, lapse.stamp.seat),

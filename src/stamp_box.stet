@@ -239,8 +239,11 @@ pub fn StampBox.awaited(self) -> List<Text> {
   vacant.filter(member => objecting.has(member))
 }
 
-// Returns the lapses to tell of. Once the step has its quorum again, there are none.
+// Returns the lapses to tell of.
 pub fn StampBox.lapses_to_collect(self) -> List<Lapse> {
+  proved require @can_meet_quorum()
+  claim identical(result, @lapses.filter(lapse => @awaits(lapse.stamp.seat)))
+
   // Whoever is asked to stamp is told of each lapse in their seat.
   claim every lapse in @lapses {
     if @awaits(lapse.stamp.seat) {
@@ -248,9 +251,8 @@ pub fn StampBox.lapses_to_collect(self) -> List<Lapse> {
     }
   }
 
-  if @stamps.size >= @step.quorum { return [] }
-  filled = Set.of(@stamps.map(stamp => stamp.seat))
-  @lapses.filter(lapse => not filled.has(lapse.stamp.seat))
+  awaited = Set.of(@awaited())
+  @lapses.filter(lapse => awaited.has(lapse.stamp.seat))
 }
 
 proof fn filter_twice<T: Exact>(
