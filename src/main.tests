@@ -315,9 +315,10 @@ test "a wrong command line exits with 2" with scenarios {
   })
 }
 
-test "a route's check only warns of the fields that none of its steps covers" with scenarios {
+test "a route's check warns of the fields that only its conditional steps cover" with scenarios {
   with_tool(() => {
-    expect run_command("purchase").stdout.ends_with("  finance  ito for kato\n")
+    expect run_command("purchase").stdout.cut_text("  finance  ito for kato\n").1
+      == "\nFields that some ways through the route don't cover\n  vendor\n  overseas\n"
   })
 }
 
@@ -1910,4 +1911,51 @@ test "an objector is told what changed since their stamp, though the step has it
 
     """
   with_tool(() => { expect play_along(route, events) == CommandResult { stdout } })
+}
+
+test "a route's check lists the fields that some ways through it don't cover" with scenarios {
+  route = """
+    field item: text
+    field amount: number
+    field vendor: text
+    field overseas: flag
+    field delivery: date
+    field memo: text
+    people sato, ito, kato, abe, mori
+    route \{
+      parallel \{
+        section: sato covers item
+        if overseas \{ legal: abe covers overseas, vendor, item }
+      }
+      if amount >= 1_000 \{
+        finance: ito covers amount, delivery
+      } else if amount >= 100 \{
+        accounts: kato covers amount, delivery
+      } else \{
+        cashier: mori covers amount
+      }
+    }
+    """
+  stdout = """
+    The route is valid.
+
+    Steps
+      section   1 of sato  covers item
+      legal     1 of abe   covers overseas, vendor, item
+      finance   1 of ito   covers amount, delivery
+      accounts  1 of kato  covers amount, delivery
+      cashier   1 of mori  covers amount
+
+    Fields that no step on the route covers
+      memo
+
+    Fields that some ways through the route don't cover
+      vendor
+      overseas
+      delivery
+
+    """
+  with_tool(() => {
+    expect run_command("-", input: route) == CommandResult { stdout }
+  })
 }
