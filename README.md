@@ -82,6 +82,12 @@ Use `one of` rather than `text` for a field that a condition tests. Texts are co
 "kite", or "Kite" with an invisible character in it, gets past `if vendor == "Kite"`. With `one of`,
 a value that isn't among the choices is an error.
 
+A field that no step on a version's route covers can be revised without asking anyone. So checking a
+route lists the `Fields that no step on the route covers`, and ends with the `Fields that some ways
+through the route don't cover`, which above are `vendor` and `overseas`. That's judged by the route's
+shape: each `if` may go either way, whatever its condition. So a field that's covered under `if
+overseas` and again under `if not overseas` is still listed, and isn't if you write `else`.
+
 ## Histories
 
     submit hayashi: item = "Laptops", amount = 900_000, vendor = "Kite Ltd",
@@ -182,6 +188,8 @@ out. Reading the two files and printing the report are only tested, as the next 
 
 - **The route.** Each version's route has exactly the steps that its conditions call for. A step on
   it is open exactly when it's incomplete and the steps before it are complete.
+- **Coverage.** A field that a route's check finds to be covered on every way through is covered by
+  a step on each version's route. It's only tested that the check finds all such fields.
 - **Approval.** A version is approved exactly when every step on its route has its quorum and no
   objection that holds, and never without a stamp. The report says APPROVED only then.
 - **The history.** Each event is played once and in order, and each refused one is recorded with its

@@ -2,6 +2,7 @@
 import ./condition { Condition }
 import ./plan { Plan }
 import ./proposal { Proposal }
+import ./step { Step }
 
 pub type Flow =
   | step(Size)
@@ -80,5 +81,35 @@ pub fn Flow.always_has_step(self) -> Bool {
     :step(_) => true
     :sequence(parts) | :parallel(parts) => parts.any(part => part.always_has_step())
     :branch(_, then, otherwise) => then.always_has_step() and otherwise.always_has_step()
+  }
+}
+
+// Returns the fields that some step on the way covers, however each condition comes out.
+pub fn Flow.always_covered(self, steps: [Step]) -> Set<Text> {
+  // No version's route leaves one of them uncovered.
+  claim every proposal: Proposal, field: Text {
+    if result.has(field) {
+      any index, step in steps { @needs(proposal, index) and step.covers.has(field) }
+    }
+  }
+
+  match self {
+    :step(index) => Set.of(steps[index].covers)
+    :sequence(parts) | :parallel(parts) => {
+      var covered = Set<Text>()
+      for part in parts {
+        invariant every proposal: Proposal, field: Text {
+          if covered.has(field) {
+            any index, step in steps { @needs(proposal, index) and step.covers.has(field) }
+          }
+        }
+
+        covered.add_all(part.always_covered(steps))
+      }
+
+      covered
+    }
+    :branch(_, then, otherwise) =>
+      then.always_covered(steps).intersection(otherwise.always_covered(steps))
   }
 }

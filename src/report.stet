@@ -30,11 +30,17 @@ pub fn describe_route(route: Route) -> Text {
     }
   }
 
+  fields = route.fields.keys()
+  covered = Set.of(route.steps.flat_map(step => step.covers))
+  always_covered = route.flow.always_covered(route.steps)
+  at_risk = fields.filter(field => covered.has(field) and not always_covered.has(field))
+
   "The route is valid.\n"
     + (if route.recuses_drafter { "The drafter is recused.\n" } else { "" })
     + section("Steps", steps)
     + section("Deputies", deputies)
-    + uncovered(route.fields.keys(), Set.of(route.steps.flat_map(step => step.covers)))
+    + uncovered(fields, covered)
+    + section("Fields that some ways through the route don't cover", at_risk.map(field => [field]))
 }
 
 fn terms(step: Step) -> Text {
