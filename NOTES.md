@@ -1,7 +1,7 @@
 # Notes
 
 ## Open questions
-- What should happen when a step can't have its quorum without a recused drafter, as when sato drafts and the route has `section: sato`, or `all of sato, ito`? The ticket on recusal would leave that sheet on nobody's desk, against rule 7, and letting sato or a deputy stamp would break rule 14. So today a `submit` or `revise` that puts such a step on the route is an error in the history, exit 2, and someone else has to draft that proposal. The alternative is a rule that says who takes over the seat.
+None.
 
 ## Rules that must always hold
 1. A proposal is approved exactly when every step on the route for its current version is complete.
@@ -30,7 +30,7 @@
 - Nobody may object when the sheet isn't on their desk, as after their quorum has been met. The report lists the refusal.
 - The drafter may stamp their own proposal, if the route names them and doesn't recuse them.
 - A line that's `for` a recused drafter is refused even if its person has a seat of their own at that step.
-- A step that can't have its quorum without a recused drafter does no harm while it's off the route. Once a version needs it, that's an error, even if the sheet hasn't reached it or a later revision takes it off again.
+- A version whose route has a step that can't have its quorum without a recused drafter is an error in the history, exit 2, and nobody takes over the seat. That's so even if the sheet hasn't reached the step, or a later revision takes it off again. Such a step does no harm while it's off the route.
 - Texts are compared exactly, in Unicode's normal form C, however alike they look.
 - When an early stamp lapses, later ones still stand. The sheet goes back, and then skips the steps that are still complete.
 - A step that's off the route keeps its stamps in case it comes back. They still lapse if their fields change meanwhile.
