@@ -121,6 +121,48 @@ test "$(grep -c ' is REFUSED$' out)" = 999
 grep -q 'assembly  open  999 of 1000' out
 grep -q 'to stamp, or d999 as deputy  since 2000-01-01, due 2017-06-30, LATE$' out
 
+# One deputy objects for each of 1,000 members who are away, and stamps once half of them are back.
+awk 'BEGIN {
+  print "field a: number\npeople chair, d\ndeputy d for chair"
+  for (i = 0; i < 1000; i++) print "people m" i "\ndeputy d for m" i " when away"
+  printf "route { assembly: any of chair"
+  for (i = 0; i < 1000; i++) printf ", m%d", i
+  print " }"
+}' > general.route
+awk 'BEGIN {
+  print "on 2000-01-01\nsubmit chair: a = 0"
+  for (i = 0; i < 1000; i++) print "away m" i " until 2000-01-01\nobject d for m" i ": \"no\""
+  for (i = 0; i < 500; i++) print "back m" i
+  print "stamp d for chair"
+}' > general.history
+promptly general.route general.history
+test "$(grep -c ' is withdrawn$' out)" = 500
+test "$(grep -c ' to stamp after all ' out)" = 500
+
+# 1,000 members stamp, and then their deputies stamp five more versions. Each seat keeps two lapses.
+{ echo 'field a: number'; cat wide.route; } > lapsing.route
+awk 'BEGIN {
+  print "submit m0: a = 0"
+  for (n = 1; n <= 6; n++) {
+    for (i = 0; i < 1000; i++) print "stamp " (n == 1 ? "" : "d" i " for ") "m" i
+    print "revise a = " n
+  }
+}' > lapsing.history
+promptly lapsing.route lapsing.history
+test "$(grep -c '^  assembly  m[0-9]*  *version 1 ' out)" = 1000
+test "$(grep -c '^  assembly  d[0-9]* for m[0-9]*  *version 6 ' out)" = 1000
+
+# A check of 400 ifs in a row and a chain of 400 more, whose every branch but one covers 1,000 fields.
+awk 'BEGIN {
+  for (i = 0; i < 1000; i++) print "field f" i ": flag"
+  print "people p\nroute {"
+  for (i = 0; i < 400; i++) print "if f" i " { s" i ": p }"
+  for (i = 0; i < 400; i++) printf "if f%d { t%d: p } else ", i, i
+  print "{ last: p covers f0 }\n}"
+}' > forked.route
+promptly forked.route
+test "$(grep -c '^  f[0-9]*$' out)" = 999
+
 # Nesting is played as deep as it's read, and refused beyond that.
 nested() {
   awk -v depth="$1" 'BEGIN {
