@@ -41,6 +41,11 @@ pub type Obstacle =
 // deputy can't overrule the member or another deputy.
 fn Objection.yields_to(self, person: Str) -> Bool { person == @person or person == @seat }
 
+// Returns whether a stamp by `person` in `seat` takes this objection back.
+fn Objection.is_withdrawn_by(self, person: Str, seat: Str, usable_seats: Set<Text>) -> Bool {
+  @yields_to(person) and (@seat == seat or usable_seats.has(@seat))
+}
+
 // Some version would answer this objection.
 pub spec fn Objection.can_be_answered(self) -> Bool {
   any next: Proposal { not next.has_all(@about) }
@@ -265,8 +270,8 @@ proof fn filter_twice<T: Exact>(
   claim identical(items.filter(first).filter(second), items.filter(both))
 }
 
-// The stamp withdraws each objection that yields to `person`, in `seat` or in one of
-// `usable_seats`, which are seats that they may act in at this moment.
+// `usable_seats` are seats that `person` may act in at this moment, and so withdraw objections
+// from.
 pub fn StampBox.stamp(
   edit self,
   person: Str,
@@ -315,20 +320,13 @@ pub fn StampBox.stamp(
     ) == 1
   }
 
-  withdrawn = Set.of(
-    @objections.filter(
-      each => each.yields_to(person) and (each.seat == seat or usable_seats.has(each.seat))
-    )
-  )
-  if not withdrawn.is_empty() {
-    @objections.retain(objection => not withdrawn.has(objection))
-    @on_record.retain(objection => not withdrawn.has(objection))
-  }
+  withdrawn = Set.of(@objections.filter(each => each.is_withdrawn_by(person, seat, usable_seats)))
+  @objections.retain(each => not each.is_withdrawn_by(person, seat, usable_seats))
+  if not withdrawn.is_empty() { @on_record.retain(objection => not withdrawn.has(objection)) }
 
-  prove @objections == (old @objections).filter(each => not withdrawn.has(each))
   proof filter_same(
     old @objections,
-    each => not withdrawn.has(each),
+    each => not each.is_withdrawn_by(person, seat, usable_seats),
     each => each.seat != seat and not (each.person == person and usable_seats.has(each.seat)),
   )
   prove @on_record == (old @on_record).filter(each => not withdrawn.has(each))
@@ -340,7 +338,7 @@ pub fn StampBox.stamp(
   proof filter_twice(
     old @on_record,
     each => each.holds(@proposal.value, old @stamps),
-    each => not withdrawn.has(each),
+    each => not each.is_withdrawn_by(person, seat, usable_seats),
     each => @objections.has(each),
   )
   proof filter_twice(
