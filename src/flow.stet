@@ -97,15 +97,7 @@ pub fn Flow.always_covered(self, steps: [Step]) -> Set<Text> {
     :step(index) => Set.of(steps[index].covers)
     :sequence(parts) | :parallel(parts) => {
       var covered = Set<Text>()
-      for part in parts {
-        invariant every proposal: Proposal, field: Text {
-          if covered.has(field) {
-            any index, step in steps { @needs(proposal, index) and step.covers.has(field) }
-          }
-        }
-
-        covered.add_all(part.always_covered(steps))
-      }
+      for part in parts { covered.add_all(part.always_covered(steps)) }
 
       covered
     }

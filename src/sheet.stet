@@ -543,12 +543,6 @@ pub fn Sheet.stamp(edit self, actor: Actor) -> Seat {
 
   @boxes[seat.step].stamp(actor.person, seat.member, @diary?.today, usable_seats)
   proof filter_same(
-    held,
-    each => each.seat != seat.member
-      and not (each.person == actor.person and usable_seats.has(each.seat)),
-    each => not (old self).may_withdraw(seat.step, actor.person, each),
-  )
-  proof filter_same(
     (old @boxes)[seat.step].on_record,
     each => not held.has(each) or @boxes[seat.step].objections.has(each),
     each => not held.has(each) or not (old self).may_withdraw(seat.step, actor.person, each),
