@@ -371,7 +371,7 @@ pub spec fn Sheet.could_fit(self, actor: Actor, step: Int) -> Bool {
     and @boxes[step].is_free(actor.person, actor.seat_at(@boxes[step].step))
 }
 
-// And this is one of those times.
+// It's this step's turn, the actor may act there now, and their seat is free.
 pub spec fn Sheet.fits(self, actor: Actor, step: Int) -> Bool {
   @could_fit(actor, step) and @is_allowed_now(step, actor.person, actor.seat_at(@boxes[step].step))
 }

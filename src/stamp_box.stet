@@ -14,7 +14,7 @@ pub data Lapse { stamp: Stamp, cause: Frozen<Proposal> }
 
 // A member's lapse is kept until they stamp again themselves, and a deputy's until anyone stamps in
 // that seat.
-pub fn Lapse.outlasts(self, person: Str, seat: Str) -> Bool {
+fn Lapse.outlasts(self, person: Str, seat: Str) -> Bool {
   @stamp.seat != seat or (person != seat and not @stamp.is_by_deputy())
 }
 
@@ -127,7 +127,7 @@ pub type StampBox {
   // What a member last stamped is never forgotten, whatever anyone else does.
   claim every method {
     every stamp: Stamp {
-      if not stamp.is_by_deputy() and (old self).remembers(stamp) {
+      if stamp.person == stamp.seat and (old self).remembers(stamp) {
         @remembers(stamp)
           or (@stamps.size > (old @stamps).size and @stamps.last()?.person == stamp.person)
       }
@@ -244,7 +244,7 @@ pub fn StampBox.awaited(self) -> List<Text> {
   vacant.filter(member => objecting.has(member))
 }
 
-// Returns the lapses to tell of.
+// Returns the lapses in the seats that the step is waiting for.
 pub fn StampBox.lapses_to_collect(self) -> List<Lapse> {
   proved require @can_meet_quorum()
   claim identical(result, @lapses.filter(lapse => @awaits(lapse.stamp.seat)))
