@@ -119,10 +119,10 @@ them that seat just before the stamp. Otherwise the stamp counts, and the object
 There's one limit: if an objection is about a field that its step doesn't cover, a stamp that stands
 in its seat keeps it from coming back, since changing that field back doesn't lapse the stamp.
 
-A member's own lapsed stamp is remembered until they stamp that step again themselves, and a deputy's
-until anyone stamps in that seat. So a seat may have two rows under "Stamps to collect again", in the
-order in which they lapsed. Neither is listed while a stamp stands in that seat. Once a step has its
-quorum, it lists only the lapsed stamps of seats where an objection holds.
+A member's own lapsed stamp is remembered until they stamp that step again themselves, and a
+deputy's until anyone stamps in that seat. So a seat may have two rows under "Stamps to collect
+again", in the order in which they lapsed. Neither is listed while a stamp stands in that seat. At a
+step that has its quorum, only the lapsed stamps of seats where an objection holds are listed.
 
 A stamp or an objection from someone who doesn't have the sheet is refused and changes nothing, and
 the history goes on.
@@ -196,18 +196,19 @@ out. Reading the two files and printing the report are only tested, as the next 
   line. Each field has the last value that the history gave it. Each stamp that stands comes from a
   `stamp` line by that person, and none of its fields has changed since.
 - **Lapses.** A revision lapses a step's stamps exactly when it changes a field that they cover. The
-  sheet remembers each lapsed stamp, and the version that lapsed it: a member's until they stamp that
-  step again themselves, and a deputy's until anyone stamps in that seat. Those to collect again at a
-  step on the route are exactly the ones in seats whose stamps would help there, so they include the
-  last stamp of any member who is asked for another. Printing them, and their changes, is only tested.
+  sheet remembers each lapsed stamp, and the version that lapsed it: a member's until they stamp
+  that step again themselves, and a deputy's until anyone stamps in that seat. Those to collect
+  again at a step are exactly the ones in seats whose stamps would help there, so they include the
+  last stamp of any member who is asked for another. Printing them, with their changes and only for
+  steps on the route, is only tested.
 - **Counting.** No person and no seat counts twice at a step, and only members and their deputies
   have stamps. A member fills their own seat, and any other deputy fills the one that they named.
 - **Turns.** A stamp or an objection is accepted exactly when its line fits just one open step, and
   names no recused drafter. It fits where its person may act now, for themselves or for the member
   named by `for`, in a free seat. With `at`, only that step counts. If the line would fill its
-  person's own seat, steps that only a `when` rules out count too, so whether it does never depends
-  on who is away or late. It changes the stamps and objections of no other step, and a refused one
-  changes nothing.
+  person's own seat, steps that only a `when` rules out count too. So who is away or late never
+  decides whether a line fills its person's own seat. An accepted line changes the stamps and
+  objections of no other step, and a refused one changes nothing.
 - **Recusal.** On a route that recuses the drafter, no stamp or objection is theirs or in their seat,
   and they're never asked to stamp. On any other route, nobody is recused.
 - **Deputies.** A deputy stamps or objects in a member's seat only at a time that their `when` allows
@@ -251,5 +252,8 @@ only tested that they reject nothing more than this:
 Besides examples, the tests compare the History and the report with a plain model's, on generated
 routes and histories that have every form of step, deputy and condition, with and without dates and
 recusal. Only the examples check the wording of most refusals, the order of an event's lines in the
-History, the route's arrows and parentheses, and free texts. Scripts run the built program on 1,000
-steps with 20,000 revisions, on thousands of objections, and on a century of holidays.
+History, the route's arrows and parentheses, and free texts. Other generated tests check that each
+member who is asked to stamp is told of every field that differs from their own last stamp, and that
+a route's check warns of just the fields that some way through it leaves uncovered. Scripts run the
+built program on 1,000 steps with 20,000 revisions, on thousands of objections, on one deputy for
+1,000 members, on a route with 800 conditions, and on a century of holidays.
