@@ -1,26 +1,17 @@
 # Notes
 
-## Open questions
-None.
-
 ## Rules that must always hold
-1. A proposal is approved exactly when every step on the route for its current version is complete.
-2. My stamp never counts for a value that I didn't see. It lapses when a field that it covers changes.
-3. I'm not asked again for an edit that doesn't concern me. My stamp survives every other edit.
-4. One person counts once toward a quorum, even as a deputy, and so does one seat.
-5. Only I or my deputy can stamp for me, and only when the sheet has reached my step.
-6. Nobody stamps over my objection. It holds until a field that it's about changes, which answers it, or until a stamp withdraws it: mine, while I may act in its seat, or that of the member that I stood in for.
+1. A proposal is approved exactly when every step on the route for its current version is complete, and never without a stamp.
+2. My stamp lapses when a field that it covers changes, and survives every other edit. So it never counts for a value that I didn't see, and I'm not asked again for an edit that doesn't concern me.
+3. One person counts once toward a quorum, even as a deputy, and so does one seat.
+4. Only I or my deputy can stamp for me, and only when the sheet has reached my step. A deputy stamps, objects or withdraws an objection in my seat only at a moment when one of their `deputy` lines allows it.
+5. Whether a `for` line fills my own seat never depends on who is away or late.
+6. Nobody stamps over my objection. It holds until a field that it's about changes, which answers it, or until a stamp withdraws it: mine, while I may act in its seat, or that of the member that I stood in for. My step is never complete on the values that I objected to, unless a stamp withdrew the objection while it held, or a stamp stands in its seat.
 7. A sheet that isn't approved is always on the desk of someone who can stamp it, and everyone that it waits for is shown.
-8. No version is approved without a stamp.
-9. When I'm asked to stamp a step again, I'm told of each of its fields that differs from what I myself last stamped there, and in which version it changed.
-10. My step is never complete on values that I objected to, unless a stamp withdrew that objection while it held, or a stamp stands in its seat.
-11. A deputy acts in my seat only at a moment when one of their `deputy` lines allows it.
-12. I'm never late until the sheet has been on my desk, with my fields unchanged, for all of my step's working days.
-13. Passing days, absences and returns never change a stamp, an objection or whether the proposal is approved.
-14. On a route that recuses the drafter, no stamp by me or in my seat counts toward my own proposal.
-15. A route without `recuse drafter` recuses nobody, and its reports say nothing of recusal.
-16. A deputy withdraws an objection in my seat only at a moment when they may act there.
-17. Whether a `for` line fills my own seat never depends on who is away or late.
+8. When I'm asked to stamp a step again, I'm told of each of its fields that differs from what I myself last stamped there, and in which version it changed.
+9. I'm never late until the sheet has been on my desk, with my fields unchanged, for all of my step's working days.
+10. Passing days, absences and returns never change a stamp, an objection or whether the proposal is approved.
+11. On a route that recuses the drafter, no stamp by me or in my seat counts toward my own proposal.
 
 ## Other rules
 - A lapsed stamp has to be collected again, even if its field is changed back.
