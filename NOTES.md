@@ -29,6 +29,7 @@
 - A revision that changes no value still makes a new version, and lapses nothing.
 - A deputy who is also a member of a step fills their own seat there, even if they stamp `for` someone else.
 - A deputy whose line has no `when` may act at any time. A deputy's deputy may not act for the member.
+- A `deputy` line without `at` is accepted even if its member has no seat, and then does nothing.
 - A deputy's stamp or objection stands after the member is back or no longer late.
 - A deputy who has stamped in another seat, and so left their objection holding, can't withdraw it while that stamp stands, even if the member is away again. They count once.
 - A `when late` deputy can't withdraw their own objection. It turns the member's task into `to stamp after all`, which is never due, so the member is no longer late. Only the member's stamp or a revision ends it.
