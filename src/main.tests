@@ -1,5 +1,6 @@
 // These tests run the real main on a simulated machine.
 import server/scenarios { CommandResult, run_command, start_command }
+import ./printed { rows }
 
 const purchase: [u8] = embed "../examples/purchase.route"
 const laptops: [u8] = embed "../examples/laptops.history"
@@ -20,6 +21,19 @@ fn with_tool(scene: fn()) {
 // Plays these events after `submit`, which is line 1.
 fn play(events: [Str]) -> CommandResult {
   run_command("purchase -", input: "{submit}\n" + events.join("\n"))
+}
+
+// Plays `events` along `route`. The output is the History, and then the sheet.
+fn play_in_full(route: Str, events: Str) -> CommandResult { run_along("route -", route, events) }
+
+// Plays `events` along `route`. The output is just the sheet.
+fn play_along(route: Str, events: Str) -> CommandResult {
+  run_along("--quiet route -", route, events)
+}
+
+fn run_along(arguments: Str, route: Str, events: Str) -> CommandResult {
+  scenarios.write_file("route", route)
+  run_command(arguments, input: events)
 }
 
 test "the example" with scenarios {
@@ -206,12 +220,6 @@ test "an objection that a revision takes off the route is shown, and holds when 
   })
 }
 
-// Plays `events` along a route that has these declarations, and returns just the sheet.
-fn play_along(declarations: Str, events: Str) -> CommandResult {
-  scenarios.write_file("route", declarations)
-  run_command("--quiet route -", input: events)
-}
-
 test "a route is shown with parentheses just where sequences and parallel parts meet"
     with scenarios {
   (body, shown) = each(
@@ -290,8 +298,7 @@ test "an objection to a proposal that has no fields holds until the objector sta
 
 test "the drafter isn't asked to revise a proposal that has no fields" with scenarios {
   with_tool(() => {
-    scenarios.write_file("route", "people d, p\nroute \{ s: p }")
-    output = run_command("route -", input: "submit d\nobject p: \"no\"").stdout
+    output = play_in_full("people d, p\nroute \{ s: p }", "submit d\nobject p: \"no\"").stdout
     expect output.contains("\nOn the desk of\n  p  s  to stamp after all\n\n")
     expect not output.contains("on the desk of d")
   })
@@ -332,14 +339,6 @@ const finance_route = """
   }
   """
 
-fn expect_at_finance(events: Str, output: Str) {
-  with_tool(() => {
-    scenarios.write_file("route", finance_route)
-    scenarios.write_file("history", events)
-    expect run_command("route history") == CommandResult { stdout: output }
-  })
-}
-
 test "an objection holds again when its values come back" with scenarios {
   events = """
     submit hayashi: item = "Laptops", amount = 900
@@ -349,7 +348,7 @@ test "an objection holds again when its values come back" with scenarios {
     stamp ito
     stamp kato
     """
-  output = """
+  stdout = """
     History
       line 1  hayashi submits version 1
                 route: finance
@@ -393,7 +392,9 @@ test "an objection holds again when its values come back" with scenarios {
       finance  kato  version 3  amount = 900
 
     """
-  expect_at_finance(events, output)
+  with_tool(() => {
+    expect play_in_full(finance_route, events) == CommandResult { stdout }
+  })
 }
 
 test "a stamp on other values doesn't withdraw an answered objection" with scenarios {
@@ -405,7 +406,7 @@ test "a stamp on other values doesn't withdraw an answered objection" with scena
     object ito: "Warranty is missing"
     revise amount = 900
     """
-  output = """
+  stdout = """
     History
       line 1  hayashi submits version 1
                 route: finance
@@ -452,7 +453,9 @@ test "a stamp on other values doesn't withdraw an answered objection" with scena
       finance  mori  version 2  amount changed from 800 to 900 in version 3
 
     """
-  expect_at_finance(events, output)
+  with_tool(() => {
+    expect play_in_full(finance_route, events) == CommandResult { stdout }
+  })
 }
 
 test "a stamp in its seat keeps an objection from coming back, until it lapses" with scenarios {
@@ -465,7 +468,7 @@ test "a stamp in its seat keeps an objection from coming back, until it lapses" 
     revise item = "Laptops"
     revise amount = 950
     """
-  output = """
+  stdout = """
     History
       line 1  hayashi submits version 1
                 route: finance
@@ -516,7 +519,9 @@ test "a stamp in its seat keeps an objection from coming back, until it lapses" 
       finance  ito   version 2  amount changed from 900 to 950 in version 4
 
     """
-  expect_at_finance(events, output)
+  with_tool(() => {
+    expect play_in_full(finance_route, events) == CommandResult { stdout }
+  })
 }
 
 test "an objection comes back only with all of its values, and never once it's withdrawn"
@@ -531,7 +536,7 @@ test "an objection comes back only with all of its values, and never once it's w
     revise amount = 800
     revise amount = 900
     """
-  output = """
+  stdout = """
     History
       line 1  hayashi submits version 1
                 route: finance
@@ -580,7 +585,9 @@ test "an objection comes back only with all of its values, and never once it's w
       finance  mori  version 4  amount changed from 900 to 800 in version 5; then amount changed from 800 to 900 by version 6
 
     """
-  expect_at_finance(events, output)
+  with_tool(() => {
+    expect play_in_full(finance_route, events) == CommandResult { stdout }
+  })
 }
 
 test "objections come back by step and then as first made, off the route too" with scenarios {
@@ -601,8 +608,7 @@ test "objections come back by step and then as first made, off the route too" wi
     revise n = 1, f = no
     """
   with_tool(() => {
-    scenarios.write_file("route", route)
-    output = run_command("route -", input: events).stdout
+    output = play_in_full(route, events).stdout
     expect output.cut_text("\n\n").0.lines().last_items(6).map(line => line.trim()) == [
       "the objection by q at b is answered",
       "the objection by r at a holds again",
@@ -755,12 +761,6 @@ test "the verdict has the day on which the current version became approved" with
   })
 }
 
-// Returns the rows under "On the desk of", with one space between words.
-fn desk_rows(result: CommandResult) -> List<Text> {
-  rest = result.stdout.cut_text("\nOn the desk of\n").1 else return []
-  rest.cut_text("\n\n").0.lines().map(line => line.words().list().join(" "))
-}
-
 test "a revision restarts only the rows that are to stamp its fields" with scenarios {
   events = """
     on 2027-06-07
@@ -776,7 +776,7 @@ test "a revision restarts only the rows that are to stamp its fields" with scena
     ("revise amount = 800\nrevise amount = 900", "2027-06-09"),
   )
   with_tool(() => {
-    expect desk_rows(play_along(finance_route, events + revision)) == [
+    expect rows(play_along(finance_route, events + revision).stdout, "On the desk of") == [
       "hayashi finance to answer with a revision since 2027-06-08",
       "ito finance to stamp since {since}",
       "kato finance to stamp after all since 2027-06-08",
@@ -794,7 +794,7 @@ test "a task that comes back on the same day starts again" with scenarios {
     revise item = "Tablets"
     """
   with_tool(() => {
-    expect desk_rows(play_along(finance_route, events))[..2]
+    expect rows(play_along(finance_route, events).stdout, "On the desk of")[..2]
       == ["ito finance to stamp since 2027-06-07", "kato finance to stamp since 2027-06-08"]
   })
 }
@@ -810,7 +810,8 @@ test "an absence lasts through its day, unless another replaces it or its person
     ("on 2027-06-08\nstamp sato\nrevise amount = 1", "since 2027-06-08, away until 2027-06-09"),
   )
   with_tool(() => {
-    expect desk_rows(play_along(section_route, events + later)) == ["sato section to stamp {dates}"]
+    expect rows(play_along(section_route, events + later).stdout, "On the desk of")
+      == ["sato section to stamp {dates}"]
   })
 }
 
@@ -888,7 +889,7 @@ test "a task is late from the calendar day after it's due, even for someone who'
   events = "on 2027-06-09\nsubmit hayashi: amount = 900\naway sato until 2027-06-30\n"
   (today, late) = each(("2027-06-11", ""), ("2027-06-12", ", LATE"))
   with_tool(() => {
-    expect desk_rows(play_along(deadline_route, "{events}on {today}"))
+    expect rows(play_along(deadline_route, "{events}on {today}").stdout, "On the desk of")
       == ["sato section to stamp since 2027-06-09, due 2027-06-11{late}, away until 2027-06-30"]
   })
 }
@@ -968,8 +969,7 @@ test "a deputy stands in while the member is away, and deadlines skip holidays" 
 
     """
   with_tool(() => {
-    scenarios.write_file("route", route)
-    expect run_command("route -", input: events) == CommandResult { exit_code: 1, stdout }
+    expect play_in_full(route, events) == CommandResult { exit_code: 1, stdout }
   })
 }
 
@@ -1170,7 +1170,7 @@ test "a deputy who objects for a late member can't withdraw it, since the member
   route = deadline_route + "people tanaka\ndeputy tanaka for sato when late"
   late = "on 2027-06-07\nsubmit hayashi: amount = 900\non 2027-06-10\n"
   with_tool(() => {
-    expect desk_rows(play_along(route, late))
+    expect rows(play_along(route, late).stdout, "On the desk of")
       == ["sato section to stamp, or tanaka as deputy since 2027-06-07, due 2027-06-09, LATE"]
     expect play_along(route, late + "object tanaka for sato: \"no\"\nstamp tanaka for sato").stdout
       .ends_with("line 5  tanaka may stand in for sato at section only when sato is late\n")
@@ -1349,8 +1349,7 @@ test "a recused drafter can't stamp or object, and the quorum stays as it is" wi
 
     """
   with_tool(() => {
-    scenarios.write_file("route", route)
-    expect run_command("route -", input: events) == CommandResult { exit_code: 1, stdout }
+    expect play_in_full(route, events) == CommandResult { exit_code: 1, stdout }
   })
 }
 
@@ -1444,8 +1443,7 @@ test "nobody acts for a recused drafter, who still answers objections" with scen
 
     """
   with_tool(() => {
-    scenarios.write_file("route", route)
-    expect run_command("route -", input: events) == CommandResult { exit_code: 1, stdout }
+    expect play_in_full(route, events) == CommandResult { exit_code: 1, stdout }
   })
 }
 
@@ -1581,8 +1579,7 @@ test "a deputy can't clear an objection through another seat once its member isn
 
     """
   with_tool(() => {
-    scenarios.write_file("route", route)
-    expect run_command("route -", input: events) == CommandResult { exit_code: 1, stdout }
+    expect play_in_full(route, events) == CommandResult { exit_code: 1, stdout }
   })
 }
 
@@ -1636,8 +1633,7 @@ test "a deputy's objection outlasts their stamp in another seat once its member 
 
     """
   with_tool(() => {
-    scenarios.write_file("route", route)
-    expect run_command("route -", input: events) == CommandResult { stdout }
+    expect play_in_full(route, events) == CommandResult { stdout }
   })
 }
 
@@ -1685,8 +1681,7 @@ test "a deputy's stamp in another seat withdraws their objection while its membe
 
     """
   with_tool(() => {
-    scenarios.write_file("route", route)
-    expect run_command("route -", input: events) == CommandResult { stdout }
+    expect play_in_full(route, events) == CommandResult { stdout }
   })
 }
 

@@ -1,20 +1,10 @@
 import random
 import ./model { Entry, Expected, Model }
+import ./printed { rows }
 
 fn played(route_text: Str, history_text: Str) -> Playback {
   rules = route.parse(route_text)
   play(rules, history.parse(history_text, rules), keeps_journal: true)
-}
-
-// Returns the rows under a title in the output, with one space between words. The route's title
-// goes on after a colon.
-fn rows(output: Str, title: Str) -> List<Text> {
-  for section in output.split_text("\n\n") {
-    lines = section.lines()
-    if lines[0].cut(':').0 == title { return lines[1..].map(line => line.words().list().join(" ")) }
-  }
-
-  []
 }
 
 // Returns the History's entries, without what the model doesn't know: why an event was refused, and

@@ -1,0 +1,12 @@
+// Helpers for the tests that read what the program prints.
+
+// Returns the rows under a title in the output, with one space between words. The route's title
+// goes on after a colon.
+pub fn rows(output: Str, title: Str) -> List<Text> {
+  for section in output.split_text("\n\n") {
+    lines = section.lines()
+    if lines[0].cut(':').0 == title { return lines[1..].map(line => line.words().list().join(" ")) }
+  }
+
+  []
+}
