@@ -88,3 +88,31 @@ test "the calendar reserves no word, and nobody is away or late in an undated hi
     expect play_along(route, events) == CommandResult { exit_code: 1, stdout }
   })
 }
+
+test "names that only look alike are different people" with scenarios {
+  route = """
+    field amount: number
+    people hayashi, kato, k\u{430}to  # The last has a Cyrillic letter.
+    route \{ board: 2 of kato, k\u{430}to }
+    """
+  events = """
+    submit hayashi: amount = 900
+    stamp kato
+    stamp k\u{430}to
+    """
+  stdout = """
+    APPROVED: version 1 of the proposal by hayashi
+
+    Proposal
+      amount  900
+
+    Route: board
+      board  complete  2 of 2
+
+    Stamps that stand
+      board  kato  version 1  amount = 900
+      board  k\u{430}to  version 1  amount = 900
+
+    """
+  with_tool(() => { expect play_along(route, events) == CommandResult { stdout } })
+}

@@ -349,3 +349,96 @@ test "an objection that a revision takes off the route is shown, and holds when 
     expect not answered.contains("\nObjections")
   })
 }
+
+test "an objection to a proposal that has no fields leaves the sheet on the same desks"
+    with scenarios {
+  route = """
+    people hayashi, ito, kato
+    route \{ board: any of ito, kato }
+    """
+  events = """
+    submit hayashi
+    object kato: "Not this year"
+    """
+  stdout = """
+    History
+      line 1  hayashi submits version 1
+                route: board
+                on the desk of ito, kato
+      line 2  kato objects at board "Not this year"
+
+    NOT APPROVED: version 1 of the proposal by hayashi
+
+    Route: board
+      board  objected  0 of 1
+
+    On the desk of
+      ito   board  to stamp
+      kato  board  to stamp after all
+
+    Objections
+      board  kato  "Not this year"
+
+    """
+  with_tool(() => {
+    expect play_in_full(route, events) == CommandResult { stdout }
+  })
+}
+
+test "a version is approved past an objection whose step has left the route" with scenarios {
+  route = """
+    field vendor: text
+    field overseas: flag
+    people hayashi, sato, abe
+    route \{
+      section: sato covers vendor
+      if overseas \{ legal: abe covers vendor }
+    }
+    """
+  events = """
+    submit hayashi: vendor = "Kite", overseas = yes
+    stamp sato
+    object abe: "Kite is barred"
+    revise overseas = no
+    revise overseas = no
+    """
+  stdout = """
+    History
+      line 1  hayashi submits version 1
+                route: section -> legal
+                on the desk of sato
+      line 2  sato stamps section
+                on the desk of abe
+      line 3  abe objects at legal on vendor: "Kite is barred"
+                on the desk of hayashi, abe
+      line 4  hayashi revises it to version 2
+                overseas changed from yes to no
+                route: section
+                version 2 is approved
+      line 5  hayashi revises it to version 3
+                no field changed
+                version 3 is approved
+
+    APPROVED: version 3 of the proposal by hayashi
+
+    Proposal
+      vendor    "Kite"
+      overseas  no
+
+    Route: section
+      section  complete  1 of 1
+
+    Fields that no step on the route covers
+      overseas
+
+    Stamps that stand
+      section  sato  version 1  vendor = "Kite"
+
+    Objections kept at steps that are off the route
+      legal  abe  on vendor: "Kite is barred"
+
+    """
+  with_tool(() => {
+    expect play_in_full(route, events) == CommandResult { stdout }
+  })
+}

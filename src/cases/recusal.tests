@@ -294,3 +294,27 @@ test "a step that can't do without the recused drafter is harmless until a versi
       == impasse(4, "president", "yamada")
   })
 }
+
+test "a version that can't do without the recused drafter is reported before a later mistake"
+    with scenarios {
+  route = """
+    field amount: number
+    field overseas: flag
+    people sato, yamada
+    recuse drafter
+    route \{
+      section: sato
+      if amount >= 1_000 and overseas \{ president: yamada }
+    }
+    """
+  events = """
+    submit yamada: amount = 5, overseas = no
+    revise amount = 1_000
+    revise overseas = yes
+    revise amount = 5
+    stamp nobody
+    """
+  with_tool(() => {
+    expect play_along(route, events) == impasse(3, "president", "yamada")
+  })
+}

@@ -1,6 +1,6 @@
-// How the History tells of events, and how a sheet shows its route.
-import server/scenarios
-import ../main { play, play_along, with_tool }
+// How the History tells of events, and how a sheet shows its route and its desks.
+import server/scenarios { CommandResult }
+import ../main { play, play_along, play_in_full, with_tool }
 
 test "the history tells of an objection that's withdrawn, and of an approval that's lost"
     with scenarios {
@@ -56,5 +56,65 @@ test "a sheet warns of the fields that nobody on its current route approves" wit
   with_tool(() => {
     expect play([]).stdout.contains("no step on the route covers\n  vendor\n  overseas\n\n")
     expect not play(["revise overseas = yes"]).stdout.contains("no step on the route covers")
+  })
+}
+
+test "the desks list the drafter's answers first, and the History names each person once"
+    with scenarios {
+  route = """
+    field amount: number
+    field vendor: text
+    people ito, kato, abe, tanaka
+    deputy tanaka for kato
+    route \{
+      parallel \{
+        finance: all of kato, ito covers amount
+        legal: any of abe, kato covers vendor
+      }
+    }
+    """
+  events = """
+    submit ito: amount = 900, vendor = "Kite"
+    object abe: "No contract"
+    object tanaka for kato at finance: "Too dear"
+    stamp kato at legal
+    """
+  stdout = """
+    History
+      line 1  ito submits version 1
+                route: finance & legal
+                on the desk of kato, ito, abe
+      line 2  abe objects at legal on vendor: "No contract"
+                on the desk of ito, kato, abe
+      line 3  tanaka for kato objects at finance on amount: "Too dear"
+      line 4  kato stamps legal
+
+    NOT APPROVED: version 1 of the proposal by ito
+
+    Proposal
+      amount  900
+      vendor  "Kite"
+
+    Route: finance & legal
+      finance  objected  0 of 2
+      legal    objected  1 of 1
+
+    On the desk of
+      ito   finance  to answer with a revision
+      ito   legal    to answer with a revision
+      kato  finance  to stamp after all, or tanaka as deputy
+      ito   finance  to stamp
+      abe   legal    to stamp after all
+
+    Objections
+      finance  tanaka for kato  on amount: "Too dear"
+      legal    abe              on vendor: "No contract"
+
+    Stamps that stand
+      legal  kato  version 1  vendor = "Kite"
+
+    """
+  with_tool(() => {
+    expect play_in_full(route, events) == CommandResult { stdout }
   })
 }

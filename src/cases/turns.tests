@@ -134,3 +134,92 @@ test "a line with 'for' needs 'at' just when its own seat may not be the one tha
     }
   })
 }
+
+test "each kind of refusal is listed under a sheet that's approved all the same" with scenarios {
+  route = """
+    field amount: number
+    people hayashi, sato, tanaka, ito, kato, yamada
+    deputy tanaka for sato
+    route \{
+      section: sato
+      finance: any of ito, kato
+      if amount >= 1_000 \{ president: yamada }
+    }
+    """
+  events = """
+    submit hayashi: amount = 900
+    stamp yamada
+    stamp tanaka
+    stamp ito for sato
+    object sato: "Which model?"
+    stamp tanaka for sato
+    stamp sato
+    stamp tanaka for sato
+    stamp ito
+    object kato: "Too dear"
+    """
+  stdout = """
+    APPROVED: version 1 of the proposal by hayashi
+
+    Proposal
+      amount  900
+
+    Route: section -> finance
+      section  complete  1 of 1
+      finance  complete  1 of 1
+
+    Stamps that stand
+      section  sato  version 1  amount = 900
+      finance  ito   version 1  amount = 900
+
+    Refused
+      line 2   president isn't on this version's route
+      line 3   tanaka has no seat at any step, and a deputy has to say 'for' whom
+      line 4   ito isn't a deputy for sato at any step
+      line 6   a deputy can't overrule the objection by sato at section
+      line 8   sato has stamped section already
+      line 10  finance already has its quorum
+
+    """
+  with_tool(() => {
+    expect play_along(route, events) == CommandResult { exit_code: 1, stdout }
+  })
+}
+
+test "a line without 'at' that's entered twice can stamp the next step too" with scenarios {
+  route = """
+    field amount: number
+    people hayashi, sato, ito
+    route \{
+      section: sato
+      finance: any of sato, ito
+    }
+    """
+  events = """
+    submit hayashi: amount = 900
+    stamp sato
+    stamp sato at section
+    stamp sato
+    """
+  stdout = """
+    APPROVED: version 1 of the proposal by hayashi
+
+    Proposal
+      amount  900
+
+    Route: section -> finance
+      section  complete  1 of 1
+      finance  complete  1 of 1
+
+    Stamps that stand
+      section  sato  version 1  amount = 900
+      finance  sato  version 1  amount = 900
+
+    Refused
+      line 3  sato has stamped section already, and counts once
+
+    """
+  with_tool(() => {
+    expect play_along(route, events) == CommandResult { exit_code: 1, stdout }
+  })
+}

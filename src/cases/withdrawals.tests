@@ -233,3 +233,50 @@ test "a deputy's stamp in another seat withdraws their objection while its membe
     expect play_in_full(route, events) == CommandResult { stdout }
   })
 }
+
+test "a deputy who has stamped in another seat can't withdraw their objection later"
+    with scenarios {
+  route = """
+    field amount: number
+    people hayashi, ito, kato, tanaka
+    deputy tanaka for ito when away
+    deputy tanaka for kato
+    route \{ finance: any of ito, kato }
+    """
+  events = """
+    on 2027-01-11
+    submit hayashi: amount = 900
+    away ito until 2027-01-11
+    object tanaka for ito: "Too dear"
+    on 2027-01-12
+    stamp tanaka for kato
+    away ito until 2027-01-15
+    stamp tanaka for ito
+    """
+  stdout = """
+    NOT APPROVED: version 1 of the proposal by hayashi, as of 2027-01-12
+
+    Proposal
+      amount  900
+
+    Route: finance
+      finance  objected  1 of 1
+
+    On the desk of
+      hayashi  finance  to answer with a revision  since 2027-01-11
+      ito      finance  to stamp after all         since 2027-01-11, away until 2027-01-15
+
+    Objections
+      finance  tanaka for ito  on amount: "Too dear"
+
+    Stamps that stand
+      finance  tanaka for kato  version 1 on 2027-01-12  amount = 900
+
+    Refused
+      line 8  tanaka has stamped finance already, and counts once
+
+    """
+  with_tool(() => {
+    expect play_along(route, events) == CommandResult { exit_code: 1, stdout }
+  })
+}
