@@ -18,11 +18,21 @@ data Stage {
   within: Int?,
   after: List<Int>,
   guards: List<Guard>,
-  deputies: Set<(Text, Text)> = Set(),          // Each deputy, and whom they stand in for.
-  deputy_lines: List<(Text, Text, Text)> = [],  // The same, with how each line ends.
+  deputy_lines: List<DeputyLine> = [],
 }
 
-// `version` counts from 0.
+// `ending` is the line's `when` as it's written, and is empty if there's none.
+data DeputyLine { deputy: Text, principal: Text, ending: Text }
+
+// Returns those who stand in for `principal` here at some time, each once.
+fn Stage.deputies_of(self, principal: Str) -> List<Text> {
+  Set.of(@deputy_lines.filter(line => line.principal == principal).map(line => line.deputy)).keys()
+}
+
+// A `stamp` or an `object` line. `at` is the stage that it names, and `on` has the fields.
+data Attempt { is_stamp: Bool, person: Text, principal: Text, at: Int?, on: List<Text> }
+
+// An attempt that was accepted. `version` counts from 0.
 data Mark {
   is_stamp: Bool,
   stage: Int,
@@ -119,8 +129,7 @@ fn Model.appoint(edit self, deputy: Text, principal: Text, only_at: [Text], endi
   @route.add("deputy {deputy} for {principal}{limit}{ending}\n")
   for edit stage in @stages {
     if only_at.is_empty() or only_at.has(stage.name) {
-      stage.deputies.add((deputy, principal))
-      stage.deputy_lines.push((deputy, principal, ending))
+      stage.deputy_lines.push(DeputyLine { deputy, principal, ending })
     }
   }
 }
@@ -323,7 +332,7 @@ fn Model.seat_but_for_when(self, stage: Int, person: Text, principal: Text) -> T
   members = @stages[stage].members
   if @recuses(person) or @recuses(principal) { return none }
   if not @is_open(stage) or not members.has(principal) { return none }
-  if person != principal and not @stages[stage].deputies.has((person, principal)) { return none }
+  if person != principal and not @stages[stage].deputies_of(principal).has(person) { return none }
 
   seat = if members.has(person) { person } else { principal }
   if @stamps(stage).any(mark => mark.person == person or mark.seat == seat) { return none }
@@ -337,11 +346,12 @@ fn Model.seat_but_for_when(self, stage: Int, person: Text, principal: Text) -> T
 
 fn Model.may_stand_in(self, stage: Int, person: Text, member: Text) -> Bool {
   @stages[stage].deputy_lines.any(
-    ((deputy, principal, ending)) => deputy == person
-      and principal == member
-      and (ending.is_empty()
-        or (ending.contains("away") and @is_away(member))
-        or (ending.contains("late") and @is_late(Job { person: member, stage, words: "to stamp" })))
+    line => line.deputy == person
+      and line.principal == member
+      and (line.ending.is_empty()
+        or (line.ending.contains("away") and @is_away(member))
+        or (line.ending.contains("late")
+          and @is_late(Job { person: member, stage, words: "to stamp" })))
   )
 }
 
@@ -380,7 +390,7 @@ pub fn Model.add_event(edit self, edit rng: Rng) {
 
   // Revisions often follow objections, so that some of those are taken off the route.
   is_revision = rng.chance(if @marks.last()?.is_stamp == false { 0.4 } else { 0.12 })
-  if is_revision { @add_revision(edit rng) } else { @add_attempt(edit rng) }
+  if is_revision { @add_revision(edit rng) } else { @add_attempt(@random_attempt(edit rng)) }
 }
 
 fn Model.add_revision(edit self, edit rng: Rng) {
@@ -402,53 +412,74 @@ fn Model.add_revision(edit self, edit rng: Rng) {
   )
 }
 
-fn Model.add_attempt(edit self, edit rng: Rng) {
-  before = copy self
+// Most are aimed at an open stage, by one of its members or by a deputy of theirs.
+fn Model.random_attempt(self, edit rng: Rng) -> Attempt {
   all = @all_stages()
   aim = rng.choice(all.filter(stage => @is_open(stage))) else rng.below(all.size)
   principal = pick(edit rng, if rng.chance(0.8) { @stages[aim].members } else { people })
-  appointed = @stages.flat_map(stage => stage.deputies.keys()).filter(pair => pair.1 == principal)
-  deputy = rng.choice(appointed)?.0 else pick(edit rng, people)
+  appointed = @stages.flat_map(stage => stage.deputies_of(principal))
+  deputy = rng.choice(appointed) else pick(edit rng, people)
   general = if @general_deputy is not none and rng.chance(0.7) { @general_deputy } else { none }
   person = general else (if rng.chance(0.6) { principal } else { deputy })
-  names_stage = rng.chance(0.5)
+  at: Int? = if rng.chance(0.5) { aim } else { none }
   is_stamp = rng.chance(if general is none { 0.85 } else { 0.5 })
-  about = if is_stamp { List<Text>() } else { rng.sample(fields, rng.below(2)) }
+  on = if is_stamp { List<Text>() } else { rng.sample(fields, rng.below(2)) }
+  Attempt { is_stamp, person, principal, at, on }
+}
 
-  @history.add((if is_stamp { "stamp " } else { "object " }) + signed(person, principal))
-  if names_stage { @history.add(" at s{aim}") }
-  if not about.is_empty() { @history.add(" on {about[0]}") }
-  @history.add(if is_stamp { "\n" } else { ": \"no\"\n" })
+fn Attempt.written(self) -> Text {
+  var line = (if @is_stamp { "stamp " } else { "object " }) + signed(@person, @principal)
+  if @at is some(stage) { line.add(" at s{stage}") }
+  if not @on.is_empty() { line.add(" on " + @on.join(", ")) }
+  if @is_stamp { line } else { line + ": \"no\"" }
+}
 
-  var possible = all.filter(
-    stage => (stage == aim or not names_stage) and @seat(stage, person, principal) is not none
+fn Model.add_attempt(edit self, attempt: Attempt) {
+  @history.add(attempt.written() + "\n")
+  possible = @possible_stages(attempt)
+  if possible is [stage] { @accept(attempt, stage) } else { @refuse(attempt, possible) }
+}
+
+// Returns the stages that the line could mean. It's accepted if there's just one.
+fn Model.possible_stages(self, attempt: Attempt) -> List<Int> {
+  (person, principal) = (attempt.person, attempt.principal)
+  fitting = @all_stages().filter(
+    stage => (attempt.at is none or attempt.at == stage)
+      and @seat(stage, person, principal) is not none
   )
   if person != principal
-      and not names_stage
-      and possible is [only]
+      and attempt.at is none
+      and fitting is [only]
       and @seat(only, person, principal) == person {
-    possible = all.filter(stage => @seat_but_for_when(stage, person, principal) is not none)
+    return @all_stages().filter(stage => @seat_but_for_when(stage, person, principal) is not none)
   }
 
-  [stage] = possible else {
-    @refused_lines.push(@history.count("\n"))
-    if not possible.is_empty() {
-      choices = possible.map(each => "'at s{each}'").join(" or ")
-      @unclear_lines.push("{@history.count("\n")} say which step, with {choices}")
-    }
+  fitting
+}
 
-    if @recuses(person) or @recuses(principal) { @recused_lines.push(@history.count("\n")) }
-    attempt = if is_stamp { "a stamp" } else { "an objection" }
-    return @add_entry("{attempt} by {signed(person, principal)} is REFUSED", [])
+fn Model.refuse(edit self, attempt: Attempt, possible: [Int]) {
+  line = @history.count("\n")
+  @refused_lines.push(line)
+  if not possible.is_empty() {
+    choices = possible.map(each => "'at s{each}'").join(" or ")
+    @unclear_lines.push("{line} say which step, with {choices}")
   }
 
+  if @recuses(attempt.person) or @recuses(attempt.principal) { @recused_lines.push(line) }
+  kind = if attempt.is_stamp { "a stamp" } else { "an objection" }
+  @add_entry("{kind} by {signed(attempt.person, attempt.principal)} is REFUSED", [])
+}
+
+fn Model.accept(edit self, attempt: Attempt, stage: Int) {
+  before = copy self
+  (person, principal) = (attempt.person, attempt.principal)
   mark = Mark {
-    is_stamp,
+    is_stamp: attempt.is_stamp,
     stage,
     person,
-    seat: @seat(stage, person, principal) else panic("it was just found"),
+    seat: @seat(stage, person, principal) else panic("the line fits this stage"),
     version: @versions.size - 1,
-    about: if about.is_empty() { @stages[stage].covers } else { about },
+    about: if attempt.on.is_empty() { @stages[stage].covers } else { attempt.on },
     date: @today,
     stands_in_for: @stages[stage].members.filter(member => @may_stand_in(stage, person, member)),
   }
@@ -460,7 +491,7 @@ fn Model.add_attempt(edit self, edit rng: Rng) {
     notes.push("{person} has a seat there and counts once, so this isn't for {principal}")
   }
 
-  deed = if is_stamp { "stamps s{stage}" } else { "objects at s{stage} {mark.grounds()}" }
+  deed = if mark.is_stamp { "stamps s{stage}" } else { "objects at s{stage} {mark.grounds()}" }
   @add_entry("{mark.signature()} {deed}", notes)
 }
 
@@ -687,10 +718,8 @@ fn Model.is_late(self, job: Job) -> Bool {
 
 fn Model.desk(self, job: Job) -> Text {
   var row = "{job.person} s{job.stage} {job.words}"
-  for (deputy, principal) in @stages[job.stage].deputies {
-    if job.words.starts_with("to stamp")
-        and principal == job.person
-        and @seat(job.stage, deputy, principal) == principal {
+  for deputy in @stages[job.stage].deputies_of(job.person) {
+    if job.words.starts_with("to stamp") and @seat(job.stage, deputy, job.person) == job.person {
       row.add(", or {deputy} as deputy")
     }
   }
