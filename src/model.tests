@@ -385,7 +385,11 @@ fn Model.is_away(self, person: Text) -> Bool {
   @today is some(today) and @days_off.has((person, today))
 }
 
-pub fn Model.add_event(edit self, edit rng: Rng) {
+pub fn Model.add_events(edit self, edit rng: Rng, count: Int) {
+  for _ in 0..count { @add_event(edit rng) }
+}
+
+fn Model.add_event(edit self, edit rng: Rng) {
   if @today is some(today) { @add_notices(edit rng, today) }
 
   // Revisions often follow objections, so that some of those are taken off the route.

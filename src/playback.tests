@@ -1,6 +1,24 @@
-import random
+import random { Rng }
 import ./model { Entry, Expected, Model }
 import ./printed { played, rows }
+
+// Draws a history from each of the first `seeds` seeds, and checks it after each of its `rounds`.
+fn check_histories<E>(
+  seeds: u64,
+  rounds: Int,
+  events_per_round: Int,
+  new_model: fn(edit Rng) -> Model,
+  check: fn(Model) fails E,
+) {
+  for seed in 0..seeds {
+    var rng = random.new(seed)
+    var model = new_model(edit rng)
+    for _ in 0..rounds {
+      model.add_events(edit rng, events_per_round)
+      check(model)
+    }
+  }
+}
 
 // Returns the History's entries, without what the model doesn't know: why an event was refused, and
 // what joins the route's steps.
@@ -62,19 +80,21 @@ test "the output matches a plain model's, all through a history" (seed: u64) {
   var rng = random.new(seed)
   var model = Model.new(edit rng, is_dated: each(false, true), is_recused: each(false, true))
   for _ in 0..6 {
-    for _ in 0..rng.below(16) { model.add_event(edit rng) }
+    count = rng.below(16)
+    model.add_events(edit rng, count)
     expect_agreement(model)
   }
 }
 
 // Other histories seldom have one deputy act in two seats of a step.
 test "the output matches the model's when one deputy stands in for everyone" {
-  for seed in 0..200 {
-    var rng = random.new(seed)
-    var model = Model.with_general_deputy(edit rng)
-    for _ in 0..40 { model.add_event(edit rng) }
-    expect_agreement(model)
-  }
+  check_histories(
+    seeds: 200,
+    rounds: 1,
+    events_per_round: 40,
+    new_model: (edit rng) => Model.with_general_deputy(edit rng),
+    check: model => expect_agreement(model),
+  )
 }
 
 // This doesn't ask the model what a row should say. Whoever reads only their own row has to be able
@@ -84,7 +104,7 @@ test "the changes that a lapse tells of lead from what was stamped to the curren
 ) {
   var rng = random.new(seed)
   var model = Model.new(edit rng, is_dated: false)
-  for _ in 0..60 { model.add_event(edit rng) }
+  model.add_events(edit rng, 60)
 
   playback = played(model.route, model.history)
   for row in rows(playback.text(), "Stamps to collect again") {
@@ -109,39 +129,45 @@ test "the changes that a lapse tells of lead from what was stamped to the curren
 }
 
 // This goes by the desks that are printed, and only asks the model who last stamped what.
-test "whoever is asked to stamp is told of each field that differs from their own last stamp" {
-  for seed in 0..100 {
-    var rng = random.new(seed)
-    var model = Model.new(edit rng, is_dated: false)
-    for _ in 0..60 {
-      model.add_event(edit rng)
-      output = played(model.route, model.history).text()
-      told = rows(output, "Stamps to collect again")
-      for desk in rows(output, "On the desk of") {
-        [member, step, "to", task, ..] = desk.words().list() else panic("a desk has a task")
-        if task == "answer" { continue }
-        for (field, value) in model.outdated(member, step) {
-          expect told.any(
-            row => row.starts_with("{step} {member} version ")
-              and row.contains(" {field} changed from {value} to ")
-          )
-        }
-      }
+fn expect_told_of_changes(model: Model) {
+  output = played(model.route, model.history).text()
+  told = rows(output, "Stamps to collect again")
+  for desk in rows(output, "On the desk of") {
+    [member, step, "to", task, ..] = desk.words().list() else panic("a desk has a task")
+    if task == "answer" { continue }
+    for (field, value) in model.outdated(member, step) {
+      expect told.any(
+        row => row.starts_with("{step} {member} version ")
+          and row.contains(" {field} changed from {value} to ")
+      )
     }
   }
 }
 
+test "whoever is asked to stamp is told of each field that differs from their own last stamp" {
+  check_histories(
+    seeds: 100,
+    rounds: 60,
+    events_per_round: 1,
+    new_model: (edit rng) => Model.new(edit rng, is_dated: false),
+    check: model => expect_told_of_changes(model),
+  )
+}
+
 fn sample_outputs(is_dated: Bool, is_recused: Bool = false) -> Text {
   var all = ""
-  for seed in 0..100 {
-    var rng = random.new(seed)
-    var model = Model.new(edit rng, is_dated, is_recused)
-    for _ in 0..40 { model.add_event(edit rng) }
-    expect_agreement(model)
-    all.add(played(model.route, model.history).text() catch e {
-      "error on line {e.line}: {e.message}\n"
-    })
-  }
+  check_histories(
+    seeds: 100,
+    rounds: 1,
+    events_per_round: 40,
+    new_model: (edit rng) => Model.new(edit rng, is_dated, is_recused),
+    check: model => {
+      expect_agreement(model)
+      all.add(played(model.route, model.history).text() catch e {
+        "error on line {e.line}: {e.message}\n"
+      })
+    },
+  )
 
   all
 }
