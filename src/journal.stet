@@ -1,9 +1,9 @@
 // Tells a history as it's played: each event, and what it did to the stamps, the route and the
 // desks.
 import ./diary { Notice }
+import ./objection { Objection }
 import ./proposal { Proposal }
 import ./sheet { Actor, Seat, Sheet }
-import ./stamp_box { Objection }
 import ./wording { signature }
 
 // The route, the desks and the objections are those after the last entry, so that the next one can

@@ -1,9 +1,10 @@
 // The traveling sheet: a proposal, the route that its current version takes, and its stamps.
 import ./diary { Diary, Duty, Notice }
 import ./flow { Flow }
+import ./objection { Objection }
 import ./plan { Plan }
 import ./proposal { Proposal, Value }
-import ./stamp_box { Lapse, Objection, Obstacle, Stamp, StampBox }
+import ./stamp_box { Lapse, Obstacle, Stamp, StampBox }
 import ./step { Step }
 
 // A step that a revision takes off the route keeps its box, in case a later one brings it back.

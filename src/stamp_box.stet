@@ -1,6 +1,7 @@
 // The part of the sheet that holds one step's stamps and objections.
 import ./calendar { Day }
-import ./proposal { Proposal, Setting, Value }
+import ./objection { Objection }
+import ./proposal { Proposal, Setting }
 import ./step { Step }
 
 // `seen` is the version that was in front of `person` when they stamped. `day` is none if the
@@ -18,15 +19,10 @@ fn Lapse.outlasts(self, person: Str, seat: Str) -> Bool {
   @stamp.seat != seat or (person != seat and not @stamp.is_by_deputy())
 }
 
-// `about` has the values that were objected to. A change to any of them answers the objection.
-pub data Objection { person: Text, seat: Text, reason: Text, about: List<Setting> }
-
-pub fn Objection.fields(self) -> List<Text> { @about.map(each => each.field) }
-
 // An objection that hasn't been withdrawn holds whenever the proposal has all of its values and no
 // stamp stands in its seat.
-pub spec fn Objection.holds(self, now: Proposal, stamps: [Stamp]) -> Bool {
-  now.has_all(@about) and every stamp in stamps { stamp.seat != @seat }
+spec fn holds(objection: Objection, now: Proposal, stamps: [Stamp]) -> Bool {
+  now.has_all(objection.about) and every stamp in stamps { stamp.seat != objection.seat }
 }
 
 // Why a person can't stamp or object in a seat.
@@ -36,36 +32,6 @@ pub type Obstacle =
   | counted_already(Stamp)
   | seat_taken(Stamp)
   | seat_objects(Objection)
-
-// Returns whether `person` can overrule this objection. A member can overrule their deputy, but a
-// deputy can't overrule the member or another deputy.
-fn Objection.yields_to(self, person: Str) -> Bool { person == @person or person == @seat }
-
-// Returns whether a stamp by `person` in `seat` takes this objection back.
-fn Objection.is_withdrawn_by(self, person: Str, seat: Str, usable_seats: Set<Text>) -> Bool {
-  @yields_to(person) and (@seat == seat or usable_seats.has(@seat))
-}
-
-// Some version would answer this objection.
-pub spec fn Objection.can_be_answered(self) -> Bool {
-  any next: Proposal { not next.has_all(@about) }
-}
-
-// Returns a version in which the field has another value. Only the proof below calls this.
-fn differing(setting: Setting) -> Proposal {
-  var values = Map<Text, Value>()
-  values[setting.field] = :flag(setting.value != Value.flag(true))
-  Proposal { version: 1, values }
-}
-
-// It's about none if the proposal has none, and then only a stamp can end it.
-pub fn Objection.is_about_a_field(self) -> Bool {
-  claim result == @can_be_answered() by {
-    if @about.first() is some(setting) { prove not differing(setting).has_all(@about) }
-  }
-
-  not @about.is_empty()
-}
 
 pub type StampBox {
   pub readonly step: Step,
@@ -84,7 +50,7 @@ pub type StampBox {
     @disputed_fields.has(each.fields()) and @disputed_values.has(each.about)
   }
   // The objections that hold are in the order in which they were first made.
-  claim @objections == @on_record.filter(each => each.holds(@proposal.value, @stamps))
+  claim @objections == @on_record.filter(each => holds(each, @proposal.value, @stamps))
   // No stamp counts for a value that its owner didn't see.
   claim every stamp in @stamps {
     every field in @step.covers { stamp.seen.values.get(field) == @proposal.values.get(field) }
@@ -337,14 +303,14 @@ pub fn StampBox.stamp(
   )
   proof filter_twice(
     old @on_record,
-    each => each.holds(@proposal.value, old @stamps),
+    each => holds(each, @proposal.value, old @stamps),
     each => not each.is_withdrawn_by(person, seat, usable_seats),
     each => @objections.has(each),
   )
   proof filter_twice(
     old @on_record,
     each => not withdrawn.has(each),
-    each => each.holds(@proposal.value, @stamps),
+    each => holds(each, @proposal.value, @stamps),
     each => @objections.has(each),
   )
 }
@@ -408,14 +374,14 @@ pub fn StampBox.revise(edit self, next: Frozen<Proposal>) {
     proof filter_same(
       @on_record,
       each => next.has_all(each.about) and not filled.has(each.seat),
-      each => each.holds(next.value, @stamps),
+      each => holds(each, next.value, @stamps),
     )
   } else {
     proof filter_twice(
       @on_record,
-      each => each.holds(@proposal.value, old @stamps),
+      each => holds(each, @proposal.value, old @stamps),
       each => next.has_all(each.about),
-      each => each.holds(next.value, @stamps),
+      each => holds(each, next.value, @stamps),
     )
   }
 

@@ -1,10 +1,11 @@
 // Puts the parts of a sheet into words.
 import ./calendar
 import ./diary { Notice }
+import ./objection { Objection }
 import ./plan { Plan }
 import ./proposal { Change }
 import ./sheet { Actor, Hindrance, Refusal, Sheet }
-import ./stamp_box { Lapse, Objection, StampBox }
+import ./stamp_box { Lapse, StampBox }
 import ./step { Step }
 
 pub fn signature(person: Str, seat: Str) -> Text {

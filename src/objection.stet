@@ -1,0 +1,37 @@
+// An objection to some of a proposal's values.
+import ./proposal { Proposal, Setting, Value }
+
+// `about` has the values that were objected to. A change to any of them answers the objection.
+pub data Objection { person: Text, seat: Text, reason: Text, about: List<Setting> }
+
+pub fn Objection.fields(self) -> List<Text> { @about.map(each => each.field) }
+
+// Returns whether `person` can overrule this objection. A member can overrule their deputy, but a
+// deputy can't overrule the member or another deputy.
+pub fn Objection.yields_to(self, person: Str) -> Bool { person == @person or person == @seat }
+
+// Returns whether a stamp by `person` in `seat` takes this objection back.
+pub fn Objection.is_withdrawn_by(self, person: Str, seat: Str, usable_seats: Set<Text>) -> Bool {
+  @yields_to(person) and (@seat == seat or usable_seats.has(@seat))
+}
+
+// Some version would answer this objection.
+pub spec fn Objection.can_be_answered(self) -> Bool {
+  any next: Proposal { not next.has_all(@about) }
+}
+
+// Returns a version in which the field has another value. Only the proof below calls this.
+fn differing(setting: Setting) -> Proposal {
+  var values = Map<Text, Value>()
+  values[setting.field] = :flag(setting.value != Value.flag(true))
+  Proposal { version: 1, values }
+}
+
+// It's about none if the proposal has none, and then only a stamp can end it.
+pub fn Objection.is_about_a_field(self) -> Bool {
+  claim result == @can_be_answered() by {
+    if @about.first() is some(setting) { prove not differing(setting).has_all(@about) }
+  }
+
+  not @about.is_empty()
+}
