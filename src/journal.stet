@@ -36,7 +36,7 @@ pub fn Journal.stamped(edit self, line: Int, actor: Actor, seat: Seat, sheet: Sh
 
 pub fn Journal.objected(edit self, line: Int, actor: Actor, seat: Seat, sheet: Sheet) {
   box = sheet.boxes[seat.step]
-  objection = box.objections.last() else panic("the objection has just been added")
+  objection = box.holding.objections.last() else panic("the objection has just been added")
   who = signature(actor.person, seat.member)
   @begin_entry(line, "{who} objects at {box.step.name} {wording.objection(objection)}")
   @note_own_seat(actor, seat)
@@ -89,12 +89,12 @@ fn Journal.note_own_seat(edit self, actor: Actor, seat: Seat) {
 // that are back. A stamp brings none back and a revision withdraws none, so if none has been
 // answered, counting them shows whether there's anything to tell.
 fn Journal.note_objections(edit self, sheet: Sheet, ending: Str) {
-  if sheet.boxes.sum(box => box.objections.size) == @objections.size
+  if sheet.boxes.sum(box => box.holding.objections.size) == @objections.size
       and @objections.all(((_, each)) => sheet.proposal.has_all(each.about)) {
     return
   }
 
-  standing = sheet.boxes.flat_map(box => box.objections.map(each => (box.step.name, each)))
+  standing = sheet.boxes.flat_map(box => box.holding.objections.map(each => (box.step.name, each)))
   before = replace(edit @objections, standing)
   @note_each(before, except: Set.of(standing), news: ending)
   @note_each(standing, except: Set.of(before), news: "holds again")

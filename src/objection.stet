@@ -35,3 +35,43 @@ pub fn Objection.is_about_a_field(self) -> Bool {
 
   not @about.is_empty()
 }
+
+// The objections that hold at one step. The desks ask which seats they're in after every event, so
+// each seat's count is kept beside them.
+pub type Holding { pub readonly objections: List<Objection> = [], by_seat: Map<Text, Int> = Map() }
+  claim every seat: Text {
+    (@by_seat.get(seat) else 0) == @objections.count(each => each.seat == seat)
+  }
+
+pub fn Holding.new() -> Holding { Holding {} }
+
+pub fn Holding.has_seat(self, seat: Text) -> Bool {
+  claim result == any each in @objections { each.seat == seat }
+
+  (@by_seat.get(seat) else 0) > 0
+}
+
+pub fn Holding.add(edit self, take objection: Objection) {
+  claim @objections == old @objections + [old objection]
+
+  @by_seat.increment(objection.seat)
+  @objections.push(objection)
+}
+
+pub fn Holding.retain(edit self, keeps: fn(Objection) -> Bool) {
+  claim @objections == (old @objections).filter(keeps)
+
+  first_lost = @objections.find_where(each => not keeps(each)) else return
+  rest = @objections.split_off(first_lost)
+  for each in take rest {
+    if keeps(each) { @objections.push(each) } else { @by_seat[each.seat] -= 1 }
+  }
+}
+
+pub fn Holding.replace(edit self, take objections: List<Objection>) {
+  claim @objections == old objections
+
+  for _, edit count in @by_seat { count = 0 }
+  for each in objections { @by_seat.increment(each.seat) }
+  @objections = objections
+}

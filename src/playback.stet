@@ -68,7 +68,7 @@ fn submit(route: Route, history: History) -> Sheet {
     and result.proposal.version == 1
   claim result.boxes.map(box => box.step) == route.steps
   claim every box in result.boxes {
-    box.stamps.is_empty() and box.lapses.is_empty() and box.on_record.is_empty()
+    box.stamps.is_empty() and box.lapses.is_empty() and box.unwithdrawn.is_empty()
   }
 
   start = history.submission

@@ -97,7 +97,7 @@ fn progress(sheet: Sheet) -> Rows {
     box = sheet.boxes[step]
     state = if box.is_complete() {
       "complete"
-    } else if not box.objections.is_empty() {
+    } else if not box.holding.objections.is_empty() {
       "objected"
     } else if open.has(step) {
       "open"
@@ -138,7 +138,7 @@ fn stand_ins(sheet: Sheet, step: Size, member: Str) -> Text {
 }
 
 fn objections(box: StampBox) -> Rows {
-  box.objections.map(each => [
+  box.holding.objections.map(each => [
     box.step.name,
     signature(each.person, each.seat),
     wording.objection(each),

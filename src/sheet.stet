@@ -73,7 +73,7 @@ pub fn Sheet.new(
   claim identical(result.proposal.value, Proposal { version: 1, values })
   claim result.boxes.map(box => box.step) == steps
   claim every box in result.boxes {
-    box.stamps.is_empty() and box.lapses.is_empty() and box.on_record.is_empty()
+    box.stamps.is_empty() and box.lapses.is_empty() and box.unwithdrawn.is_empty()
   }
 
   claim result.is_dated_from(diary, result.proposal.value)
@@ -115,7 +115,7 @@ pub fn Sheet.is_approved(self) -> Bool {
     not @flow.needs(@proposal.value, step)
       or (@boxes.get(step) is some(box)
         and box.stamps.size >= box.step.quorum
-        and box.objections.is_empty())
+        and box.holding.objections.is_empty())
   }
 
   // Nothing is approved without a stamp at a step on its route.
@@ -128,7 +128,7 @@ pub fn Sheet.is_approved(self) -> Bool {
   // No step on the route lets through values that were objected to there, unless the objection was
   // withdrawn or a stamp stands in its seat.
   claim every step, box in @boxes {
-    every objection in box.on_record {
+    every objection in box.unwithdrawn {
       if result and @flow.needs(@proposal.value, step) and @proposal.has_all(objection.about) {
         any stamp in box.stamps { stamp.seat == objection.seat }
       }
@@ -188,18 +188,19 @@ pub fn Sheet.steps_to_answer(self) -> List<Size> {
   claim every step: Size {
     result.has(step)
       == (@is_due(step)
-        and any objection in @boxes[step].objections { objection.can_be_answered() })
+        and any objection in @boxes[step].holding.objections { objection.can_be_answered() })
   }
 
-  @open_steps().filter(step => @boxes[step].objections.any(each => each.is_about_a_field()))
+  @open_steps().filter(step => @boxes[step].holding.objections.any(each => each.is_about_a_field()))
 }
 
 // The sheet is on this person's desk for this task.
 pub spec fn Sheet.has_duty(self, duty: Duty) -> Bool {
   box = @boxes.get(duty.step) else return false
-  is_objecting = any objection in box.objections { objection.seat == duty.person }
+  is_objecting = any objection in box.holding.objections { objection.seat == duty.person }
   @is_due(duty.step) and match duty.task {
-    :answer => duty.person == @drafter and any each in box.objections { each.can_be_answered() }
+    :answer => duty.person == @drafter
+      and any each in box.holding.objections { each.can_be_answered() }
     :stamp => box.awaits(duty.person) and not is_objecting
     :stamp_after_all => box.awaits(duty.person) and is_objecting
   }
@@ -232,11 +233,10 @@ fn Sheet.stamp_duties(self, step: Size) -> List<Duty> {
   }
 
   box = @boxes[step]
-  objecting = Set.of(box.objections.map(objection => objection.seat))
   box.awaited().map(person => Duty {
     person,
     step,
-    task: if objecting.has(person) { :stamp_after_all } else { :stamp },
+    task: if box.holding.has_seat(person) { :stamp_after_all } else { :stamp },
   })
 }
 
@@ -454,13 +454,17 @@ fn Sheet.usable_seats(self, step: Size, person: Text) -> Set<Text> {
   proved require step < @boxes.size
   claim every seat: Text {
     result.has(seat)
-      == (@is_allowed_now(step, person, seat)
-        and any each in @boxes[step].objections { each.person == person and each.seat == seat })
+      == (@is_allowed_now(step, person, seat) and any each in @boxes[step].holding.objections {
+        each.person == person and each.seat == seat
+      })
   }
 
-  own = @boxes[step].objections.filter(each => each.person == person)
+  own = @boxes[step].holding.objections.filter(each => each.person == person)
   seats = Set.of(own.map(each => each.seat))
-  prove every each in @boxes[step].objections { each.person != person or seats.has(each.seat) }
+  prove every each in @boxes[step].holding.objections {
+    each.person != person or seats.has(each.seat)
+  }
+
   Set.of(seats.keys().filter(seat => @is_time_for(step, person, seat)))
 }
 
@@ -480,34 +484,35 @@ pub fn Sheet.stamp(edit self, actor: Actor) -> Seat {
 
   // An objection holds, whoever else stamps.
   claim every step, box in old @boxes {
-    @boxes[step].step == box.step and every objection in box.objections {
+    @boxes[step].step == box.step and every objection in box.holding.objections {
       actor.person == objection.person
         or actor.person == objection.seat
-        or @boxes[step].objections.has(objection)
+        or @boxes[step].holding.objections.has(objection)
     }
   }
 
   // Nobody ends an objection in my seat, or strikes it from the record, unless they may act there
   // at that moment.
   claim every step, box in old @boxes {
-    every objection in box.on_record {
+    every objection in box.unwithdrawn {
       (old self).is_allowed_now(step, actor.person, objection.seat)
-        or (@boxes[step].on_record.has(objection)
-          and @boxes[step].objections.has(objection) == box.objections.has(objection))
+        or (@boxes[step].unwithdrawn.has(objection)
+          and @boxes[step].holding.objections.has(objection)
+            == box.holding.objections.has(objection))
     }
   }
 
   // It withdraws just these objections at that step, and adds none.
   claim if succeeds {
-    @boxes[result.step].objections == (old @boxes)[result.step].objections.filter(
+    @boxes[result.step].holding.objections == (old @boxes)[result.step].holding.objections.filter(
       each => not (old self).may_withdraw(result.step, actor.person, each)
     )
   }
 
   // It withdraws none that's answered at the time.
   claim if succeeds {
-    @boxes[result.step].on_record == (old @boxes)[result.step].on_record.filter(
-      each => not (old @boxes)[result.step].objections.has(each)
+    @boxes[result.step].unwithdrawn == (old @boxes)[result.step].unwithdrawn.filter(
+      each => not (old @boxes)[result.step].holding.objections.has(each)
         or not (old self).may_withdraw(result.step, actor.person, each)
     )
   }
@@ -536,7 +541,7 @@ pub fn Sheet.stamp(edit self, actor: Actor) -> Seat {
 
   seat = @find_seat(actor)
   usable_seats = @usable_seats(seat.step, actor.person)
-  spec held = @boxes[seat.step].objections
+  spec held = @boxes[seat.step].holding.objections
   prove every each in held {
     @may_withdraw(seat.step, actor.person, each)
       == (each.seat == seat.member or (each.person == actor.person and usable_seats.has(each.seat)))
@@ -544,8 +549,8 @@ pub fn Sheet.stamp(edit self, actor: Actor) -> Seat {
 
   @boxes[seat.step].stamp(actor.person, seat.member, @diary?.today, usable_seats)
   proof filter_same(
-    (old @boxes)[seat.step].on_record,
-    each => not held.has(each) or @boxes[seat.step].objections.has(each),
+    (old @boxes)[seat.step].unwithdrawn,
+    each => not held.has(each) or @boxes[seat.step].holding.objections.has(each),
     each => not held.has(each) or not (old self).may_withdraw(seat.step, actor.person, each),
   )
   @update_diary()
@@ -555,13 +560,13 @@ pub fn Sheet.stamp(edit self, actor: Actor) -> Seat {
 // The objection is about `fields`, or if that's none, about those that the step covers.
 pub fn Sheet.object(edit self, actor: Actor, reason: Str, fields: List<Text>?) -> Seat {
   // An objection holds up its step, and costs nobody their stamp.
-  claim if succeeds { not @boxes[result.step].objections.is_empty() }
+  claim if succeeds { not @boxes[result.step].holding.objections.is_empty() }
   claim @boxes.size == (old @boxes).size
   claim every step, box in old @boxes {
     @boxes[step].step == box.step
       and identical(@boxes[step].stamps, box.stamps)
       and identical(@boxes[step].lapses, box.lapses)
-      and box.objections.is_prefix_of(@boxes[step].objections)
+      and box.holding.objections.is_prefix_of(@boxes[step].holding.objections)
   }
 
   // It goes in one box, as a stamp would, with the objector's name and reason, and the values
@@ -569,8 +574,8 @@ pub fn Sheet.object(edit self, actor: Actor, reason: Str, fields: List<Text>?) -
   claim if succeeds {
     (old self).fits(actor, result.step)
       and result.member == actor.seat_at(@boxes[result.step].step)
-      and @boxes[result.step].objections
-        == (old @boxes)[result.step].objections + [
+      and @boxes[result.step].holding.objections
+        == (old @boxes)[result.step].holding.objections + [
           Objection {
             person: actor.person,
             seat: result.member,
@@ -583,8 +588,8 @@ pub fn Sheet.object(edit self, actor: Actor, reason: Str, fields: List<Text>?) -
 
   // It goes on record too.
   claim if succeeds {
-    @boxes[result.step].objections.last() is some(made)
-      and @boxes[result.step].on_record == (old @boxes)[result.step].on_record + [made]
+    @boxes[result.step].holding.objections.last() is some(made)
+      and @boxes[result.step].unwithdrawn == (old @boxes)[result.step].unwithdrawn + [made]
   }
 
   // A deputy objects in my seat only at a time that their lines allow.
@@ -641,13 +646,13 @@ pub fn Sheet.revise(edit self, edits: Map<Text, Value>) {
 
   // An objection is answered exactly when a field that it's about changes.
   claim every step, box in old @boxes {
-    every objection in box.objections {
-      @boxes[step].objections.has(objection) == @proposal.has_all(objection.about)
+    every objection in box.holding.objections {
+      @boxes[step].holding.objections.has(objection) == @proposal.has_all(objection.about)
     }
   }
 
   // The drafter can neither wipe out an objection nor add one.
-  claim every step, box in old @boxes { @boxes[step].on_record == box.on_record }
+  claim every step, box in old @boxes { @boxes[step].unwithdrawn == box.unwithdrawn }
 
   claim @is_dated_from(old @diary, (old @proposal).value)
 

@@ -1,6 +1,6 @@
 // The part of the sheet that holds one step's stamps and objections.
 import ./calendar { Day }
-import ./objection { Objection }
+import ./objection { Holding, Objection }
 import ./proposal { Proposal, Setting }
 import ./step { Step }
 
@@ -38,19 +38,19 @@ pub type StampBox {
   pub readonly recused: Text?,  // The drafter, if the route recuses them.
   pub readonly proposal: Frozen<Proposal>,
   pub readonly stamps: List<Stamp> = [],
-  pub readonly lapses: List<Lapse> = [],          // In the order in which they lapsed.
-  pub readonly on_record: List<Objection> = [],   // Every objection that hasn't been withdrawn.
-  pub readonly objections: List<Objection> = [],  // Those of them that hold.
+  pub readonly lapses: List<Lapse> = [],           // In the order in which they lapsed.
+  pub readonly unwithdrawn: List<Objection> = [],  // Every objection that hasn't been withdrawn.
+  pub readonly holding: Holding = Holding(),       // Those of them that hold now.
 
   // What has ever been objected to, so that a revision to other values needn't search the record.
   disputed_fields: Set<List<Text>> = Set(),
   disputed_values: Set<List<Setting>> = Set(),
 }
-  claim every each in @on_record {
+  claim every each in @unwithdrawn {
     @disputed_fields.has(each.fields()) and @disputed_values.has(each.about)
   }
   // The objections that hold are in the order in which they were first made.
-  claim @objections == @on_record.filter(each => holds(each, @proposal.value, @stamps))
+  claim @holding.objections == @unwithdrawn.filter(each => holds(each, @proposal.value, @stamps))
   // No stamp counts for a value that its owner didn't see.
   claim every stamp in @stamps {
     every field in @step.covers { stamp.seen.values.get(field) == @proposal.values.get(field) }
@@ -60,7 +60,7 @@ pub type StampBox {
   claim every lapse in @lapses { @step.may_act(lapse.stamp.person, lapse.stamp.seat) }
   // Nobody who is recused has stamped or objected, and nobody has in their seat.
   claim every stamp in @stamps { @recused != stamp.person and @recused != stamp.seat }
-  claim every each in @on_record { @recused != each.person and @recused != each.seat }
+  claim every each in @unwithdrawn { @recused != each.person and @recused != each.seat }
   // A member's stamp is in their own seat.
   claim every stamp in @stamps {
     stamp.seat == stamp.person or not @step.members.has(stamp.person)
@@ -69,8 +69,8 @@ pub type StampBox {
   claim every stamp in @stamps { @stamps.count(other => other.person == stamp.person) == 1 }
   claim every stamp in @stamps { @stamps.count(other => other.seat == stamp.seat) == 1 }
   // Only members and their deputies have objected, and nobody has stamped over an objection.
-  claim every objection in @on_record { @step.may_act(objection.person, objection.seat) }
-  claim every objection in @objections {
+  claim every objection in @unwithdrawn { @step.may_act(objection.person, objection.seat) }
+  claim every objection in @holding.objections {
     every stamp in @stamps { stamp.seat != objection.seat }
   }
   // A lapse always has a reason: its cause differs from what was seen, in a covered field.
@@ -118,13 +118,13 @@ pub fn StampBox.can_meet_quorum(self) -> Bool {
 pub fn StampBox.is_complete(self) -> Bool {
   // My step is never complete on values that I objected to, unless the objection was withdrawn or
   // a stamp stands in its seat.
-  claim every objection in @on_record {
+  claim every objection in @unwithdrawn {
     if result and @proposal.has_all(objection.about) {
       any stamp in @stamps { stamp.seat == objection.seat }
     }
   }
 
-  @stamps.size >= @step.quorum and @objections.is_empty()
+  @stamps.size >= @step.quorum and @holding.objections.is_empty()
 }
 
 // A member may use their own seat, and anyone else the seat of a member whose deputy they are.
@@ -135,7 +135,8 @@ pub spec fn StampBox.is_free(self, person: Str, seat: Str) -> Bool {
     and (person == seat or not @step.members.has(person))
     and (@recused != person and @recused != seat)
     and (every stamp in @stamps { stamp.person != person and stamp.seat != seat })
-    and (person == seat or every each in @objections { each.seat != seat or each.person == person })
+    and (person == seat
+      or every each in @holding.objections { each.seat != seat or each.person == person })
 }
 
 pub spec fn StampBox.is_blocked_by(self, obstacle: Obstacle, person: Str, seat: Str) -> Bool {
@@ -145,8 +146,10 @@ pub spec fn StampBox.is_blocked_by(self, obstacle: Obstacle, person: Str, seat: 
     :recused => @recused == person or @recused == seat
     :counted_already(own) => own.person == person and any stamp in @stamps { identical(stamp, own) }
     :seat_taken(other) => other.seat == seat and any stamp in @stamps { identical(stamp, other) }
-    :seat_objects(held) =>
-      @objections.has(held) and held.seat == seat and held.person != person and person != seat
+    :seat_objects(held) => @holding.objections.has(held)
+      and held.seat == seat
+      and held.person != person
+      and person != seat
   }
 }
 
@@ -162,7 +165,7 @@ pub fn StampBox.obstacle(self, person: Str, seat: Str) -> Obstacle? {
   }
 
   if @stamps.first_where(stamp => stamp.seat == seat) is some(other) { return :seat_taken(other) }
-  if @objections.first_where(each => each.seat == seat and not each.yields_to(person))
+  if @holding.objections.first_where(each => each.seat == seat and not each.yields_to(person))
       is some(held) {
     return :seat_objects(held)
   }
@@ -178,7 +181,8 @@ pub spec fn StampBox.awaits(self, member: Str) -> Bool {
   (any each in @step.members { each == member })
     and @recused != member
     and (every stamp in @stamps { stamp.seat != member })
-    and (@stamps.size < @step.quorum or any objection in @objections { objection.seat == member })
+    and (@stamps.size < @step.quorum
+      or any objection in @holding.objections { objection.seat == member })
 }
 
 // Returns the members whose stamps would help to complete the step.
@@ -202,12 +206,11 @@ pub fn StampBox.awaited(self) -> List<Text> {
   }
 
   if @stamps.size < @step.quorum { return vacant }
-  objecting = Set.of(@objections.map(objection => objection.seat))
-  prove if @objections.first() is some(first) {
-    vacant.has(first.seat) and objecting.has(first.seat)
+  prove if @holding.objections.first() is some(first) {
+    vacant.has(first.seat) and @holding.has_seat(first.seat)
   }
 
-  vacant.filter(member => objecting.has(member))
+  vacant.filter(member => @holding.has_seat(member))
 }
 
 // Returns the lapses in the seats that the step is waiting for.
@@ -251,18 +254,19 @@ pub fn StampBox.stamp(
   }
 
   // An objection holds, whoever else stamps.
-  claim every objection in old @objections {
-    person == objection.person or person == objection.seat or @objections.has(objection)
+  claim every objection in old @holding.objections {
+    person == objection.person or person == objection.seat or @holding.objections.has(objection)
   }
 
   // Those in this seat are withdrawn, and the person's own in the usable ones. None is added.
-  claim @objections == (old @objections).filter(
+  claim @holding.objections == (old @holding.objections).filter(
     each => each.seat != seat and not (each.person == person and usable_seats.has(each.seat))
   )
 
   // Only those are struck from the record, so an answered objection stays on it.
-  claim @on_record
-    == (old @on_record).filter(each => not (old @objections).has(each) or @objections.has(each))
+  claim @unwithdrawn == (old @unwithdrawn).filter(
+    each => not (old @holding.objections).has(each) or @holding.objections.has(each)
+  )
 
   // It ends the person's own lapse as a member, and any deputy's in this seat, and no other.
   claim identical(
@@ -286,44 +290,47 @@ pub fn StampBox.stamp(
     ) == 1
   }
 
-  withdrawn = Set.of(@objections.filter(each => each.is_withdrawn_by(person, seat, usable_seats)))
-  @objections.retain(each => not each.is_withdrawn_by(person, seat, usable_seats))
-  if not withdrawn.is_empty() { @on_record.retain(objection => not withdrawn.has(objection)) }
+  withdrawn =
+    Set.of(@holding.objections.filter(each => each.is_withdrawn_by(person, seat, usable_seats)))
+  @holding.retain(each => not each.is_withdrawn_by(person, seat, usable_seats))
+  if not withdrawn.is_empty() {
+    @unwithdrawn.retain(objection => not withdrawn.has(objection))
+  }
 
   proof filter_same(
-    old @objections,
+    old @holding.objections,
     each => not each.is_withdrawn_by(person, seat, usable_seats),
     each => each.seat != seat and not (each.person == person and usable_seats.has(each.seat)),
   )
-  prove @on_record == (old @on_record).filter(each => not withdrawn.has(each))
+  prove @unwithdrawn == (old @unwithdrawn).filter(each => not withdrawn.has(each))
   proof filter_same(
-    old @on_record,
+    old @unwithdrawn,
     each => not withdrawn.has(each),
-    each => not (old @objections).has(each) or @objections.has(each),
+    each => not (old @holding.objections).has(each) or @holding.objections.has(each),
   )
   proof filter_twice(
-    old @on_record,
+    old @unwithdrawn,
     each => holds(each, @proposal.value, old @stamps),
     each => not each.is_withdrawn_by(person, seat, usable_seats),
-    each => @objections.has(each),
+    each => @holding.objections.has(each),
   )
   proof filter_twice(
-    old @on_record,
+    old @unwithdrawn,
     each => not withdrawn.has(each),
     each => holds(each, @proposal.value, @stamps),
-    each => @objections.has(each),
+    each => @holding.objections.has(each),
   )
 }
 
 pub fn StampBox.object(edit self, objection: Objection) {
   proved require @obstacle(objection.person, objection.seat) is none
   proved require @proposal.has_all(objection.about)
-  claim @on_record == old @on_record + [objection]
-  claim @objections == old @objections + [objection]
+  claim @unwithdrawn == old @unwithdrawn + [objection]
+  claim @holding.objections == old @holding.objections + [objection]
   claim identical(@stamps, old @stamps)
 
-  @on_record.push(objection)
-  @objections.push(objection)
+  @unwithdrawn.push(objection)
+  @holding.add(objection)
   _ = @disputed_fields.add(objection.fields())
   _ = @disputed_values.add(objection.about)
 }
@@ -338,11 +345,11 @@ pub fn StampBox.revise(edit self, next: Frozen<Proposal>) {
   }
 
   // An objection is answered exactly when a field that it's about changes, and stays on record.
-  claim every objection in old @objections {
-    @objections.has(objection) == next.has_all(objection.about)
+  claim every objection in old @holding.objections {
+    @holding.objections.has(objection) == next.has_all(objection.about)
   }
 
-  claim @on_record == old @on_record
+  claim @unwithdrawn == old @unwithdrawn
 
   // Each stamp that's lost is kept as a lapse, with this version as its cause.
   claim identical(
@@ -361,8 +368,6 @@ pub fn StampBox.revise(edit self, next: Frozen<Proposal>) {
     @stamps.clear()
   }
 
-  @objections.retain(objection => next.has_all(objection.about))
-
   // An objection comes back only when its values return or its seat is emptied.
   may_bring_back = @disputed_fields.any(
     fields => (stamps_lapse or not @proposal.agrees_with(next, fields))
@@ -370,15 +375,18 @@ pub fn StampBox.revise(edit self, next: Frozen<Proposal>) {
   )
   if may_bring_back {
     filled = Set.of(@stamps.map(stamp => stamp.seat))
-    @objections = @on_record.filter(each => next.has_all(each.about) and not filled.has(each.seat))
+    @holding.replace(
+      @unwithdrawn.filter(each => next.has_all(each.about) and not filled.has(each.seat))
+    )
     proof filter_same(
-      @on_record,
+      @unwithdrawn,
       each => next.has_all(each.about) and not filled.has(each.seat),
       each => holds(each, next.value, @stamps),
     )
   } else {
+    @holding.retain(each => next.has_all(each.about))
     proof filter_twice(
-      @on_record,
+      @unwithdrawn,
       each => holds(each, @proposal.value, old @stamps),
       each => next.has_all(each.about),
       each => holds(each, next.value, @stamps),

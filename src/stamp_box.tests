@@ -61,10 +61,10 @@ test "only a change to its own field answers an objection" {
   var box = finance_box(quorum: 1)
   box.object(objection("mori", "mori", field: "vendor"))
   box.revise(Frozen.of(draft(amount: 90)))
-  expect box.objections.size == 1
+  expect box.holding.objections.size == 1
 
   box.revise(Frozen.of(draft(amount: 90, vendor: "Bolt")))
-  expect box.objections.is_empty() and not box.is_complete()
+  expect box.holding.objections.is_empty() and not box.is_complete()
 }
 
 test "a step waits for its empty seats, and once it has its quorum, only for those that object" {
