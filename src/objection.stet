@@ -6,14 +6,8 @@ pub data Objection { person: Text, seat: Text, reason: Text, about: List<Setting
 
 pub fn Objection.fields(self) -> List<Text> { @about.map(each => each.field) }
 
-// Returns whether `person` can overrule this objection. A member can overrule their deputy, but a
-// deputy can't overrule the member or another deputy.
-pub fn Objection.yields_to(self, person: Str) -> Bool { person == @person or person == @seat }
-
-// Returns whether a stamp by `person` in `seat` takes this objection back.
-pub fn Objection.is_withdrawn_by(self, person: Str, seat: Str, usable_seats: Set<Text>) -> Bool {
-  @yields_to(person) and (@seat == seat or usable_seats.has(@seat))
-}
+// An objection belongs to whoever made it, and to the member whose seat it's in.
+pub fn Objection.belongs_to(self, person: Str) -> Bool { person == @person or person == @seat }
 
 // Some version would answer this objection.
 pub spec fn Objection.can_be_answered(self) -> Bool {
@@ -63,7 +57,15 @@ pub fn Holding.retain(edit self, keeps: fn(Objection) -> Bool) {
 
   first_lost = @objections.find_where(each => not keeps(each)) else return
   rest = @objections.split_off(first_lost)
-  for each in take rest {
+  spec all = old @objections
+  for at, each in take rest {
+    invariant @objections == all[..first_lost + at].filter(keeps)
+    invariant every seat: Text {
+      (@by_seat.get(seat) else 0)
+        == @objections.count(other => other.seat == seat)
+          + all[first_lost + at..].count(other => other.seat == seat)
+    }
+
     if keeps(each) { @objections.push(each) } else { @by_seat[each.seat] -= 1 }
   }
 }

@@ -449,23 +449,55 @@ pub spec fn Sheet.may_withdraw(self, step: Size, person: Text, objection: Object
     or (person == objection.person and @is_allowed_now(step, person, objection.seat))
 }
 
-// Returns the seats in which `person` has an objection at `step`, and may still act.
-fn Sheet.usable_seats(self, step: Size, person: Text) -> Set<Text> {
+// Withdraws the objections that a stamp by `person` at `step` takes back.
+fn Sheet.withdraw_objections(edit self, step: Size, person: Text) {
   proved require step < @boxes.size
-  claim every seat: Text {
-    result.has(seat)
-      == (@is_allowed_now(step, person, seat) and any each in @boxes[step].holding.objections {
-        each.person == person and each.seat == seat
-      })
-  }
+  spec box = (old @boxes)[step]
+  claim @boxes[step].holding.objections
+    == box.holding.objections.filter(each => not (old self).may_withdraw(step, person, each))
+  claim @boxes[step].unwithdrawn == box.unwithdrawn.filter(
+    each => not box.holding.objections.has(each) or not (old self).may_withdraw(step, person, each)
+  )
 
-  own = @boxes[step].holding.objections.filter(each => each.person == person)
-  seats = Set.of(own.map(each => each.seat))
-  prove every each in @boxes[step].holding.objections {
-    each.person != person or seats.has(each.seat)
-  }
+  // Nothing else changes.
+  claim identical(self, Sheet { ..old self, boxes: (old @boxes).with_item_at(step, @boxes[step]) })
+  claim identical(@boxes[step].stamps, box.stamps) and identical(@boxes[step].lapses, box.lapses)
 
-  Set.of(seats.keys().filter(seat => @is_time_for(step, person, seat)))
+  // Each seat is asked about once, since that's slow and it may have thousands of objections.
+  theirs = @boxes[step].holding.objections.filter(each => each.belongs_to(person))
+  seats = Set.of(theirs.map(each => each.seat))
+  allowed = Set.of(seats.keys().filter(seat => @is_time_for(step, person, seat)))
+  @boxes[step].withdraw(each => each.belongs_to(person) and allowed.has(each.seat))
+
+  // The rest is proof that this test agrees with `may_withdraw` on the objections that held.
+  prove every each in box.holding.objections { not each.belongs_to(person) or seats.has(each.seat) }
+  proof same_withdrawals(
+    box,
+    each => each.belongs_to(person) and allowed.has(each.seat),
+    each => (old self).may_withdraw(step, person, each),
+  )
+}
+
+// Two tests that agree on the objections that hold withdraw the same ones from both lists.
+proof fn same_withdrawals(
+  box: StampBox,
+  first: fn(Objection) -> Bool,
+  second: fn(Objection) -> Bool,
+) {
+  spec held = box.holding.objections
+
+  require every each in held { first(each) == second(each) }
+
+  claim held.filter(each => not first(each)) == held.filter(each => not second(each))
+  claim box.unwithdrawn.filter(each => not (held.has(each) and first(each)))
+    == box.unwithdrawn.filter(each => not held.has(each) or not second(each))
+
+  filter_same(held, each => not first(each), each => not second(each))
+  filter_same(
+    box.unwithdrawn,
+    each => not (held.has(each) and first(each)),
+    each => not held.has(each) or not second(each),
+  )
 }
 
 pub fn Sheet.stamp(edit self, actor: Actor) -> Seat {
@@ -482,17 +514,8 @@ pub fn Sheet.stamp(edit self, actor: Actor) -> Seat {
       and identical(@boxes, (old @boxes).with_item_at(result.step, @boxes[result.step]))
   }
 
-  // An objection holds, whoever else stamps.
-  claim every step, box in old @boxes {
-    @boxes[step].step == box.step and every objection in box.holding.objections {
-      actor.person == objection.person
-        or actor.person == objection.seat
-        or @boxes[step].holding.objections.has(objection)
-    }
-  }
-
-  // Nobody ends an objection in my seat, or strikes it from the record, unless they may act there
-  // at that moment.
+  // Nobody ends an objection in my seat, even an answered one, unless they may act there at that
+  // moment.
   claim every step, box in old @boxes {
     every objection in box.unwithdrawn {
       (old self).is_allowed_now(step, actor.person, objection.seat)
@@ -540,19 +563,8 @@ pub fn Sheet.stamp(edit self, actor: Actor) -> Seat {
   claim if fails { identical(self, old self) }
 
   seat = @find_seat(actor)
-  usable_seats = @usable_seats(seat.step, actor.person)
-  spec held = @boxes[seat.step].holding.objections
-  prove every each in held {
-    @may_withdraw(seat.step, actor.person, each)
-      == (each.seat == seat.member or (each.person == actor.person and usable_seats.has(each.seat)))
-  }
-
-  @boxes[seat.step].stamp(actor.person, seat.member, @diary?.today, usable_seats)
-  proof filter_same(
-    (old @boxes)[seat.step].unwithdrawn,
-    each => not held.has(each) or @boxes[seat.step].holding.objections.has(each),
-    each => not held.has(each) or not (old self).may_withdraw(seat.step, actor.person, each),
-  )
+  @withdraw_objections(seat.step, actor.person)
+  @boxes[seat.step].stamp(actor.person, seat.member, @diary?.today)
   @update_diary()
   seat
 }

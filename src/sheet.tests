@@ -88,6 +88,19 @@ test "an objection is about its step's fields, and other departments carry on" {
   expect sheet.is_approved()
 }
 
+test "an objection is taken back by the stamp of whoever made it, or of the member" {
+  deputy = Actor { person: "ueda", principal: "kato" }
+  (objector, stamper) = each((own("kato"), own("kato")), (deputy, deputy), (deputy, own("kato")))
+  var sheet = new_sheet()
+  sheet.stamp_all([own("sato")])
+  _ = sheet.object(objector, "too dear", none)
+  sheet.stamp_all([own("mori"), own("ito", step: 1)])
+  expect not sheet.boxes[1].is_complete()
+
+  sheet.stamp_all([stamper])
+  expect sheet.boxes[1].is_complete()
+}
+
 test "the sheet is on every desk that an open step waits for" {
   var sheet = new_sheet()
   expect sheet.desks() == [Seat { step: 0, member: "sato" }]

@@ -165,7 +165,8 @@ pub fn StampBox.obstacle(self, person: Str, seat: Str) -> Obstacle? {
   }
 
   if @stamps.first_where(stamp => stamp.seat == seat) is some(other) { return :seat_taken(other) }
-  if @holding.objections.first_where(each => each.seat == seat and not each.yields_to(person))
+  if person == seat { return none }  // A member may overrule any objection in their own seat.
+  if @holding.objections.first_where(each => each.seat == seat and each.person != person)
       is some(held) {
     return :seat_objects(held)
   }
@@ -229,44 +230,39 @@ pub fn StampBox.lapses_to_collect(self) -> List<Lapse> {
   @lapses.filter(lapse => awaited.has(lapse.stamp.seat))
 }
 
-proof fn filter_twice<T: Exact>(
-  items: [T],
-  first: fn(T) -> Bool,
-  second: fn(T) -> Bool,
-  both: fn(T) -> Bool,
-) {
-  require every item in items { both(item) == (first(item) and second(item)) }
-  claim identical(items.filter(first).filter(second), items.filter(both))
+// Ends for good those of the objections that hold for which `picks` is true.
+pub fn StampBox.withdraw(edit self, picks: fn(Objection) -> Bool) {
+  claim @holding.objections == (old @holding).objections.filter(each => not picks(each))
+
+  // An objection that's answered at the time stays, and may hold again.
+  claim @unwithdrawn
+    == (old @unwithdrawn).filter(each => not ((old @holding).objections.has(each) and picks(each)))
+
+  withdrawn = Set.of(@holding.objections.filter(picks))
+  if withdrawn.is_empty() { return }
+  @holding.retain(each => not picks(each))
+
+  // `picks` comes first only because it's quicker than hashing each objection.
+  @unwithdrawn.retain(each => not (picks(each) and withdrawn.has(each)))
+
+  // This shows that the box's claim on its two lists still holds.
+  proof removal_keeps_lists_in_step(
+    old @unwithdrawn,
+    @proposal.value,
+    @stamps,
+    picks,
+    each => not (picks(each) and withdrawn.has(each)),
+  )
 }
 
-// `usable_seats` are seats that `person` may act in at this moment, and so withdraw objections
-// from.
-pub fn StampBox.stamp(
-  edit self,
-  person: Str,
-  seat: Str,
-  day: Day? = none,
-  usable_seats: Set<Text> = Set(),
-) {
-  proved require @obstacle(person, seat) is none
+// Any objection in the seat has to be withdrawn first.
+pub fn StampBox.stamp(edit self, person: Str, seat: Str, day: Day? = none) {
+  proved require @is_free(person, seat) and not @holding.has_seat(seat)
   claim if succeeds {
     identical(@stamps, old @stamps + [Stamp { person, seat, seen: @proposal, day }])
   }
 
-  // An objection holds, whoever else stamps.
-  claim every objection in old @holding.objections {
-    person == objection.person or person == objection.seat or @holding.objections.has(objection)
-  }
-
-  // Those in this seat are withdrawn, and the person's own in the usable ones. None is added.
-  claim @holding.objections == (old @holding.objections).filter(
-    each => each.seat != seat and not (each.person == person and usable_seats.has(each.seat))
-  )
-
-  // Only those are struck from the record, so an answered objection stays on it.
-  claim @unwithdrawn == (old @unwithdrawn).filter(
-    each => not (old @holding.objections).has(each) or @holding.objections.has(each)
-  )
+  claim identical(@holding, old @holding) and @unwithdrawn == old @unwithdrawn
 
   // It ends the person's own lapse as a member, and any deputy's in this seat, and no other.
   claim identical(
@@ -278,47 +274,12 @@ pub fn StampBox.stamp(
 
   @stamps.push(Stamp { person, seat, seen: @proposal, day })
   @lapses.retain(lapse => lapse.outlasts(person, seat))
-  proof filter_same(
-    old @lapses,
-    lapse => lapse.outlasts(person, seat),
-    lapse => lapse.stamp.seat != (if lapse.stamp.is_by_deputy() { seat } else { person }),
-  )
-  prove every lapse in @lapses {
-    @lapses.count(
-      other => other.stamp.seat == lapse.stamp.seat
-        and other.stamp.is_by_deputy() == lapse.stamp.is_by_deputy()
-    ) == 1
-  }
 
-  withdrawn =
-    Set.of(@holding.objections.filter(each => each.is_withdrawn_by(person, seat, usable_seats)))
-  @holding.retain(each => not each.is_withdrawn_by(person, seat, usable_seats))
-  if not withdrawn.is_empty() {
-    @unwithdrawn.retain(objection => not withdrawn.has(objection))
-  }
-
+  // The same objections hold as before, since none of them is in this seat.
   proof filter_same(
-    old @holding.objections,
-    each => not each.is_withdrawn_by(person, seat, usable_seats),
-    each => each.seat != seat and not (each.person == person and usable_seats.has(each.seat)),
-  )
-  prove @unwithdrawn == (old @unwithdrawn).filter(each => not withdrawn.has(each))
-  proof filter_same(
-    old @unwithdrawn,
-    each => not withdrawn.has(each),
-    each => not (old @holding.objections).has(each) or @holding.objections.has(each),
-  )
-  proof filter_twice(
-    old @unwithdrawn,
+    @unwithdrawn,
     each => holds(each, @proposal.value, old @stamps),
-    each => not each.is_withdrawn_by(person, seat, usable_seats),
-    each => @holding.objections.has(each),
-  )
-  proof filter_twice(
-    old @unwithdrawn,
-    each => not withdrawn.has(each),
     each => holds(each, @proposal.value, @stamps),
-    each => @holding.objections.has(each),
   )
 }
 
@@ -337,6 +298,8 @@ pub fn StampBox.object(edit self, objection: Objection) {
 
 // Moves on to the version `next`.
 pub fn StampBox.revise(edit self, next: Frozen<Proposal>) {
+  claim identical(@proposal, next)
+
   // Every stamp lapses if a covered field changes, and survives otherwise.
   claim if @step.covers.any(field => (old @proposal).values.get(field) != next.values.get(field)) {
     @stamps.is_empty()
@@ -394,4 +357,45 @@ pub fn StampBox.revise(edit self, next: Frozen<Proposal>) {
   }
 
   @proposal = next
+}
+
+// Two filters in a row are one filter by both tests.
+proof fn filter_twice<T: Exact>(
+  items: [T],
+  first: fn(T) -> Bool,
+  second: fn(T) -> Bool,
+  both: fn(T) -> Bool,
+) {
+  require every item in items { both(item) == (first(item) and second(item)) }
+  claim identical(items.filter(first).filter(second), items.filter(both))
+}
+
+// Removing the same objections from both lists leaves `holding` as those of the rest that hold.
+// `stays` is the test that `unwithdrawn` was filtered by.
+proof fn removal_keeps_lists_in_step(
+  unwithdrawn: [Objection],
+  now: Proposal,
+  stamps: [Stamp],
+  picks: fn(Objection) -> Bool,
+  stays: fn(Objection) -> Bool,
+) {
+  require every each in unwithdrawn {
+    stays(each) == not (picks(each) and holds(each, now, stamps))
+  }
+
+  claim unwithdrawn.filter(each => holds(each, now, stamps)).filter(each => not picks(each))
+    == unwithdrawn.filter(stays).filter(each => holds(each, now, stamps))
+
+  filter_twice(
+    unwithdrawn,
+    each => holds(each, now, stamps),
+    each => not picks(each),
+    each => holds(each, now, stamps) and not picks(each),
+  )
+  filter_twice(
+    unwithdrawn,
+    stays,
+    each => holds(each, now, stamps),
+    each => holds(each, now, stamps) and not picks(each),
+  )
 }

@@ -39,21 +39,15 @@ fn objection(person: Str, seat: Str, field: Str = "amount") -> Objection {
   Objection { person, seat, reason: "too dear", about: draft().settings([field]) }
 }
 
-test "an objection holds up a quorum until the objector stamps" {
+test "an objection holds up a quorum until it's withdrawn" {
   var box = finance_box(quorum: 1)
   box.object(objection("mori", "mori"))
   box.stamp("ito", "ito")
   expect box.obstacle("ueda", "mori") is some(:seat_objects(_))
   expect not box.is_complete()
 
+  box.withdraw(each => each.belongs_to("mori"))
   box.stamp("mori", "mori")
-  expect box.is_complete()
-}
-
-test "a deputy's objection is taken back by the deputy or the member" {
-  var box = finance_box(quorum: 1)
-  box.object(objection("ueda", "kato"))
-  box.stamp(each("ueda", "kato"), "kato")
   expect box.is_complete()
 }
 
