@@ -120,10 +120,10 @@ fn Journal.note_route(edit self, sheet: Sheet) {
 
 fn Journal.note_desks(edit self, sheet: Sheet) {
   var people = Set<Text>()
-  if not sheet.steps_to_answer().is_empty() { _ = people.add(sheet.drafter) }
-  for seat in sheet.desks() { _ = people.add(seat.member) }
+  for duty in sheet.duties() { _ = people.add(duty.person) }
 
-  desks = if sheet.is_approved() {
+  // `duties` is proved to be empty just when the sheet is approved.
+  desks = if people.is_empty() {
     "version {sheet.proposal.version} is approved"
   } else {
     "on the desk of " + people.keys().join(", ")

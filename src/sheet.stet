@@ -1,5 +1,5 @@
 // The traveling sheet: a proposal, the route that its current version takes, and its stamps.
-import ./diary { Diary, Duty, Notice }
+import ./diary { Diary, Duty, Notice, Task }
 import ./flow { Flow }
 import ./objection { Objection }
 import ./plan { Plan }
@@ -138,63 +138,8 @@ pub fn Sheet.is_approved(self) -> Bool {
   @open_steps().is_empty()
 }
 
-fn Sheet.desks_at(self, step: Size) -> List<Seat> {
-  proved require @is_due(step)
-  claim result.is_empty() == @boxes[step].is_complete()
-  claim every seat in result {
-    seat.step == step and @boxes[step].obstacle(seat.member, seat.member) is none
-  }
-
-  claim every seat: Seat {
-    result.has(seat) == (seat.step == step and @boxes[step].awaits(seat.member))
-  }
-
-  @boxes[step].awaited().map(member => Seat { step, member })
-}
-
-// Returns the seats that the sheet is waiting for.
-pub fn Sheet.desks(self) -> List<Seat> {
-  // A sheet that isn't approved is always on the desk of someone who can stamp it.
-  claim result.is_empty() == @is_approved()
-  claim every seat in result {
-    @is_due(seat.step) and @boxes[seat.step].obstacle(seat.member, seat.member) is none
-  }
-
-  claim every seat in result {
-    @is_free_to_act(Actor { person: seat.member, principal: seat.member, step: seat.step })
-  }
-
-  // Everyone that it's waiting for is listed, and nobody else.
-  claim every seat: Seat {
-    result.has(seat) == (@is_due(seat.step) and @boxes[seat.step].awaits(seat.member))
-  }
-
-  var seats = List<Seat>()
-  steps = @open_steps()
-  for at, step in steps {
-    invariant every seat: Seat {
-      seats.has(seat) == (steps[..at].has(seat.step) and @boxes[seat.step].awaits(seat.member))
-    }
-
-    seats.append(@desks_at(step))
-  }
-
-  seats
-}
-
-// Returns the open steps whose objections put the sheet on the drafter's desk too.
-pub fn Sheet.steps_to_answer(self) -> List<Size> {
-  // The drafter is asked just where a new version could answer one.
-  claim every step: Size {
-    result.has(step)
-      == (@is_due(step)
-        and any objection in @boxes[step].holding.objections { objection.can_be_answered() })
-  }
-
-  @open_steps().filter(step => @boxes[step].holding.objections.any(each => each.is_about_a_field()))
-}
-
-// The sheet is on this person's desk for this task.
+// The sheet is on this person's desk for this task. The drafter is asked to answer just where a new
+// version could answer an objection.
 pub spec fn Sheet.has_duty(self, duty: Duty) -> Bool {
   box = @boxes.get(duty.step) else return false
   is_objecting = any objection in box.holding.objections { objection.seat == duty.person }
@@ -206,18 +151,40 @@ pub spec fn Sheet.has_duty(self, duty: Duty) -> Bool {
   }
 }
 
-// Returns all that the sheet is on someone's desk for, with the drafter's answers first.
+// Returns all that the sheet is on someone's desk for, with the drafter's answers first. The report
+// and the History both print their desks from this.
 pub fn Sheet.duties(self) -> List<Duty> {
+  // Everyone that it's waiting for is listed, and nobody else.
   claim every duty: Duty { result.has(duty) == @has_duty(duty) }
+
+  // An approved sheet is on nobody's desk. Any other is on the desk of someone who is to stamp it.
+  claim result.is_empty() == @is_approved()
+  claim @is_approved() or any duty in result { duty.task is not :answer }
+
+  // Whoever is asked for a stamp can give it.
+  claim every duty in result {
+    if duty.task is not :answer {
+      @is_due(duty.step)
+        and @boxes[duty.step].is_free(duty.person, duty.person)
+        and @is_free_to_act(Actor { person: duty.person, principal: duty.person, step: duty.step })
+    }
+  }
 
   // A recused drafter is never asked for a stamp.
   claim every duty in result { @recused != duty.person or duty.task is :answer }
 
-  var duties = @steps_to_answer().map(step => Duty { person: @drafter, step, task: :answer })
   steps = @open_steps()
+  var duties = steps
+    .filter(step => @boxes[step].holding.objections.any(each => each.is_about_a_field()))
+    .map(step => Duty { person: @drafter, step, task: :answer })
   for at, step in steps {
     invariant every duty: Duty {
       duties.has(duty) == (@has_duty(duty) and (duty.task is :answer or steps[..at].has(duty.step)))
+    }
+
+    invariant at == 0 or (duties.last() is some(last) and last.task is not :answer)
+    invariant every duty in duties {
+      duty.task is :answer or @boxes[duty.step].is_free(duty.person, duty.person)
     }
 
     duties.append(@stamp_duties(step))
@@ -228,16 +195,23 @@ pub fn Sheet.duties(self) -> List<Duty> {
 
 fn Sheet.stamp_duties(self, step: Size) -> List<Duty> {
   proved require @is_due(step)
+  claim result.is_empty() == @boxes[step].is_complete()
+  claim every duty in result {
+    duty.task is not :answer and @boxes[step].is_free(duty.person, duty.person)
+  }
+
   claim every duty: Duty {
     result.has(duty) == (duty.step == step and duty.task is not :answer and @has_duty(duty))
   }
 
   box = @boxes[step]
-  box.awaited().map(person => Duty {
-    person,
-    step,
-    task: if box.holding.has_seat(person) { :stamp_after_all } else { :stamp },
-  })
+  var duties = List<Duty>()
+  for person in take box.awaited() {
+    task: Task = if box.holding.has_seat(person) { :stamp_after_all } else { :stamp }
+    duties.push(Duty { person, step, task })
+  }
+
+  duties
 }
 
 // A member may use their own seat at any time, and a deputy only while the member is as their

@@ -103,9 +103,9 @@ test "an objection is taken back by the stamp of whoever made it, or of the memb
 
 test "the sheet is on every desk that an open step waits for" {
   var sheet = new_sheet()
-  expect sheet.desks() == [Seat { step: 0, member: "sato" }]
+  expect sheet.duties() == [Duty { person: "sato", step: 0, task: :stamp }]
 
   sheet.stamp_all([own("sato"), own("kato")])
-  expect sheet.desks().map(seat => "{seat.member} {seat.step}") == ["ito 1", "mori 1", "ito 2"]
-  expect approved_sheet().desks().is_empty()
+  expect sheet.duties().map(duty => "{duty.person} {duty.step}") == ["ito 1", "mori 1", "ito 2"]
+  expect approved_sheet().duties().is_empty()
 }
