@@ -23,23 +23,23 @@ pub spec fn Flow.needs(self, proposal: Proposal, step: Int) -> Bool {
   }
 }
 
-// It's a step's turn if the version needs it, it's incomplete, and each step that the version needs
+// A step is open if the version needs it, it's incomplete, and each step that the version needs
 // before it in a sequence is complete.
-pub spec fn Flow.is_due(self, proposal: Proposal, complete: [Bool], step: Int) -> Bool {
+pub spec fn Flow.is_open(self, proposal: Proposal, complete: [Bool], step: Int) -> Bool {
   match self {
     :step(index) => index == step and complete.get(step) == false
-    :parallel(parts) => any part in parts { part.is_due(proposal, complete, step) }
+    :parallel(parts) => any part in parts { part.is_open(proposal, complete, step) }
     :sequence(parts) => any at in 0..parts.size {
-      parts[at].is_due(proposal, complete, step) and every earlier in 0..at {
+      parts[at].is_open(proposal, complete, step) and every earlier in 0..at {
         every other: Int {
           not parts[earlier].needs(proposal, other) or complete.get(other) == true
         }
       }
     }
     :branch(condition, then, otherwise) => if condition.is_met(proposal) {
-      then.is_due(proposal, complete, step)
+      then.is_open(proposal, complete, step)
     } else {
-      otherwise.is_due(proposal, complete, step)
+      otherwise.is_open(proposal, complete, step)
     }
   }
 }
@@ -50,7 +50,7 @@ pub fn Flow.plan_for(self, proposal: Proposal) -> Plan {
   claim every step: Int { result.includes(step) == @needs(proposal, step) }
   claim every complete: List<Bool> {
     every step: Int {
-      result.is_open(complete, step) == @is_due(proposal, complete, step)
+      result.is_open(complete, step) == @is_open(proposal, complete, step)
     }
   }
 

@@ -25,7 +25,7 @@ pub type Sheet {
   claim every step: Int { @plan.includes(step) == @flow.needs(@proposal.value, step) }
   claim every complete: List<Bool> {
     every step: Int {
-      @plan.is_open(complete, step) == @flow.is_due(@proposal.value, complete, step)
+      @plan.is_open(complete, step) == @flow.is_open(@proposal.value, complete, step)
     }
   }
   // Every stamp is judged against the current version, even on a step that's off the route.
@@ -99,12 +99,12 @@ fn assert_quorums(plan: Plan, boxes: [StampBox]) {
 fn Sheet.completeness(self) -> List<Bool> { @boxes.map(box => box.is_complete()) }
 
 // It's this step's turn, by the route as it was written.
-pub spec fn Sheet.is_due(self, step: Int) -> Bool {
-  0 <= step < @boxes.size and @flow.is_due(@proposal.value, @completeness(), step)
+pub spec fn Sheet.is_open(self, step: Int) -> Bool {
+  0 <= step < @boxes.size and @flow.is_open(@proposal.value, @completeness(), step)
 }
 
 pub fn Sheet.open_steps(self) -> List<Size> {
-  claim every step: Size { result.has(step) == @is_due(step) }
+  claim every step: Size { result.has(step) == @is_open(step) }
 
   @plan.open_steps(@completeness())
 }
@@ -143,7 +143,7 @@ pub fn Sheet.is_approved(self) -> Bool {
 pub spec fn Sheet.has_duty(self, duty: Duty) -> Bool {
   box = @boxes.get(duty.step) else return false
   is_objecting = any objection in box.holding.objections { objection.seat == duty.person }
-  @is_due(duty.step) and match duty.task {
+  @is_open(duty.step) and match duty.task {
     :answer => duty.person == @drafter
       and any each in box.holding.objections { each.can_be_answered() }
     :stamp => box.awaits(duty.person) and not is_objecting
@@ -164,9 +164,9 @@ pub fn Sheet.duties(self) -> List<Duty> {
   // Whoever is asked for a stamp can give it.
   claim every duty in result {
     if duty.task is not :answer {
-      @is_due(duty.step)
-        and @boxes[duty.step].is_free(duty.person, duty.person)
-        and @is_free_to_act(Actor { person: duty.person, principal: duty.person, step: duty.step })
+      @is_open(duty.step)
+        and @boxes[duty.step].admits(duty.person, duty.person)
+        and @accepts(Actor { person: duty.person, principal: duty.person, step: duty.step })
     }
   }
 
@@ -184,7 +184,7 @@ pub fn Sheet.duties(self) -> List<Duty> {
 
     invariant at == 0 or (duties.last() is some(last) and last.task is not :answer)
     invariant every duty in duties {
-      duty.task is :answer or @boxes[duty.step].is_free(duty.person, duty.person)
+      duty.task is :answer or @boxes[duty.step].admits(duty.person, duty.person)
     }
 
     duties.append(@stamp_duties(step))
@@ -194,10 +194,10 @@ pub fn Sheet.duties(self) -> List<Duty> {
 }
 
 fn Sheet.stamp_duties(self, step: Size) -> List<Duty> {
-  proved require @is_due(step)
+  proved require @is_open(step)
   claim result.is_empty() == @boxes[step].is_complete()
   claim every duty in result {
-    duty.task is not :answer and @boxes[step].is_free(duty.person, duty.person)
+    duty.task is not :answer and @boxes[step].admits(duty.person, duty.person)
   }
 
   claim every duty: Duty {
@@ -253,28 +253,28 @@ pub fn Sheet.is_time_for(self, step: Size, person: Str, seat: Str) -> Bool {
 }
 
 // Returns the seat that `actor` would fill at `step`, if nothing but a `when` could keep them out.
-fn Sheet.free_seat(self, actor: Actor, step: Size) -> Seat? {
+fn Sheet.candidate_seat(self, actor: Actor, step: Size) -> Seat? {
   box = @boxes[step]
   member = try box.step.seat_for(actor.person, actor.principal)
   if box.obstacle(actor.person, member) is none { Seat { step, member } } else { none }
 }
 
 // `steps` are the open steps, or just the one of them that the actor named.
-fn Sheet.free_seats(self, actor: Actor, steps: [Size]) -> List<Seat> {
-  proved require every step: Size { steps.has(step) == (@is_due(step) and actor.allows(step)) }
+fn Sheet.candidate_seats(self, actor: Actor, steps: [Size]) -> List<Seat> {
+  proved require every step: Size { steps.has(step) == (@is_open(step) and actor.allows(step)) }
   claim every seat in result {
-    @could_fit(actor, seat.step) and seat.member == actor.seat_at(@boxes[seat.step].step)
+    @is_candidate(actor, seat.step) and seat.member == actor.seat_at(@boxes[seat.step].step)
   }
 
   claim every step in 0..@boxes.size {
-    not @could_fit(actor, step) or any seat in result { seat.step == step }
+    not @is_candidate(actor, step) or any seat in result { seat.step == step }
   }
 
-  steps.filter_map(step => @free_seat(actor, step))
+  steps.filter_map(step => @candidate_seat(actor, step))
 }
 
 // The actor may act at this step for the member that they named, and named no other step.
-spec fn Sheet.names(self, actor: Actor, step: Int) -> Bool {
+spec fn Sheet.could_mean(self, actor: Actor, step: Int) -> Bool {
   @boxes.get(step) is some(box)
     and box.step.may_act(actor.person, actor.principal)
     and (if actor.step is some(named) { named == step } else { true })
@@ -285,24 +285,24 @@ spec fn Sheet.is_hindered(self, actor: Actor, step: Int, hindrance: Hindrance) -
   match hindrance {
     :off_route => not @flow.needs(@proposal.value, step)
     :not_reached =>
-      @flow.needs(@proposal.value, step) and not box.is_complete() and not @is_due(step)
+      @flow.needs(@proposal.value, step) and not box.is_complete() and not @is_open(step)
     :complete => box.is_complete()
     :obstacle(obstacle) => box.is_blocked_by(obstacle, actor.person, actor.seat_at(box.step))
-    :wrong_time => @is_due(step)
-      and box.is_free(actor.person, actor.seat_at(box.step))
+    :wrong_time => @is_open(step)
+      and box.admits(actor.person, actor.seat_at(box.step))
       and not @is_allowed_now(step, actor.person, actor.seat_at(box.step))
   }
 }
 
-// Explains why `actor` fits no open step. `steps` is as for `free_seats`.
+// Explains why `actor` fits no open step. `steps` is as for `candidate_seats`.
 fn Sheet.refusal(self, actor: Actor, steps: [Size]) -> Refusal {
-  proved require every step: Size { steps.has(step) == (@is_due(step) and actor.allows(step)) }
-  proved require every step in 0..@boxes.size { not @fits(actor, step) }
+  proved require every step: Size { steps.has(step) == (@is_open(step) and actor.allows(step)) }
+  proved require every step in 0..@boxes.size { not @fits_now(actor, step) }
   claim result is not :recused | :several_steps(_)
-  claim (result is :no_seat) == every step in 0..@boxes.size { not @names(actor, step) }
+  claim (result is :no_seat) == every step in 0..@boxes.size { not @could_mean(actor, step) }
   claim if result is :not_on_desk(hindrances) {
     every entry in hindrances {
-      @names(actor, entry.0) and @is_hindered(actor, entry.0, entry.1)
+      @could_mean(actor, entry.0) and @is_hindered(actor, entry.0, entry.1)
     }
   }
 
@@ -310,7 +310,7 @@ fn Sheet.refusal(self, actor: Actor, steps: [Size]) -> Refusal {
   open = Set.of(steps)
   var hindrances = List<(Size, Hindrance)>()
   for step, box in @boxes {
-    invariant hindrances.is_empty() == every earlier in 0..step { not @names(actor, earlier) }
+    invariant hindrances.is_empty() == every earlier in 0..step { not @could_mean(actor, earlier) }
 
     if not actor.allows(step) { continue }
     member = box.step.seat_for(actor.person, actor.principal) else continue
@@ -340,35 +340,37 @@ pub spec fn Actor.seat_at(self, step: Step) -> Text {
 }
 
 // It's this step's turn, the actor may act there at some times, and their seat is free.
-pub spec fn Sheet.could_fit(self, actor: Actor, step: Int) -> Bool {
-  @is_due(step)
-    and @names(actor, step)
-    and @boxes[step].is_free(actor.person, actor.seat_at(@boxes[step].step))
+pub spec fn Sheet.is_candidate(self, actor: Actor, step: Int) -> Bool {
+  @is_open(step)
+    and @could_mean(actor, step)
+    and @boxes[step].admits(actor.person, actor.seat_at(@boxes[step].step))
 }
 
 // It's this step's turn, the actor may act there now, and their seat is free.
-pub spec fn Sheet.fits(self, actor: Actor, step: Int) -> Bool {
-  @could_fit(actor, step) and @is_allowed_now(step, actor.person, actor.seat_at(@boxes[step].step))
+pub spec fn Sheet.fits_now(self, actor: Actor, step: Int) -> Bool {
+  @is_candidate(actor, step)
+    and @is_allowed_now(step, actor.person, actor.seat_at(@boxes[step].step))
 }
 
 // The actor fits this step and no other.
-pub spec fn Sheet.fits_only(self, actor: Actor, step: Int) -> Bool {
-  @fits(actor, step) and every other in 0..@boxes.size { other == step or not @fits(actor, other) }
+pub spec fn Sheet.is_only_fit(self, actor: Actor, step: Int) -> Bool {
+  @fits_now(actor, step)
+    and every other in 0..@boxes.size { other == step or not @fits_now(actor, other) }
 }
 
 // The actor names nobody who is recused, and exactly one step fits them. If that's in their own
 // seat, no other step would fit at another time either.
-pub spec fn Sheet.is_free_to_act(self, actor: Actor) -> Bool {
+pub spec fn Sheet.accepts(self, actor: Actor) -> Bool {
   @recused != actor.person and @recused != actor.principal and any step in 0..@boxes.size {
-    @fits_only(actor, step)
+    @is_only_fit(actor, step)
       and (actor.seat_at(@boxes[step].step) != actor.person
-        or every other in 0..@boxes.size { other == step or not @could_fit(actor, other) })
+        or every other in 0..@boxes.size { other == step or not @is_candidate(actor, other) })
   }
 }
 
 // A stamp or an objection by `actor` would be accepted, and go in their own seat at this step.
 spec fn Sheet.fills_own_seat(self, actor: Actor, step: Int) -> Bool {
-  @is_free_to_act(actor) and @fits(actor, step) and actor.seat_at(@boxes[step].step) == actor.person
+  @accepts(actor) and @fits_now(actor, step) and actor.seat_at(@boxes[step].step) == actor.person
 }
 
 // Whether a line fills my own seat never depends on who is away or late.
@@ -381,16 +383,16 @@ pub proof fn own_seat_is_timeless(sheet: Sheet, other: Sheet, actor: Actor, step
 // in the wrong box would approve fields that its owner didn't mean to.
 fn Sheet.find_seat(self, actor: Actor) -> Seat {
   claim if succeeds {
-    @fits(actor, result.step) and result.member == actor.seat_at(@boxes[result.step].step)
+    @fits_now(actor, result.step) and result.member == actor.seat_at(@boxes[result.step].step)
   }
 
-  claim succeeds == @is_free_to_act(actor)
+  claim succeeds == @accepts(actor)
 
   // It names the steps that fit, and if that's just one, those that only a `when` rules out too.
   claim if fails Refusal.several_steps(listed) {
-    fits_one = any step in 0..@boxes.size { @fits_only(actor, step) }
+    fits_one = any step in 0..@boxes.size { @is_only_fit(actor, step) }
     every step: Size {
-      listed.has(step) == if fits_one { @could_fit(actor, step) } else { @fits(actor, step) }
+      listed.has(step) == if fits_one { @is_candidate(actor, step) } else { @fits_now(actor, step) }
     }
   }
 
@@ -399,14 +401,14 @@ fn Sheet.find_seat(self, actor: Actor) -> Seat {
 
   if @recused == actor.person or @recused == actor.principal { fail Refusal.recused }
   steps = @open_steps().filter(step => actor.allows(step))
-  free = @free_seats(actor, steps)
+  free = @candidate_seats(actor, steps)
   seats = free.filter(seat => @is_time_for(seat.step, actor.person, seat.member))
   first = seats.first() else fail @refusal(actor, steps)
   if seats.any(seat => seat.step != first.step) {
     fail Refusal.several_steps(seats.map(seat => seat.step))
   }
 
-  prove @fits_only(actor, first.step)
+  prove @is_only_fit(actor, first.step)
 
   // Someone who names a member may have meant a step where it's the wrong time to stand in.
   if first.member == actor.person and free.any(seat => seat.step != first.step) {
@@ -477,7 +479,7 @@ proof fn same_withdrawals(
 pub fn Sheet.stamp(edit self, actor: Actor) -> Seat {
   // A stamp goes in one box, at a step that the sheet has reached, and in the actor's seat there.
   claim if succeeds {
-    (old self).fits(actor, result.step)
+    (old self).fits_now(actor, result.step)
       and result.member == actor.seat_at(@boxes[result.step].step)
       and identical(
         @boxes[result.step].stamps,
@@ -533,7 +535,7 @@ pub fn Sheet.stamp(edit self, actor: Actor) -> Seat {
   claim if succeeds { @is_dated_from(old @diary, (old @proposal).value) }
 
   // It's accepted if one step fits, and refused if none or several do, or it names someone recused.
-  claim succeeds == (old self).is_free_to_act(actor)
+  claim succeeds == (old self).accepts(actor)
   claim if fails { identical(self, old self) }
 
   seat = @find_seat(actor)
@@ -558,7 +560,7 @@ pub fn Sheet.object(edit self, actor: Actor, reason: Str, fields: List<Text>?) -
   // It goes in one box, as a stamp would, with the objector's name and reason, and the values
   // that its fields have now.
   claim if succeeds {
-    (old self).fits(actor, result.step)
+    (old self).fits_now(actor, result.step)
       and result.member == actor.seat_at(@boxes[result.step].step)
       and @boxes[result.step].holding.objections
         == (old @boxes)[result.step].holding.objections + [
@@ -585,7 +587,7 @@ pub fn Sheet.object(edit self, actor: Actor, reason: Str, fields: List<Text>?) -
 
   claim if succeeds { @is_dated_from(old @diary, (old @proposal).value) }
 
-  claim succeeds == (old self).is_free_to_act(actor)
+  claim succeeds == (old self).accepts(actor)
   claim if fails { identical(self, old self) }
 
   seat = @find_seat(actor)

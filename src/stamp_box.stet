@@ -130,7 +130,7 @@ pub fn StampBox.is_complete(self) -> Bool {
 // A member may use their own seat, and anyone else the seat of a member whose deputy they are.
 // Neither the person nor the seat may be recused or have a stamp yet, and a deputy can't act over
 // an objection that someone else made in that seat.
-pub spec fn StampBox.is_free(self, person: Str, seat: Str) -> Bool {
+pub spec fn StampBox.admits(self, person: Str, seat: Str) -> Bool {
   @step.may_act(person, seat)
     and (person == seat or not @step.members.has(person))
     and (@recused != person and @recused != seat)
@@ -155,7 +155,7 @@ pub spec fn StampBox.is_blocked_by(self, obstacle: Obstacle, person: Str, seat: 
 
 // Returns what keeps `person` from stamping or objecting in `seat`, if anything does.
 pub fn StampBox.obstacle(self, person: Str, seat: Str) -> Obstacle? {
-  claim (result is none) == @is_free(person, seat)
+  claim (result is none) == @admits(person, seat)
   claim if result is some(obstacle) { @is_blocked_by(obstacle, person, seat) }
 
   if @step.seat_for(person, seat) != seat { return :no_authority }
@@ -191,7 +191,7 @@ pub fn StampBox.awaited(self) -> List<Text> {
   proved require @can_meet_quorum()
   claim every member: Text { result.has(member) == @awaits(member) }
 
-  // An incomplete step is never stuck: it waits for someone who is free to stamp.
+  // An incomplete step is never stuck: it waits for someone who may stamp.
   claim result.is_empty() == @is_complete()
   claim every member in result { @obstacle(member, member) is none }
 
@@ -257,7 +257,7 @@ pub fn StampBox.withdraw(edit self, picks: fn(Objection) -> Bool) {
 
 // Any objection in the seat has to be withdrawn first.
 pub fn StampBox.stamp(edit self, person: Str, seat: Str, day: Day? = none) {
-  proved require @is_free(person, seat) and not @holding.has_seat(seat)
+  proved require @admits(person, seat) and not @holding.has_seat(seat)
   claim if succeeds {
     identical(@stamps, old @stamps + [Stamp { person, seat, seen: @proposal, day }])
   }
