@@ -1,4 +1,5 @@
 // The traveling sheet: a proposal, the route that its current version takes, and its stamps.
+// This file has the events that change it, and each part answers one question about it.
 import ./diary { Diary, Duty, Notice, Task }
 import ./flow { Flow }
 import ./objection { Objection }
@@ -6,6 +7,8 @@ import ./plan { Plan }
 import ./proposal { Proposal, Value }
 import ./stamp_box { Lapse, Obstacle, Stamp, StampBox }
 import ./step { Step }
+
+part sheet/approval, sheet/dates, sheet/desks
 
 // A step that a revision takes off the route keeps its box, in case a later one brings it back.
 pub type Sheet {
@@ -94,162 +97,6 @@ fn assert_quorums(plan: Plan, boxes: [StampBox]) {
   if not plan.steps().all(step => boxes[step].can_meet_quorum()) {
     panic("`history.parse` rejects a version whose route can't do without its recused drafter")
   }
-}
-
-fn Sheet.completeness(self) -> List<Bool> { @boxes.map(box => box.is_complete()) }
-
-// It's this step's turn, by the route as it was written.
-pub spec fn Sheet.is_open(self, step: Int) -> Bool {
-  0 <= step < @boxes.size and @flow.is_open(@proposal.value, @completeness(), step)
-}
-
-pub fn Sheet.open_steps(self) -> List<Size> {
-  claim every step: Size { result.has(step) == @is_open(step) }
-
-  @plan.open_steps(@completeness())
-}
-
-pub fn Sheet.is_approved(self) -> Bool {
-  // It's approved exactly when each step that this version needs has its quorum and no objection.
-  claim result == every step: Int {
-    not @flow.needs(@proposal.value, step)
-      or (@boxes.get(step) is some(box)
-        and box.stamps.size >= box.step.quorum
-        and box.holding.objections.is_empty())
-  }
-
-  // Nothing is approved without a stamp at a step on its route.
-  claim if result {
-    any step, box in @boxes {
-      @flow.needs(@proposal.value, step) and not box.stamps.is_empty()
-    }
-  }
-
-  // No step on the route lets through values that were objected to there, unless the objection was
-  // withdrawn or a stamp stands in its seat.
-  claim every step, box in @boxes {
-    every objection in box.unwithdrawn {
-      if result and @flow.needs(@proposal.value, step) and @proposal.has_all(objection.about) {
-        any stamp in box.stamps { stamp.seat == objection.seat }
-      }
-    }
-  }
-
-  @open_steps().is_empty()
-}
-
-// The sheet is on this person's desk for this task. The drafter is asked to answer just where a new
-// version could answer an objection.
-pub spec fn Sheet.has_duty(self, duty: Duty) -> Bool {
-  box = @boxes.get(duty.step) else return false
-  is_objecting = any objection in box.holding.objections { objection.seat == duty.person }
-  @is_open(duty.step) and match duty.task {
-    :answer => duty.person == @drafter
-      and any each in box.holding.objections { each.can_be_answered() }
-    :stamp => box.awaits(duty.person) and not is_objecting
-    :stamp_after_all => box.awaits(duty.person) and is_objecting
-  }
-}
-
-// Returns all that the sheet is on someone's desk for, with the drafter's answers first. The report
-// and the History both print their desks from this.
-pub fn Sheet.duties(self) -> List<Duty> {
-  // Everyone that it's waiting for is listed, and nobody else.
-  claim every duty: Duty { result.has(duty) == @has_duty(duty) }
-
-  // An approved sheet is on nobody's desk. Any other is on the desk of someone who is to stamp it.
-  claim result.is_empty() == @is_approved()
-  claim @is_approved() or any duty in result { duty.task is not :answer }
-
-  // Whoever is asked for a stamp can give it.
-  claim every duty in result {
-    if duty.task is not :answer {
-      @is_open(duty.step)
-        and @boxes[duty.step].admits(duty.person, duty.person)
-        and @accepts(Actor { person: duty.person, principal: duty.person, step: duty.step })
-    }
-  }
-
-  // A recused drafter is never asked for a stamp.
-  claim every duty in result { @recused != duty.person or duty.task is :answer }
-
-  steps = @open_steps()
-  var duties = steps
-    .filter(step => @boxes[step].holding.objections.any(each => each.is_about_a_field()))
-    .map(step => Duty { person: @drafter, step, task: :answer })
-  for at, step in steps {
-    invariant every duty: Duty {
-      duties.has(duty) == (@has_duty(duty) and (duty.task is :answer or steps[..at].has(duty.step)))
-    }
-
-    invariant at == 0 or (duties.last() is some(last) and last.task is not :answer)
-    invariant every duty in duties {
-      duty.task is :answer or @boxes[duty.step].admits(duty.person, duty.person)
-    }
-
-    duties.append(@stamp_duties(step))
-  }
-
-  duties
-}
-
-fn Sheet.stamp_duties(self, step: Size) -> List<Duty> {
-  proved require @is_open(step)
-  claim result.is_empty() == @boxes[step].is_complete()
-  claim every duty in result {
-    duty.task is not :answer and @boxes[step].admits(duty.person, duty.person)
-  }
-
-  claim every duty: Duty {
-    result.has(duty) == (duty.step == step and duty.task is not :answer and @has_duty(duty))
-  }
-
-  box = @boxes[step]
-  var duties = List<Duty>()
-  for person in take box.awaited() {
-    task: Task = if box.holding.has_seat(person) { :stamp_after_all } else { :stamp }
-    duties.push(Duty { person, step, task })
-  }
-
-  duties
-}
-
-// A member may use their own seat at any time, and a deputy only while the member is as their
-// lines say.
-pub spec fn Sheet.is_allowed_now(self, step: Size, person: Text, seat: Text) -> Bool {
-  box = @boxes.get(step) else return false
-  is_away = @diary is some(diary) and diary.absences.get(seat) is some(last) and diary.today <= last
-  person == seat or any deputy in box.step.deputies {
-    deputy.person == person and deputy.principal == seat and match deputy.when {
-      :always => true
-      :away => is_away
-      :late => @is_overdue(step, seat)
-      :away_or_late => is_away or @is_overdue(step, seat)
-    }
-  }
-}
-
-pub spec fn Sheet.is_overdue(self, step: Size, member: Text) -> Bool {
-  @diary is some(diary)
-    and @boxes.get(step) is some(box)
-    and diary.is_overdue(Duty { person: member, step, task: :stamp }, box.step.within)
-}
-
-fn Sheet.is_away(self, person: Str) -> Bool {
-  @diary is some(diary) and diary.away_until(person) is not none
-}
-
-fn Sheet.is_late(self, step: Size, member: Str) -> Bool {
-  @diary is some(diary)
-    and diary.is_late(Duty { person: member, step, task: :stamp }, @boxes[step].step.within)
-}
-
-// Returns whether this is a time at which `person` may use `seat`. A member always may.
-pub fn Sheet.is_time_for(self, step: Size, person: Str, seat: Str) -> Bool {
-  claim if step < @boxes.size { result == @is_allowed_now(step, person, seat) }
-
-  person == seat
-    or @boxes[step].step.lets_stand_in(person, seat, @is_away(seat), @is_late(step, seat))
 }
 
 // Returns the seat that `actor` would fill at `step`, if nothing but a `when` could keep them out.
@@ -654,52 +501,6 @@ pub fn Sheet.revise(edit self, edits: Map<Text, Value>) {
   if @recused is not none { assert_quorums(@plan, @boxes) }
   before = replace(edit @proposal, next)
   @update_diary(revised: before)
-}
-
-// What an action does to the diary, given the diary and the version from before it. The day and the
-// absences stay. A duty keeps its date if it was already there, unless it's to stamp fields that
-// have changed, and otherwise dates from today.
-pub spec fn Sheet.is_dated_from(self, diary: Diary?, before: Proposal) -> Bool {
-  then = diary else return @diary is none
-  now = @diary else return false
-  now.today == then.today
-    and now.last_action == then.today
-    and identical(now.absences, then.absences)
-    and identical(now.holidays, then.holidays)
-    and every duty: Duty {
-      now.since.get(duty)
-        == if not @has_duty(duty) {
-          none
-        } else if then.since.has(duty) and not @restarts(duty, before) {
-          then.since.get(duty)
-        } else {
-          some(then.today)
-        }
-    }
-}
-
-pub spec fn Sheet.restarts(self, duty: Duty, before: Proposal) -> Bool {
-  duty.task is :stamp
-    and @boxes.get(duty.step) is some(box)
-    and any field in box.step.covers { before.values.get(field) != @proposal.values.get(field) }
-}
-
-// Follows each action that's accepted. After a revision, `revised` is the version that it replaced.
-fn Sheet.update_diary(edit self, revised: Frozen<Proposal>? = none) {
-  claim @is_dated_from(old @diary, (revised else @proposal).value)
-  claim identical(self, Sheet { ..old self, diary: @diary })
-
-  if @diary is none { return }
-  duties = @duties()
-  changed = if revised is some(before) { @changed_steps(before.value) } else { Set<Size>() }
-  if edit @diary is some(diary) { diary.record_action(duties, changed) }
-}
-
-// Returns the open steps that cover a field which was different in `before`.
-fn Sheet.changed_steps(self, before: Proposal) -> Set<Size> {
-  Set.of(
-    @open_steps().filter(step => not before.agrees_with(@proposal.value, @boxes[step].step.covers))
-  )
 }
 
 pub fn Sheet.take_notice(edit self, notice: Notice) {
