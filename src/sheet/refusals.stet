@@ -25,7 +25,7 @@ spec fn Sheet.is_hindered(self, actor: Actor, step: Int, hindrance: Hindrance) -
   }
 }
 
-// Explains why `actor` fits no open step. `steps` is as for `candidate_seats`.
+// Explains why `actor` fits no open step. `steps` are the open steps that the line allows.
 fn Sheet.refusal(self, actor: Actor, steps: [Size]) -> Refusal {
   proved require every step: Size { steps.has(step) == (@is_open(step) and actor.allows(step)) }
   proved require every step in 0..@boxes.size { not @fits_now(actor, step) }

@@ -86,24 +86,46 @@ fn Sheet.find_seat(self, actor: Actor) -> Seat {
 
   if @recused == actor.person or @recused == actor.principal { fail Refusal.recused }
   steps = @open_steps().filter(step => actor.allows(step))
-  free = @candidate_seats(actor, steps)
-  seats = free.filter(seat => @is_time_for(seat.step, actor.person, seat.member))
-  first = seats.first() else fail @refusal(actor, steps)
-  if seats.any(seat => seat.step != first.step) {
-    fail Refusal.several_steps(seats.map(seat => seat.step))
+  meanings = @possible_meanings(actor, steps)
+  seat = meanings.first() else fail @refusal(actor, steps)
+  if meanings.any(other => other.step != seat.step) {
+    fail Refusal.several_steps(meanings.map(each => each.step))
   }
 
-  prove @is_only_fit(actor, first.step)
-
-  // Someone who names a member may have meant a step where it's the wrong time to stand in.
-  if first.member == actor.person and free.any(seat => seat.step != first.step) {
-    fail Refusal.several_steps(free.map(seat => seat.step))
-  }
-
-  first
+  prove @is_only_fit(actor, seat.step)
+  seat
 }
 
-// `steps` are the open steps, or just the one of them that the actor named.
+// Returns the seats that fit now. If that's just the person's own, it returns all the candidates,
+// since they may have meant to stand in where it's the wrong time. `steps` are the open steps that
+// the line allows.
+fn Sheet.possible_meanings(self, actor: Actor, steps: [Size]) -> List<Seat> {
+  proved require every step: Size { steps.has(step) == (@is_open(step) and actor.allows(step)) }
+  spec fits_just_own_seat = any step in 0..@boxes.size {
+    @is_only_fit(actor, step) and actor.seat_at(@boxes[step].step) == actor.person
+  }
+
+  claim every seat in result {
+    @is_candidate(actor, seat.step)
+      and seat.member == actor.seat_at(@boxes[seat.step].step)
+      and (fits_just_own_seat or @fits_now(actor, seat.step))
+  }
+
+  claim every step in 0..@boxes.size {
+    if @fits_now(actor, step) or (fits_just_own_seat and @is_candidate(actor, step)) {
+      any seat in result { seat.step == step }
+    }
+  }
+
+  candidates = @candidate_seats(actor, steps)
+  fitting = candidates.filter(seat => @is_time_for(seat.step, actor.person, seat.member))
+  first = fitting.first() else return []
+  if first.member != actor.person or fitting.any(seat => seat.step != first.step) { return fitting }
+
+  prove @is_only_fit(actor, first.step)
+  candidates
+}
+
 fn Sheet.candidate_seats(self, actor: Actor, steps: [Size]) -> List<Seat> {
   proved require every step: Size { steps.has(step) == (@is_open(step) and actor.allows(step)) }
   claim every seat in result {
