@@ -4,7 +4,8 @@ import scan { ParseError }
 import ./calendar { Day }
 import ./diary { Notice }
 import ./fields { read_value }
-import ./proposal { Proposal, Value }
+import ./proposal { Value }
+import ./recusal { ImpasseCheck }
 import ./route { Route }
 import ./sheet { Actor }
 import ./tokens { Tokens }
@@ -65,9 +66,8 @@ pub fn parse(source: Str, route: Route) -> History {
   opening = read_opening(edit input)
   var start = input.offset
   submission = read_submission(edit input, route)
-  drafter = submission.drafter
-  var proposal = Proposal { version: 1, values: submission.values }
-  if route.recuses_drafter { check_quorums(input, start, route, drafter, proposal) }
+  var impasses = ImpasseCheck(route, submission.drafter)
+  impasses.add_version(submission.values) catch e { fail input.error_at(start, e.message) }
   input.end_line()
 
   var events = List<Event>(), today = opening?.day
@@ -76,10 +76,8 @@ pub fn parse(source: Str, route: Route) -> History {
     start = input.offset
     action = read_action(edit input, route, today)
     if action is :notice(:date(day)) { today = day }
-    if route.recuses_drafter and action is :revision(edits) {
-      proposal.version += 1
-      for field, value in edits { proposal.values[field] = value }
-      check_quorums(input, start, route, drafter, proposal)
+    if action is :revision(edits) {
+      impasses.add_version(edits) catch e { fail input.error_at(start, e.message) }
     }
 
     events.push(Event { line, action })
@@ -87,17 +85,6 @@ pub fn parse(source: Str, route: Route) -> History {
   }
 
   History { opening, submission, events }
-}
-
-// A version whose route can't do without its recused drafter would end up on nobody's desk. `start`
-// is where the line that makes it begins.
-fn check_quorums(input: Tokens, start: Size, route: Route, drafter: Text, proposal: Proposal) {
-  step = route.step_depending_on(drafter, proposal) else return
-  fail input.error_at(
-    start,
-    "{route.steps[step].name} can't have its quorum without {drafter},"
-      + " who is the drafter, and is recused",
-  )
 }
 
 fn read_opening(edit input: Tokens) -> Opening? {

@@ -66,7 +66,13 @@ pub fn Proposal.revised(self, edits: Map<Text, Value>) -> Proposal {
     result.values.get(field) == if edits.has(field) { edits.get(field) } else { @values.get(field) }
   }
 
-  var values = @values
-  for field, value in edits { values[field] = value }
-  Proposal { version: @version + 1, values }
+  var next = copy self
+  next.revise(edits)
+  next
+}
+
+// Becomes the next version in place, so the values that stay aren't copied.
+pub fn Proposal.revise(edit self, edits: Map<Text, Value>) {
+  @version += 1
+  for field, value in edits { @values[field] = value }
 }

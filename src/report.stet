@@ -3,6 +3,7 @@
 import unicode
 import ./calendar
 import ./diary { Diary, Duty }
+import ./recusal { is_impasse }
 import ./route { Route }
 import ./sheet { Sheet }
 import ./stamp_box { Stamp, StampBox }
@@ -63,7 +64,7 @@ pub fn describe_sheet(sheet: Sheet) -> Text {
   steps = Set.of(sheet.plan.steps())
   var on_route = List<StampBox>(), off_route = List<StampBox>()
   for step, box in sheet.boxes {
-    invariant every each in on_route { each.can_meet_quorum() }
+    invariant every each in on_route { not is_impasse(each.step, each.recused) }
 
     if steps.has(step) { on_route.push(box) } else { off_route.push(box) }
   }
@@ -160,7 +161,7 @@ fn stamps(box: StampBox) -> Rows {
 }
 
 fn lapses(box: StampBox, sheet: Sheet) -> Rows {
-  proved require box.can_meet_quorum()
+  proved require not is_impasse(box.step, box.recused)
 
   box.lapses_to_collect().map(lapse => [
     box.step.name,

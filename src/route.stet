@@ -3,7 +3,6 @@ import unicode
 import ./calendar { Day }
 import ./fields { Fields, read_condition, read_kind }
 import ./flow { Flow }
-import ./proposal { Proposal }
 import ./step { Deputy, Step, When, WorkingDays }
 import ./tokens { Tokens }
 
@@ -18,18 +17,6 @@ pub type Route {
 }
   // No version can get through without meeting a step.
   claim @flow.is_never_empty()
-
-// Returns a step that this version needs, and that can't have its quorum without `person`.
-pub fn Route.step_depending_on(self, person: Text, proposal: Proposal) -> Size? {
-  claim (result is not none)
-    == any index, step in @steps { @flow.needs(proposal, index) and step.depends_on(person) }
-
-  claim if result is some(index) {
-    @flow.needs(proposal, index) and @steps[index].depends_on(person)
-  }
-
-  @flow.plan_for(proposal).steps().first_where(index => @steps[index].depends_on(person))
-}
 
 // A `deputy` line. It may come before the steps that it's limited to, so each of those keeps its
 // offset for an error.

@@ -5,6 +5,7 @@ import ./flow { Flow }
 import ./objection { Objection }
 import ./plan { Plan }
 import ./proposal { Proposal, Value }
+import ./recusal { assert_no_impasse, is_impasse }
 import ./stamp_box { Lapse, Obstacle, Stamp, StampBox }
 import ./step { Step }
 
@@ -37,7 +38,9 @@ pub type Sheet {
   claim @recused is none or @recused == @drafter
   claim every box in @boxes { box.recused == @recused }
   // No step on the route is left short of members by that.
-  claim every step, box in @boxes { box.can_meet_quorum() or not @plan.includes(step) }
+  claim every step, box in @boxes {
+    not (@plan.includes(step) and is_impasse(box.step, box.recused))
+  }
   // No event rewrites the route or its steps, or changes whose proposal this is or who is recused.
   claim every method {
     identical(@flow, old @flow)
@@ -69,18 +72,10 @@ pub fn Sheet.new(
   recused: Text? = if is_recused { drafter } else { none }
   boxes = steps.map(step => StampBox.new(step, recused, proposal))
   plan = flow.plan_for(proposal.value)
-  if is_recused { assert_quorums(plan, boxes) }
+  if is_recused { assert_no_impasse(plan, boxes) }
   var sheet = Sheet { drafter, recused, flow, proposal, plan, boxes, diary }
   sheet.update_diary()
   sheet
-}
-
-fn assert_quorums(plan: Plan, boxes: [StampBox]) {
-  claim every step, box in boxes { box.can_meet_quorum() or not plan.includes(step) }
-
-  if not plan.steps().all(step => boxes[step].can_meet_quorum()) {
-    panic("`history.parse` rejects a version whose route can't do without its recused drafter")
-  }
 }
 
 pub fn Sheet.stamp(edit self, actor: Actor) -> Seat {
@@ -258,7 +253,7 @@ pub fn Sheet.revise(edit self, edits: Map<Text, Value>) {
 
   for edit box in @boxes { box.revise(next) }
   @plan = @flow.plan_for(next.value)
-  if @recused is not none { assert_quorums(@plan, @boxes) }
+  if @recused is not none { assert_no_impasse(@plan, @boxes) }
   before = replace(edit @proposal, next)
   @update_diary(revised: before)
 }

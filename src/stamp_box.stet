@@ -2,6 +2,7 @@
 import ./calendar { Day }
 import ./objection { Holding, Objection }
 import ./proposal { Proposal, Setting }
+import ./recusal { is_impasse }
 import ./step { Step }
 
 // `seen` is the version that was in front of `person` when they stamped. `day` is none if the
@@ -110,11 +111,6 @@ pub fn StampBox.new(step: Step, recused: Text?, proposal: Frozen<Proposal>) -> S
   StampBox { step, recused, proposal }
 }
 
-// Returns whether the step has enough members for its quorum, apart from one who is recused.
-pub fn StampBox.can_meet_quorum(self) -> Bool {
-  not (@recused is some(person) and @step.depends_on(person))
-}
-
 pub fn StampBox.is_complete(self) -> Bool {
   // My step is never complete on values that I objected to, unless the objection was withdrawn or
   // a stamp stands in its seat.
@@ -188,7 +184,7 @@ pub spec fn StampBox.awaits(self, member: Str) -> Bool {
 
 // Returns the members whose stamps would help to complete the step.
 pub fn StampBox.awaited(self) -> List<Text> {
-  proved require @can_meet_quorum()
+  proved require not is_impasse(@step, @recused)
   claim every member: Text { result.has(member) == @awaits(member) }
 
   // An incomplete step is never stuck: it waits for someone who may stamp.
@@ -216,7 +212,7 @@ pub fn StampBox.awaited(self) -> List<Text> {
 
 // Returns the lapses in the seats that the step is waiting for.
 pub fn StampBox.lapses_to_collect(self) -> List<Lapse> {
-  proved require @can_meet_quorum()
+  proved require not is_impasse(@step, @recused)
   claim identical(result, @lapses.filter(lapse => @awaits(lapse.stamp.seat)))
 
   // Whoever is asked to stamp is told of each lapse in their seat.

@@ -45,11 +45,6 @@ pub data Step {
     every i in 0..j { members[i] != members[j] }
   }
 
-// Returns whether the quorum can't be met while this person's seat is empty.
-pub fn Step.depends_on(self, person: Text) -> Bool {
-  @quorum == @members.size and @members.has(person)
-}
-
 // Returns whether `person` may stand in for a member who is, or isn't, away and late.
 pub fn Step.lets_stand_in(self, person: Str, member: Str, is_away: Bool, is_late: Bool) -> Bool {
   @deputies.any(each => each.is_pair(person, member) and each.when.allows(is_away, is_late))
