@@ -39,6 +39,7 @@ pub type Holding { pub readonly objections: List<Objection> = [], by_seat: Map<T
 
 pub fn Holding.new() -> Holding { Holding {} }
 
+// Returns whether any of them is in this seat.
 pub fn Holding.has_seat(self, seat: Text) -> Bool {
   claim result == any each in @objections { each.seat == seat }
 

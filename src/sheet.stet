@@ -176,7 +176,7 @@ pub fn Sheet.object(edit self, actor: Actor, reason: Str, fields: List<Text>?) -
       and identical(@boxes, (old @boxes).with_item_at(result.step, @boxes[result.step]))
   }
 
-  // It goes on record too.
+  // It's kept among the unwithdrawn ones too, so it can come back after it's answered.
   claim if succeeds {
     @boxes[result.step].holding.objections.last() is some(made)
       and @boxes[result.step].unwithdrawn == (old @boxes)[result.step].unwithdrawn + [made]

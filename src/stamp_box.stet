@@ -40,10 +40,10 @@ pub type StampBox {
   pub readonly proposal: Frozen<Proposal>,
   pub readonly stamps: List<Stamp> = [],
   pub readonly lapses: List<Lapse> = [],           // In the order in which they lapsed.
-  pub readonly unwithdrawn: List<Objection> = [],  // Every objection that hasn't been withdrawn.
+  pub readonly unwithdrawn: List<Objection> = [],  // The objections, even answered ones.
   pub readonly holding: Holding = Holding(),       // Those of them that hold now.
 
-  // What has ever been objected to, so that a revision to other values needn't search the record.
+  // What has ever been objected to, so that a revision to other values needn't search for any.
   disputed_fields: Set<List<Text>> = Set(),
   disputed_values: Set<List<Setting>> = Set(),
 }
@@ -203,6 +203,8 @@ pub fn StampBox.awaited(self) -> List<Text> {
   }
 
   if @stamps.size < @step.quorum { return vacant }
+
+  // An objection that holds is in a vacant seat, so the step waits for that member.
   prove if @holding.objections.first() is some(first) {
     vacant.has(first.seat) and @holding.has_seat(first.seat)
   }
@@ -226,7 +228,7 @@ pub fn StampBox.lapses_to_collect(self) -> List<Lapse> {
   @lapses.filter(lapse => awaited.has(lapse.stamp.seat))
 }
 
-// Ends for good those of the objections that hold for which `picks` is true.
+// Withdraws, for good, each objection that holds and that `picks` is true of.
 pub fn StampBox.withdraw(edit self, picks: fn(Objection) -> Bool) {
   claim @holding.objections == (old @holding).objections.filter(each => not picks(each))
 
@@ -303,7 +305,7 @@ pub fn StampBox.revise(edit self, next: Frozen<Proposal>) {
     identical(@stamps, old @stamps)
   }
 
-  // An objection is answered exactly when a field that it's about changes, and stays on record.
+  // An objection is answered exactly when a field that it's about changes, and none is withdrawn.
   claim every objection in old @holding.objections {
     @holding.objections.has(objection) == next.has_all(objection.about)
   }
@@ -332,6 +334,8 @@ pub fn StampBox.revise(edit self, next: Frozen<Proposal>) {
     fields => (stamps_lapse or not @proposal.agrees_with(next, fields))
       and @disputed_values.has(next.settings(fields))
   )
+
+  // Either way, the proof step shows that just the objections that should hold are left.
   if may_bring_back {
     filled = Set.of(@stamps.map(stamp => stamp.seat))
     @holding.replace(

@@ -15,7 +15,8 @@ pub spec fn Actor.seat_at(self, step: Step) -> Text {
   if step.members.has(@person) { @person } else { @principal }
 }
 
-// The rule comes first, in five terms that each ask more than the one before.
+// The next five functions state the rule, and each asks more than the one before. `find_seat` is
+// the code that follows it.
 
 // The actor may act at this step for the member that they named, and named no other step.
 spec fn Sheet.could_mean(self, actor: Actor, step: Int) -> Bool {

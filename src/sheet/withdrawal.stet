@@ -51,7 +51,6 @@ proof fn same_withdrawals(
   claim box.unwithdrawn.filter(each => not (held.has(each) and first(each)))
     == box.unwithdrawn.filter(each => not held.has(each) or not second(each))
 
-  filter_same(held, each => not first(each), each => not second(each))
   filter_same(
     box.unwithdrawn,
     each => not (held.has(each) and first(each)),
