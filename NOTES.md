@@ -10,43 +10,27 @@
 7. A sheet that isn't approved is always on the desk of someone who can stamp it, and everyone that it waits for is shown.
 8. When I'm asked to stamp a step again, I'm told of each of its fields that differs from what I myself last stamped there, and in which version it changed.
 9. I'm never late until the sheet has been on my desk, with my fields unchanged, for all of my step's working days.
-10. Passing days, absences and returns never change a stamp, an objection or whether the proposal is approved.
+10. Passing days, absences and returns never change a stamp, an objection or whether the proposal is approved. So a deputy's stamp or objection stands after the member is back or no longer late.
 11. On a route that recuses the drafter, no stamp by me or in my seat counts toward my own proposal.
 
 ## Other rules
-- A lapsed stamp has to be collected again, even if its field is changed back.
-- One objection that holds keeps its step from being complete, however many others have stamped.
-- An objection whose step is off the route doesn't block that version. It's kept and shown, and blocks again if the step comes back. So a drafter can get past an objector by changing only a field in the condition.
+- A step that's off the route keeps its stamps and objections in case it comes back. Its stamps still lapse if their fields change meanwhile. Its objections are shown, but block no version until the step is back, so a drafter can get past an objector by changing only a field in the condition.
 - A stamp covers the fields in the conditions that lead to its step only if the step covers them. Under `if amount >= 100`, a stamp that covers just `item` stands when the amount goes up to 9,000,000.
-- Nobody may object when the sheet isn't on their desk, as after their quorum has been met. The report lists the refusal.
-- The drafter may stamp their own proposal, if the route names them and doesn't recuse them.
-- A line that's `for` a recused drafter is refused even if its person has a seat of their own at that step.
-- A version whose route has a step that can't have its quorum without a recused drafter is an error in the history, exit 2, and nobody takes over the seat. That's so even if the sheet hasn't reached the step, or a later revision takes it off again. Such a step does no harm while it's off the route.
-- Texts are compared exactly, in Unicode's normal form C, however alike they look.
-- When an early stamp lapses, later ones still stand. The sheet goes back, and then skips the steps that are still complete.
-- A step that's off the route keeps its stamps in case it comes back. They still lapse if their fields change meanwhile.
-- An approved proposal can be revised, and the new version is approved at once if its route is complete.
 - A revision that changes no value still makes a new version, and lapses nothing.
-- A deputy who is also a member of a step fills their own seat there, even if they stamp `for` someone else.
-- A deputy whose line has no `when` may act at any time. A deputy's deputy may not act for the member.
+- One person may stamp several steps, with an event for each.
+- No stamp can be taken back, so a member can't stamp or object while their deputy's stamp stands.
+- If a line fits several steps, its refusal names just those, and not one that a `when` rules out.
+- A deputy's deputy may not act for the member.
 - A `deputy` line without `at` is accepted even if its member has no seat, and then does nothing.
-- A deputy's stamp or objection stands after the member is back or no longer late.
 - A deputy who has stamped in another seat, and so left their objection holding, can't withdraw it while that stamp stands, even if the member is away again. They count once.
 - A `when late` deputy can't withdraw their own objection. It turns the member's task into `to stamp after all`, which is never due, so the member is no longer late. Only the member's stamp or a revision ends it.
-- A line that would fill a member's seat as their deputy needs `at` only if it fits several steps at that moment.
-- If a line fits several steps at that moment, its refusal names just those, and not one that a `when` rules out.
-- A seat holds one stamp, so a member can't stamp or object after their deputy has stamped. No stamp can be taken back.
-- A member's stamp withdraws their deputy's objection. A deputy can't stamp or object over an objection that someone else made in that seat.
-- An objector has to see the answer only if the quorum needs their stamp.
+- If a proposal has no fields, an objection doesn't put the sheet on the drafter's desk, since only a stamp can end it.
+- A step that needs a recused drafter for its quorum is an error as soon as it's on a version's route, even if the sheet hasn't reached it, or a later revision takes it off again. It does no harm while it's off the route.
 - A step's objections are listed in the order in which they were first made.
 - The History tells of objections that hold again after a revision's lapses and answers, and before its route: by step in the route file's order, and then as first made.
-- If a proposal has no fields, an objection doesn't put the sheet on the drafter's desk, since only a stamp can end it.
-- One person may stamp several steps, with an event for each.
 - A lapse gives the revision that caused it. If its fields have changed again, it goes on to their current values, each with the last version that changed it.
 - It's the member who is asked to stamp. A deputy who is shown beside them isn't told what changed since their own stamp, once anyone has stamped in that seat after it.
-- The report lists the fields that no step on the route covers, since those can be revised without asking anyone.
-- A task that leaves a desk and comes back starts again, even on the same day. `to stamp` and `to stamp after all` are different tasks.
-- A revision doesn't restart `to stamp after all` or the drafter's answer, so long as some objection keeps that row on the desk.
+- A task that leaves a desk and comes back starts again, even on the same day. `to stamp` and `to stamp after all` are different tasks. A revision doesn't restart `to stamp after all` or the drafter's answer, so long as some objection keeps that row on the desk.
 - An approved proposal that's revised, and approved at once, is approved on the day of that revision.
 - A due date after 9999-12-31 is shown with a five-digit year.
 - Only one `on` may come before `submit`. Later ones may repeat the current day, an absence may end on it, and `back` may name someone who isn't away.
@@ -57,7 +41,8 @@
 - An undeclared name or a value of the wrong kind is an error in the file, and then nothing is played.
 - A line ends with LF or CR LF. It's an error for a comment to go on after another kind of line break, such as a lone CR or U+2028.
 - A name begins with a letter in any script, and may go on with the digits 0 to 9 and ０ to ９, the middle dots ・ and ･, `_` and `-`. Numbers and dates take only 0 to 9.
-- A name has to be written as it was declared, but two people's names can't differ only in case, in width or in both (equal in Unicode's form NFKC, ignoring case).
+- A name has to be written as it was declared. Two people's names differ only in case or width, and so are refused, if they're equal in Unicode's form NFKC, ignoring case.
 - These words can't be names: all, and, any, at, covers, else, for, if, no, not, of, on, or, parallel, sequence, yes.
+- Texts are put in Unicode's normal form C before they're compared.
 - A text can't hold a control character, and a number has to fit in 64 bits.
 - Blocks, `else if` chains and conditions can nest about 500 deep.
