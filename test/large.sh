@@ -5,7 +5,7 @@ set -eu
 
 # Runs the program, and stops it after 30 seconds. That catches work that grows too fast, such as
 # comparing every objection with every other at each event. The dated crowd is the slowest case, and
-# takes from 5 to 15 seconds, by the machine. The limit is on processor time, not time spent waiting.
+# has taken from 4 to 15 seconds, by the machine. The limit is on processor time, not on waiting.
 promptly() { (ulimit -t 30; "$PROGRAM" "$@" > out); }
 
 # The routes and histories that several cases share. Each function prints one.
